@@ -1,0 +1,66 @@
+// Reads the office's log, a CSV file with a row for each step that a letter took.
+import csv
+import time { Date, TimeOfDay }
+import unicode
+import ./steps { Step }
+
+pub data Entry {
+  letter: Text,
+  date: Date,
+  time_ms: Int,  // Since midnight, or 0 if the row gives only a date.
+  step: Step,
+  line: Int,
+}
+
+pub data InvalidLog { line: Int, problem: Text }
+
+pub fn read(text: Str) -> List<Entry> {
+  read_rows(text) catch csv.ParseError(e) {
+    fail InvalidLog { line: e.line, problem: "{e.kind.message()}" }
+  }
+}
+
+fn read_rows(text: Str) -> List<Entry> {
+  var reader = csv.named_reader(text, ',')
+  reader.rename_columns(name => name.trim().lower_ascii())
+  letter_column = find_column(reader.names, "letter")
+  date_column = find_column(reader.names, "date")
+  step_column = find_column(reader.names, "step")
+
+  var entries = List<Entry>()
+  while reader.next() {
+    row = reader.row
+    entries.push(read_entry(row[letter_column], row[date_column], row[step_column], reader.line))
+  }
+
+  entries
+}
+
+fn find_column(names: [Text], name: Str) -> Int {
+  names.find_where(heading => heading == name)
+    else fail InvalidLog { line: 1, problem: "the header has no column called {name}" }
+}
+
+fn read_entry(letter_cell: Str, date_cell: Str, step_cell: Str, line: Int) -> Entry {
+  letter = unicode.trim(letter_cell)
+  if letter.is_empty() { fail InvalidLog { line, problem: "the letter has no name" } }
+
+  (date, time_ms) = parse_date_and_time(date_cell.trim()) else {
+    problem = "\"{date_cell}\" isn't a date such as 2024-03-01 or 2024-03-01 14:30"
+    fail InvalidLog { line, problem }
+  }
+
+  step = Step.parse(step_cell) else {
+    known = Step.all.map(step => step.label).join(", ")
+    fail InvalidLog { line, problem: "\"{step_cell}\" isn't one of the steps: {known}" }
+  }
+
+  Entry { letter, date, time_ms, step, line }
+}
+
+fn parse_date_and_time(text: Str) -> (Date, Int)? {
+  (date_part, time_part) = text.cut(if text.has('T') { 'T' } else { ' ' })
+  date = try Date.parse(date_part)
+  clock = time_part else return (date, 0)
+  (date, (try TimeOfDay.parse(clock)).ms_since_midnight())
+}

@@ -1,0 +1,47 @@
+import tasks
+
+const header = "letter,date,step\n"
+
+test "columns are found by name, and others are ignored" {
+  entries = read("\u{feff}Clerk, Step ,DATE,Letter\r\nAnn,Legal review,2024-03-01,\" a, b \"\r\n")
+  date = Date { year: 2024, month: 3, day: 1 }
+  expect entries == [Entry { letter: "a, b", date, time_ms: 0, step: :legal_review, line: 2 }]
+}
+
+test "a date may have a time of day" {
+  date = each("2024-03-01 00:02", "2024-03-01T00:02:00")
+  expect read("{header}a,{date},sent")[0].time_ms == 120_000
+}
+
+test "a row that can't be understood is named" {
+  row = each(
+    ",2024-03-01,sent",
+    "a,2023-02-29,sent",
+    "a,1/3/2024,sent",
+    "a,2024-03-01 25:00,sent",
+    "a,2024-03-01T10:00:00Z,sent",
+    "a,2024-03-01,lunch",
+    "a,2024-03-01",
+    "a,2024-03-01,\"sent",
+  )
+  expect read("{header}a,2024-03-01,drafting\n\n{row}\n") fails InvalidLog { line: 4, .. }
+}
+
+test "a missing column is named" {
+  expect read("letter,when,step\n") fails InvalidLog {
+    line: 1,
+    problem: "the header has no column called date",
+  }
+
+  expect read("") fails InvalidLog { line: 1, .. }
+}
+
+test "a damaged log is read or refused, with no panic or hang" (position: u16, new_byte: u8?) {
+  var input = copy "{header}\"a\",2024-03-01 09:30,drafting\r\na,2024-03-04,sent\n".bytes
+  index = Int(position) % input.size
+  if new_byte is some(byte) { input[index] = byte } else { input.truncate(index) }
+  _ = tasks.isolated(
+    limits: tasks.Limits { cpu: :total(1s), memory: 1 << 28 },
+    () => read(input.utf8_lossy()).size catch _ { 0 },
+  )
+}
