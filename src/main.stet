@@ -7,6 +7,7 @@ import ./calendar { Calendar }
 import ./history { History }
 import ./listing
 import ./office_log { Entry, InvalidLog }
+import ./sample
 
 // Sorts an office's letters into families by the routes that they took.
 data Options {
@@ -16,14 +17,23 @@ data Options {
 
 type Command =
   | list(log: cli.FileOrDash, Reading)  // list each letter's history, as CSV
+  | sample(Sample)                      // make up a log to try
 
 data Reading {
   holidays: cli.File?,  // a file of dates on which the office is closed, one on each line
   as_of: Date?,         // show the office on this date, and not on the log's last
 }
 
+data Sample {
+  letters: Count = 1000,  // how many letters
+  seed: Int = 1,          // another number gives another log
+}
+
+type Count = Int where it >= 1, "must be at least 1"
+
 Options is cli.Cli { command as "COMMAND", out as "-o --out FILE" }
 Reading is cli.Cli { holidays as "--holidays FILE", as_of as "--as-of DATE" }
+Sample is cli.Cli { letters as "--letters N", seed as "--seed N" }
 
 // Each holds the message for the user.
 type Failure = bad_input(Text) | unusable_file(Text) | lost_output(Text)
@@ -79,6 +89,7 @@ fn read_histories(log: cli.FileOrDash, reading: Reading, out: cli.File?) -> List
 fn run(options: Options) {
   output = match options.command {
     :list(log, reading) => listing.write(read_histories(log, reading, options.out))
+    :sample(wanted) => sample.write_log(wanted.letters, wanted.seed)
   }
 
   io.save_or_print(options.out?.path(), add => add(output)) catch e {

@@ -82,3 +82,11 @@ test "a reader that goes away ends the tool with 141" with scenarios {
     expect process.wait_for_exit(1m) == 141
   })
 }
+
+test "a sample can be read back" with scenarios {
+  with_tool(() => {
+    expect run_command("sample --letters 30 --seed 7 -o made") == CommandResult {}
+    expect run_command("list made --as-of 2024-06-28").stdout.lines().size == 31
+    expect run_command("sample --letters 0").exit_code == 2
+  })
+}
