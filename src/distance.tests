@@ -1,0 +1,49 @@
+import random
+
+// The textbook's table, a row at a time.
+pub fn plain_edits(a: [Stage], b: [Stage]) -> Int {
+  var above = List.filled_by(b.size + 1, column => column)
+  for row, from in a {
+    var cells: List<Int> = [row + 1]
+    for column, to in b {
+      changed = above[column] + Int(from != to)
+      cells.push(min(changed, min(above[column + 1], cells[column]) + 1))
+    }
+
+    above = cells
+  }
+
+  above[b.size]
+}
+
+test "adding, removing or changing a day is one edit" {
+  expect edits([:drafting, :signature], [:drafting, :signature]) == 0
+  expect edits([:drafting, :signature], [:drafting, :rework, :signature]) == 1
+  expect edits([:drafting, :rework, :signature], [:rework, :signature]) == 1
+  expect edits([:drafting, :signature], [:drafting, :rework]) == 1
+  expect edits([:drafting, :signature], [:signature, :drafting]) == 2
+  expect edits([], [:waiting, :waiting]) == 2
+}
+
+test "it agrees with the plain table" (a: List<Stage>, b: List<Stage>) {
+  expect edits(a, b) == plain_edits(a, b)
+}
+
+test "it agrees on long histories, at the edges of the blocks" {
+  longest_spell = each(1, 6, 80)
+  sizes = [1, 63, 64, 65, 128, 129, 200]
+  var rng = random.new(each(0..4)), histories = List<List<Stage>>()
+  for size in sizes {
+    var days = List<Stage>()
+    while days.size < size {
+      days.grow_by(1 + rng.below(longest_spell), Stage.all[rng.below(5)])
+    }
+
+    days.truncate(size)
+    histories.push(days)
+  }
+
+  for a in histories {
+    for b in histories { expect edits(a, b) == plain_edits(a, b) }
+  }
+}
