@@ -1,0 +1,89 @@
+// Chooses a few points as centers, so that the rest are close to them (k-medoids). It adds centers
+// greedily, and then swaps one for another point for as long as that helps, as FasterPAM does.
+
+pub data Point {
+  weight: Int,
+  distances: List<Int>,  // To each point, itself included.
+}
+
+// How a point stands to the centers. `slot` is the nearest one's position among them.
+data Reach { slot: Int, nearest: Int, second: Int }
+
+const unreached = Int.max_value()
+
+// Returns the positions of `count` different points.
+pub fn choose(points: [Point], count: Int) -> List<Int> {
+  require 1 <= count <= points.size
+
+  var centers = add_greedily(points, count)
+
+  // Each swap lowers the total distance, so this ends.
+  while swap_where_better(points, edit centers) {}
+  centers
+}
+
+fn add_greedily(points: [Point], count: Int) -> List<Int> {
+  var centers = List<Int>(), nearest = List.filled(points.size, unreached)
+  for _ in 0..count {
+    candidates = List.filled_by(points.size, at => at).filter(at => not centers.has(at))
+    best = candidates.min_by(at => total_with(points[at], points, nearest))
+      else panic("there are at least as many points as centers")
+    centers.push(best)
+    for at, distance in points[best].distances { nearest[at] = min(nearest[at], distance) }
+  }
+
+  centers
+}
+
+// Returns what the total distance would be if `added` were a center too.
+fn total_with(added: Point, points: [Point], nearest: [Int]) -> Int {
+  var total = 0
+  for at, point in points {
+    total += point.weight * min(nearest[at], added.distances[at])
+  }
+
+  total
+}
+
+// Offers each point the place of the center that it would best replace. Returns whether any took
+// it.
+fn swap_where_better(points: [Point], edit centers: List<Int>) -> Bool {
+  var reaches = points.map(point => reach(point, centers)), has_swapped = false
+  for candidate in 0..points.size {
+    if centers.has(candidate) { continue }
+
+    // The gain is the same whichever center leaves, and the loss falls on that center's own points.
+    var gain = 0, losses = List.filled(centers.size, 0)
+    for at, distance in points[candidate].distances {
+      now = reaches[at]
+      if distance < now.nearest {
+        gain += points[at].weight * (now.nearest - distance)
+      } else {
+        losses[now.slot] += points[at].weight * (min(distance, now.second) - now.nearest)
+      }
+    }
+
+    leaving = losses.find_min_by(loss => loss) else panic("there's a center")
+    if gain > losses[leaving] {
+      centers[leaving] = candidate
+      reaches = points.map(point => reach(point, centers))
+      has_swapped = true
+    }
+  }
+
+  has_swapped
+}
+
+fn reach(point: Point, centers: [Int]) -> Reach {
+  var found = Reach { slot: 0, nearest: unreached, second: unreached }
+  for slot, center in centers {
+    distance = point.distances[center]
+    if distance < found.nearest {
+      found = Reach { slot, nearest: distance, second: found.nearest }
+    } else {
+      found.second = min(found.second, distance)
+    }
+  }
+
+  found
+}
