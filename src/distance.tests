@@ -1,7 +1,7 @@
 import random
 
 // The textbook's table, a row at a time.
-pub fn plain_edits(a: [Stage], b: [Stage]) -> Int {
+fn plain_edits(a: [Stage], b: [Stage]) -> Int {
   var above = List.filled_by(b.size + 1, column => column)
   for row, from in a {
     var cells: List<Int> = [row + 1]

@@ -81,3 +81,6 @@ pub fn History.spells(self) -> List<Spell> {
 pub fn History.route(self) -> Text {
   @spells().map(spell => "{spell.stage.label} {spell.length}").join(" > ")
 }
+
+// Returns the days as bytes, which sort as words do in a dictionary.
+pub fn History.spelling(self) -> List<u8> { @days.map(stage => u8(Int(stage))) }

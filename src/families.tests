@@ -1,0 +1,48 @@
+import ./examples { Drawn, histories_from, histories_of }
+
+// Writes each family as its representative and then its members.
+fn grouped(codes: Str, count: Int, pool_size: Int = 100) -> List<Text> {
+  histories = histories_of(codes)
+  group(histories, count, pool_size).map(family => {
+    members = family.members.map(letter => histories[letter].letter).join(" ")
+    "{histories[family.representative].letter}: {members}"
+  })
+}
+
+test "letters on the same route make a family, around the one in the middle" {
+  expect grouped("dlllls ds wwwwd dllls dds wwwwwd ddds dllllls wwwwwwd", 3)
+    == ["dds: ds dds ddds", "wwwwwd: wwwwd wwwwwd wwwwwwd", "dlllls: dlllls dllls dllllls"]
+}
+
+test "identical histories are never split, and a sent letter represents them" {
+  expect grouped("ds+ ds ds", 6) == ["ds: ds+ ds ds"]
+}
+
+test "a common history outweighs several rare ones" {
+  expect grouped("d d d d ddd dddd ddddd", 1) == ["d: d d d d ddd dddd ddddd"]
+}
+
+test "a small pool still finds the routes" {
+  expect grouped("ds dds dds ddds wwwwd wwwwwd wwwwwd wwwwwwd", 2, pool_size: 2)
+    == ["dds: ds dds dds ddds", "wwwwwd: wwwwd wwwwwd wwwwwd wwwwwwd"]
+}
+
+test "each letter is in one family, that of a nearest representative" (
+  first: Drawn,
+  rest: List<Drawn>,
+) {
+  histories = histories_from(first, rest)
+  count = each(1, 3)
+  found = group(histories, count, pool_size: each(2, 100))
+  expect found.size == min(count, Set.of(histories.map(history => history.days)).size)
+  expect found.flat_map(family => family.members).sorted() == List.filled_by(histories.size, i => i)
+
+  for family in found {
+    expect family.members.has(family.representative)
+    for member in family.members {
+      days = histories[member].days
+      own = edits(days, histories[family.representative].days)
+      expect found.all(other => own <= edits(days, histories[other.representative].days))
+    }
+  }
+}
