@@ -1,17 +1,28 @@
 // Lists the letters as CSV, for a spreadsheet.
 import csv
+import ./distance { edits }
+import ./families { Family }
 import ./history { History }
 
-pub fn write(histories: [History]) -> Text {
+pub fn write(histories: [History], families: [Family]) -> Text {
   var out = csv.Writer.for_people(',', line_ending: :lf)
-  out.write_row(["letter", "status", "days_to_send", "history"])
-  for history in histories {
-    out.write_row([
-      history.letter,
-      if history.is_open { "open" } else { "sent" },
-      if history.is_open { "" } else { "{history.days.size}" },
-      history.route(),
-    ])
+  out.write_row([
+    "letter", "family", "representative", "edits", "status", "days_to_send", "history",
+  ])
+  for index, family in families {
+    representative = histories[family.representative]
+    for member in family.members {
+      history = histories[member]
+      out.write_row([
+        history.letter,
+        "{index + 1}",
+        representative.letter,
+        "{edits(history.days, representative.days)}",
+        if history.is_open { "open" } else { "sent" },
+        if history.is_open { "" } else { "{history.days.size}" },
+        history.route(),
+      ])
+    }
   }
 
   out.take_text()

@@ -4,6 +4,7 @@ import io
 import system
 import time { Date }
 import ./calendar { Calendar }
+import ./families
 import ./history { History }
 import ./listing
 import ./office_log { Entry, InvalidLog }
@@ -16,10 +17,11 @@ data Options {
 }
 
 type Command =
-  | list(log: cli.FileOrDash, Reading)  // list each letter's history, as CSV
+  | list(log: cli.FileOrDash, Reading)  // list each letter's family and history, as CSV
   | sample(Sample)                      // make up a log to try
 
 data Reading {
+  families: Count = 6,  // how many families to find
   holidays: cli.File?,  // a file of dates on which the office is closed, one on each line
   as_of: Date?,         // show the office on this date, and not on the log's last
 }
@@ -32,7 +34,11 @@ data Sample {
 type Count = Int where it >= 1, "must be at least 1"
 
 Options is cli.Cli { command as "COMMAND", out as "-o --out FILE" }
-Reading is cli.Cli { holidays as "--holidays FILE", as_of as "--as-of DATE" }
+
+Reading is cli.Cli {
+  families as "-k --families N", holidays as "--holidays FILE", as_of as "--as-of DATE"
+}
+
 Sample is cli.Cli { letters as "--letters N", seed as "--seed N" }
 
 // Each holds the message for the user.
@@ -88,7 +94,10 @@ fn read_histories(log: cli.FileOrDash, reading: Reading, out: cli.File?) -> List
 
 fn run(options: Options) {
   output = match options.command {
-    :list(log, reading) => listing.write(read_histories(log, reading, options.out))
+    :list(log, reading) => {
+      histories = read_histories(log, reading, options.out)
+      listing.write(histories, families.group(histories, reading.families))
+    }
     :sample(wanted) => sample.write_log(wanted.letters, wanted.seed)
   }
 

@@ -21,9 +21,9 @@ fn refusal(exit_code: Int, message: Str) -> CommandResult {
 
 test "list prints or saves each letter's history" with scenarios {
   expected = """
-    letter,status,days_to_send,history
-    a,sent,3,drafting 1 > signature 2
-    b,open,,drafting 2 > legal review 1
+    letter,family,representative,edits,status,days_to_send,history
+    b,1,b,0,open,,drafting 2 > legal review 1
+    a,2,a,0,sent,3,drafting 1 > signature 2
 
     """
   with_tool(() => {
@@ -31,6 +31,13 @@ test "list prints or saves each letter's history" with scenarios {
     expect run_command("list -", input: log) == CommandResult { stdout: expected }
     expect run_command("list log --out saved") == CommandResult {}
     expect read_file("saved") == expected
+  })
+}
+
+test "--families sets how many there are" with scenarios {
+  with_tool(() => {
+    expect run_command("list log --families 1").stdout.contains("\na,1,b,2,sent,")
+    expect run_command("list log --families 0").exit_code == 2
   })
 }
 
