@@ -8,8 +8,11 @@ import ./steps { Stage }
 
 const block_rows = 64
 
-pub fn edits(a: [Stage], b: [Stage]) -> Int {
+pub fn edits(a: [Stage], b: [Stage]) -> Size {
+  claim if a == b { result == 0 }
+
   (long, short) = without_shared_ends(a, b)
+  if short.is_empty() { return long.size }
 
   // How much each cell exceeds the one on its left, in the last row that's been worked out.
   var deltas = List.filled(short.size, i8(1))

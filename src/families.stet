@@ -18,18 +18,85 @@ const default_pool_size = 2000
 // family with the shortest representative comes first.
 pub fn group(histories: [History], count: Int, pool_size: Int = default_pool_size) -> List<Family> {
   require count >= 1, not histories.is_empty()
+  claim is_partition(histories.size, result)
+  claim every family in result { family.members.has(family.representative) }
+  claim are_nearest(histories, result)
 
-  representatives = choose_representatives(histories, count, pool_size)
+  gather(histories, choose_representatives(histories, count, pool_size))
+}
+
+// Each letter is in exactly one family, once, and the families hold nothing else.
+spec fn is_partition(letters: Int, families: [Family]) -> Bool {
+  (every letter in 0..letters {
+    any family in families { family.members.has(letter) }
+  })
+    and (every family in families {
+      every member in family.members {
+        0 <= member < letters and family.members.count_of(member) == 1
+      }
+    })
+    and every a in 0..families.size {
+      every b in 0..a {
+        every member in families[a].members { not families[b].members.has(member) }
+      }
+    }
+}
+
+spec fn are_nearest(histories: [History], families: [Family]) -> Bool {
+  every own in families {
+    every member in own.members {
+      every other in families {
+        edits(histories[member].days, histories[own.representative].days)
+          <= edits(histories[member].days, histories[other.representative].days)
+      }
+    }
+  }
+}
+
+fn gather(histories: [History], representatives: [Int]) -> List<Family> {
+  require every letter in representatives { 0 <= letter < histories.size }
+  require every a in 0..representatives.size {
+    every b in 0..a { representatives[a] != representatives[b] }
+  }
+
+  claim is_partition(histories.size, result)
+  claim every family in result { family.members.has(family.representative) }
+  claim are_nearest(histories, result)
+
   homes = parallel.filled_by(histories.size, letter => nearest(histories, representatives, letter))
-  letters = List.filled_by(histories.size, letter => letter)
   List.filled_by(representatives.size, home => Family {
     representative: representatives[home],
-    members: letters.filter(letter => homes[letter] == home),
+    members: residents(homes, home),
   })
+}
+
+fn residents(homes: [Int], home: Int) -> List<Int> {
+  claim every letter in 0..homes.size { result.has(letter) == (homes[letter] == home) }
+  claim every letter in result { 0 <= letter < homes.size and result.count_of(letter) == 1 }
+
+  var found = List<Int>()
+  for letter, own in homes {
+    invariant every earlier in 0..letter { found.has(earlier) == (homes[earlier] == home) }
+    invariant every earlier in found { 0 <= earlier < letter and found.count_of(earlier) == 1 }
+
+    if own == home { found.push(letter) }
+  }
+
+  found
 }
 
 // Returns a position in `representatives`. The first wins a tie.
 fn nearest(histories: [History], representatives: [Int], letter: Int) -> Int {
+  require 0 <= letter < histories.size
+  require every other in representatives { 0 <= other < histories.size }
+  claim 0 <= result < representatives.size
+  claim if representatives.has(letter) { representatives[result] == letter }
+  claim every other in representatives {
+    edits(histories[letter].days, histories[representatives[result]].days)
+      <= edits(histories[letter].days, histories[other].days)
+  }
+
+  if representatives.find(letter) is some(own) { return own }
   representatives.find_min_by(other => edits(histories[letter].days, histories[other].days))
     else panic("there's a representative")
 }
