@@ -1,0 +1,51 @@
+// The numbers that describe a set of letters.
+import ./history { History }
+import ./steps { Stage }
+
+pub type Percent = Int where 1 <= it <= 100
+
+// Returns the fewest working days within which `percent` of the sent letters were sent. An open
+// letter has no such time yet, so it counts on neither side.
+pub fn days_to_send(letters: [History], percent: Percent) -> Int? {
+  spec sent = letters.count(letter => not letter.is_open)
+  claim (result is none) == (sent == 0)
+  claim if result is some(days) {
+    sent_within(letters, days - 1) * 100 < percent * sent <= sent_within(letters, days) * 100
+  }
+
+  finished = letters.filter(letter => not letter.is_open)
+  slowest = try finished.max_by(letter => letter.days.size)
+  var too_few = 0, enough: Int = slowest.days.size
+  while too_few + 1 < enough {
+    invariant sent_within(letters, too_few) * 100 < percent * sent
+    invariant percent * sent <= sent_within(letters, enough) * 100
+
+    middle = (too_few + enough) / 2
+    in_time = finished.count(letter => letter.days.size <= middle)
+    prove in_time == sent_within(letters, middle)
+    if in_time * 100 >= percent * finished.size { enough = middle } else { too_few = middle }
+  }
+
+  enough
+}
+
+spec fn sent_within(letters: [History], days: Int) -> Int {
+  letters.count(letter => not letter.is_open and letter.days.size <= days)
+}
+
+// Where a letter is, some working days after it arrived. The log doesn't yet say for an open letter
+// that's younger than that.
+pub type Whereabouts = at(Stage) | sent | not_yet_known
+
+pub fn whereabouts(letter: History, day: Size) -> Whereabouts {
+  // An open letter is never shown as sent.
+  claim if letter.is_open { result != :sent }
+
+  if letter.days.get(day) is some(stage) { return :at(stage) }
+  if letter.is_open { :not_yet_known } else { :sent }
+}
+
+// Counts the letters that are in `place` on each of their first `days` days.
+pub fn census(letters: [History], place: Whereabouts, days: Size) -> List<Int> {
+  List.filled_by(days, day => letters.count(letter => whereabouts(letter, day) == place))
+}
