@@ -1,0 +1,57 @@
+// Turns a family's letters into stripes. Where there are too many to draw, one letter stands for
+// its neighbors and takes their height too, so thinning never changes how tall anything is.
+import ./history { History }
+import ./steps { Step }
+
+// `height` is the number of letters that the stripe stands for.
+pub data Stripe { letter: Int, height: Int }
+
+// Keep `stripes` for every `letters`.
+pub data Ratio { stripes: Int, letters: Int } where 1 <= stripes <= letters
+
+// A stripe only stands for letters that would be marked as it is, so these are thinned apart.
+table Section  | has_step: Bool | is_open: Bool {
+  sent         | true           | false
+  open         | true           | true
+  sent_without | false          | false
+  open_without | false          | true
+}
+
+// `members` are in the order in which they're stacked, and are aligned on `step`.
+pub fn stripes(histories: [History], members: [Int], step: Step, ratio: Ratio) -> List<Stripe> {
+  require every letter in members { 0 <= letter < histories.size }
+  claim result.sum(stripe => stripe.height) == members.size
+  claim every stripe in result { stripe.height >= 1 and members.has(stripe.letter) }
+
+  thin(in_section(histories, members, step, :sent), ratio)
+    + thin(in_section(histories, members, step, :open), ratio)
+    + thin(in_section(histories, members, step, :sent_without), ratio)
+    + thin(in_section(histories, members, step, :open_without), ratio)
+}
+
+fn in_section(histories: [History], members: [Int], step: Step, section: Section) -> List<Int> {
+  members.filter(letter => {
+    histories[letter].first_days.has(step) == section.has_step
+      and histories[letter].is_open == section.is_open
+  })
+}
+
+// Cuts the letters into even runs, and keeps the middle one of each.
+fn thin(letters: [Int], ratio: Ratio) -> List<Stripe> {
+  claim result.sum(stripe => stripe.height) == letters.size
+  claim every stripe in result { stripe.height >= 1 and letters.has(stripe.letter) }
+
+  // Rounding up leaves a stripe for even a single letter.
+  var runs_left = (letters.size * ratio.stripes).ceil_div(ratio.letters)
+  var kept = List<Stripe>(), top = 0
+  while top < letters.size {
+    invariant kept.sum(stripe => stripe.height) == top and top <= letters.size
+
+    height = (letters.size - top).ceil_div(runs_left)
+    kept.push(Stripe { letter: letters[top + height / 2], height })
+    top += height
+    runs_left -= 1
+  }
+
+  kept
+}
