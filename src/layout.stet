@@ -1,0 +1,68 @@
+// Decides where things go in the picture. Lengths are in pixels.
+
+pub const card_height = 176.0
+const card_gap = 10.0
+const band_gap = 10.0
+const full_stack_height = 1000.0
+const max_letter_height = 24.0
+
+// Maps the working days from `first` to `last` onto a stretch of the page.
+pub data Axis { first: Int, last: Int, left: F64, width: F64 } where first < last
+
+pub fn Axis.day_width(self) -> F64 { @width / F64(@last - @first) }
+
+pub fn Axis.x(self, day: Int) -> F64 { @left + F64(day - @first) * @day_width() }
+
+// Returns the days to label, which are whole weeks unless there's room for every day.
+pub fn Axis.ticks(self) -> List<Int> {
+  var step = 1
+  while F64(step) * @day_width() < 36.0 {
+    step *= if step == 1 { 5 } else { 2 }
+  }
+
+  var days = List<Int>(), day = @first.ceil_div(step) * step
+  while day <= @last {
+    days.push(day)
+    day += step
+  }
+
+  days
+}
+
+// Returns how many days an axis needs for stripes of these lengths. It leaves out a rare one that's
+// far longer than the rest, since one forgotten letter would squeeze all the others into a sliver.
+pub fn days_to_show(lengths: [Int]) -> Int {
+  require not lengths.is_empty()
+
+  sorted = lengths.sorted()
+  usual = sorted[(sorted.size - 1) * 95 / 100]
+  sorted.last_where(length => length <= 3 * max(usual, 10)) else panic("the usual length fits")
+}
+
+// A family's band of stripes, and the card that describes it.
+pub data Row { band_top: F64, band_height: F64, card_top: F64 }
+
+// Every letter has the same height, whichever family it's in.
+pub data Body { letter_height: F64, rows: List<Row>, top: F64, stack_bottom: F64, bottom: F64 }
+
+pub fn arrange(family_sizes: [Int], top: F64) -> Body {
+  letters = F64(family_sizes.sum())
+  count = F64(family_sizes.size)
+  cards_height = count * (card_height + card_gap) - card_gap
+  band_gaps = (count - 1.0) * band_gap
+  letter_height = min(max(full_stack_height, cards_height - band_gaps) / letters, max_letter_height)
+  stack_height = letters * letter_height + band_gaps
+  height = max(stack_height, cards_height)
+
+  // The cards share the height evenly, since a small family needs as much room as a large one.
+  slot = (height + card_gap) / count
+  var rows = List<Row>(), band_top = top
+  for index, size in family_sizes {
+    band_height = F64(size) * letter_height
+    card_top = top + F64(index) * slot + (slot - card_gap - card_height) / 2.0
+    rows.push(Row { band_top, band_height, card_top })
+    band_top += band_height + band_gap
+  }
+
+  Body { letter_height, rows, top, stack_bottom: top + stack_height, bottom: top + height }
+}

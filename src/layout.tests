@@ -1,0 +1,28 @@
+test "ticks fall on working weeks, on both sides of the line" {
+  expect Axis { first: -7, last: 12, left: 0.0, width: 200.0 }.ticks() == [-5, 0, 5, 10]
+  expect Axis { first: 0, last: 3, left: 0.0, width: 200.0 }.ticks() == [0, 1, 2, 3]
+  expect Axis { first: 0, last: 100, left: 0.0, width: 200.0 }.ticks() == [0, 20, 40, 60, 80, 100]
+}
+
+test "only a rare and extreme length is left off the axis" {
+  expect days_to_show(List.filled(50, 20) + [60]) == 60
+  expect days_to_show(List.filled(50, 20) + [900, 45]) == 45
+  expect days_to_show(List.filled(50, 20) + List.filled(10, 900)) == 900
+}
+
+type Letters = Int where 1 <= it <= 1_000_000
+
+test "bands are in proportion, and nothing overlaps" (first: Letters, rest: List<Letters>) {
+  sizes: List<Int> = [first] + rest.map(size => Int(size))
+  body = arrange(sizes, 100.0)
+  total = body.rows.sum(row => row.band_height)
+  var band_end = 99.9, card_end = 99.9
+  for index, row in body.rows {
+    expect (row.band_height / total - F64(sizes[index]) / F64(sizes.sum())).abs() < 1e-12
+    expect row.band_top > band_end and row.card_top > card_end
+    band_end = row.band_top + row.band_height
+    card_end = row.card_top + card_height
+  }
+
+  expect max(band_end, card_end) < body.bottom + 0.1
+}
