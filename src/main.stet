@@ -4,11 +4,13 @@ import io
 import system
 import time { Date }
 import ./calendar { Calendar }
+import ./chart
 import ./families
 import ./history { History }
 import ./listing
 import ./office_log { Entry, InvalidLog }
 import ./sample
+import ./steps { Step }
 
 // Sorts an office's letters into families by the routes that they took.
 data Options {
@@ -17,13 +19,20 @@ data Options {
 }
 
 type Command =
-  | list(log: cli.FileOrDash, Reading)  // list each letter's family and history, as CSV
-  | sample(Sample)                      // make up a log to try
+  | chart(log: cli.FileOrDash, Reading, Drawing)  // draw the families, as SVG
+  | list(log: cli.FileOrDash, Reading)            // list each letter's family and history, as CSV
+  | sample(Sample)                                // make up a log to try
 
 data Reading {
   families: Count = 6,  // how many families to find
   holidays: cli.File?,  // a file of dates on which the office is closed, one on each line
   as_of: Date?,         // show the office on this date, and not on the log's last
+}
+
+data Drawing {
+  align: Step = :arrival,                // the step on which to line up the stripes
+  stripes: Count = 1000,                 // thin the stripes to about this many
+  title: Text = "Paths of the letters",  // the heading
 }
 
 data Sample {
@@ -37,6 +46,10 @@ Options is cli.Cli { command as "COMMAND", out as "-o --out FILE" }
 
 Reading is cli.Cli {
   families as "-k --families N", holidays as "--holidays FILE", as_of as "--as-of DATE"
+}
+
+Drawing is cli.Cli {
+  align as "--align", stripes as "--stripes N", title as "--title TEXT"
 }
 
 Sample is cli.Cli { letters as "--letters N", seed as "--seed N" }
@@ -78,7 +91,8 @@ fn last_date(entries: [Entry]) -> Date {
   latest.date
 }
 
-fn read_histories(log: cli.FileOrDash, reading: Reading, out: cli.File?) -> List<History> {
+// Also returns the date that the histories run to.
+fn read_histories(log: cli.FileOrDash, reading: Reading, out: cli.File?) -> (List<History>, Date) {
   calendar = read_calendar(reading.holidays, out)
   text = read_text(log.path(), out)
   {
@@ -86,7 +100,7 @@ fn read_histories(log: cli.FileOrDash, reading: Reading, out: cli.File?) -> List
     as_of = reading.as_of else last_date(entries)
     histories = history.from_entries(entries, calendar, as_of)
     if histories.is_empty() { fail Failure.bad_input("no letter had arrived by {as_of}") }
-    histories
+    (histories, as_of)
   } catch InvalidLog(e) {
     fail Failure.bad_input("line {e.line}: {e.problem}")
   }
@@ -94,8 +108,13 @@ fn read_histories(log: cli.FileOrDash, reading: Reading, out: cli.File?) -> List
 
 fn run(options: Options) {
   output = match options.command {
+    :chart(log, reading, Drawing { align, stripes, title }) => {
+      (histories, as_of) = read_histories(log, reading, options.out)
+      choices = chart.Choices { title, as_of, align, stripes }
+      chart.draw(histories, families.group(histories, reading.families), choices)
+    }
     :list(log, reading) => {
-      histories = read_histories(log, reading, options.out)
+      (histories, _) = read_histories(log, reading, options.out)
       listing.write(histories, families.group(histories, reading.families))
     }
     :sample(wanted) => sample.write_log(wanted.letters, wanted.seed)

@@ -97,3 +97,14 @@ test "a sample can be read back" with scenarios {
     expect run_command("sample --letters 0").exit_code == 2
   })
 }
+
+test "chart takes a step, a title and a number of stripes" with scenarios {
+  with_tool(() => {
+    svg = run_command("chart log -k 1 --align legal-review --title Post --stripes 1").stdout
+    expect svg.starts_with("<svg ") and svg.contains(">Post</text>")
+    expect svg.contains("2 letters in 1 family, with 1 still open on 2019-03-05.")
+    expect svg.contains("before and after legal review first began")
+    expect run_command("chart log --align lunch").exit_code == 2
+    expect run_command("chart log --stripes 0").exit_code == 2
+  })
+}

@@ -1,0 +1,172 @@
+// Draws the whole picture: a heading, a key, and the stack of stripes.
+import markup
+import time { Date }
+import unicode
+import ./drawing { box, label, px }
+import ./families { Family }
+import ./history { History }
+import ./layout { Axis, Body, Row }
+import ./stack
+import ./steps { Stage, Step }
+import ./thinning { Ratio, Stripe }
+
+pub data Choices { title: Text, as_of: Date, align: Step, stripes: Int }
+
+const page_width = 1440.0
+const margin = 48.0
+const stack_width = 730.0
+const body_top = 186.0
+const pale_opacity = "0.35"
+
+pub fn draw(histories: [History], families: [Family], choices: Choices) -> Text {
+  ratio = Ratio { stripes: min(choices.stripes, histories.size), letters: histories.size }
+  bands = families.map(family => {
+    members = stack.in_order(histories, family.members, choices.align)
+    thinning.stripes(histories, members, choices.align, ratio)
+  })
+
+  axis = stack_axis(histories, choices.align)
+  body = layout.arrange(families.map(family => family.members.size), body_top)
+  height = body.bottom + margin + 16.0
+
+  var parts: List<Html> = [
+    box(0.0, 0.0, page_width, height, drawing.paper),
+    heading(histories, bands, choices),
+    key(histories, axis, choices.align),
+    grid(axis, body, choices.align),
+  ]
+  for index, row in body.rows {
+    parts.push(band(histories, bands[index], choices.align, axis, row, body.letter_height))
+  }
+
+  if choices.align != :arrival {
+    parts.push(
+      box(axis.x(0) - 0.5, body.top - 6.0, 1.0, body.stack_bottom - body.top + 12.0, drawing.ink)
+    )
+  }
+
+  page: Html = """
+    <svg xmlns="http://www.w3.org/2000/svg" width="{px(page_width)}" height="{px(height)}" viewBox="0 0 {px(page_width)} {px(height)}" font-family="Helvetica, Arial, sans-serif">
+    <title>{choices.title}</title>
+    {parts}</svg>
+
+    """
+  page.xml()
+}
+
+fn stack_axis(histories: [History], align: Step) -> Axis {
+  before = layout.days_to_show(histories.map(history => -stack.start_of(history, align)))
+  after = layout.days_to_show(
+    histories.map(history => stack.start_of(history, align) + history.days.size)
+  )
+  Axis { first: -before, last: after, left: margin, width: stack_width }
+}
+
+fn heading(histories: [History], bands: [List<Stripe>], choices: Choices) -> Html {
+  letters = histories.size.with_noun("letter", "letters")
+  open = histories.count(history => history.is_open).with_commas()
+  stripes = bands.sum(stripes => stripes.size)
+  scale = if stripes == histories.size {
+    "Each stripe is one letter."
+  } else {
+    "They're thinned to {stripes.with_noun("stripe", "stripes")}, and each family keeps its share of the height."
+  }
+
+  in_families = bands.size.with_noun("family", "families")
+  Html.join([
+    label(margin, 58.0, :title, unicode.truncate(choices.title, 80)),
+    label(
+      margin,
+      84.0,
+      :note,
+      "{letters} in {in_families}, with {open} still open on {choices.as_of}. {scale}",
+    ),
+  ])
+}
+
+// Explains the colors, and the marks that this picture has.
+fn key(histories: [History], axis: Axis, align: Step) -> Html {
+  var entries = List<Html>(), x = margin
+  for stage in Stage.all {
+    add_to_key(edit entries, edit x, box(x, 104.0, 16.0, 12.0, stage.color), stage.label)
+  }
+
+  add_to_key(edit entries, edit x, drawing.open_mark(x + 6.0, 110.0, 5.0), "still open")
+  if histories.any(history => runs_off(history, axis, align)) {
+    add_to_key(edit entries, edit x, drawing.cut_mark(x + 2.0, 110.0), "runs off the chart")
+  }
+
+  if align != :sent and histories.any(history => not history.first_days.has(align)) {
+    swatch = box(x, 104.0, 16.0, 12.0, Stage.drafting.color)
+    meaning = "pale: no {align.label}, so it ends at the line"
+    add_to_key(edit entries, edit x, "<g opacity='{pale_opacity}'>{swatch}</g>", meaning)
+  }
+
+  Html.join(entries)
+}
+
+fn add_to_key(edit entries: List<Html>, edit x: F64, take symbol: Html, meaning: Str) {
+  entries.push(symbol)
+  entries.push(label(x + 22.0, 114.5, :body, meaning))
+  x += 44.0 + 6.2 * F64(meaning.size)
+}
+
+fn runs_off(history: History, axis: Axis, align: Step) -> Bool {
+  start = stack.start_of(history, align)
+  start < axis.first or start + history.days.size > axis.last
+}
+
+fn grid(axis: Axis, body: Body, align: Step) -> Html {
+  caption = match align {
+    :arrival => "Working days since arrival"
+    :sent => "Working days before the letter was sent"
+    :drafting | :legal_review | :signature | :rework =>
+      "Working days before and after {align.label} first began"
+  }
+
+  var parts: List<Html> = [label(axis.left, body.top - 34.0, :note, caption)]
+  for day in axis.ticks() {
+    x = axis.x(day)
+    parts.extend([
+      box(x - 0.5, body.top - 6.0, 1.0, body.stack_bottom - body.top + 12.0, drawing.rule_color),
+      label(x, body.top - 12.0, :tick, "{day}", :middle),
+      label(x, body.stack_bottom + 20.0, :tick, "{day}", :middle),
+    ])
+  }
+
+  Html.join(parts)
+}
+
+fn band(
+  histories: [History],
+  stripes: [Stripe],
+  align: Step,
+  axis: Axis,
+  row: Row,
+  letter_height: F64,
+) -> Html {
+  var shapes = List<Html>(), marks = List<Html>(), top = 0
+  for stripe in stripes {
+    history = histories[stripe.letter]
+    start = stack.start_of(history, align)
+    opacity = if history.first_days.has(align) { "1" } else { pale_opacity }
+    spells = drawing.spells(history, start, axis, top, stripe.height)
+    shapes.push(
+      "<g fill-opacity='{opacity}'><title>{tooltip(history, stripe)}</title>{spells}</g>\n"
+    )
+
+    // A mark has to be seen on the thinnest stripe, without swamping the thickest.
+    thickness = F64(stripe.height) * letter_height
+    y = row.band_top + F64(top) * letter_height + thickness / 2.0
+    marks.push(drawing.end_marks(history, start, axis, y, (thickness / 2.0).clamp(2.5, 6.0)))
+    top += stripe.height
+  }
+
+  "<g class='band'>{drawing.in_days(axis, row.band_top, letter_height, shapes)}{marks}</g>\n"
+}
+
+fn tooltip(history: History, stripe: Stripe) -> Text {
+  status = if history.is_open { "still open" } else { "sent" }
+  others = if stripe.height > 1 { " (stands for {stripe.height} letters)" } else { "" }
+  "{history.letter}: {history.route()}, {status}{others}"
+}

@@ -1,0 +1,48 @@
+import ./examples { histories_of, history_of }
+
+fn drawn(histories: [History], align: Step = :arrival, stripes: Int = 1000) -> Text {
+  choices = Choices { title: "T", as_of: Date { year: 2024, month: 3, day: 1 }, align, stripes }
+  draw(histories, families.group(histories, 1), choices)
+}
+
+// The part of the picture that has the stripes and their marks.
+fn band_of(svg: Str) -> Str {
+  (_, some(rest)) = svg.cut_text("<g class='band'>") else panic("there's no band")
+  rest.cut_text("<g class='card'>").0
+}
+
+test "a stripe has a box for each spell, slid to the chosen step" {
+  expect drawn(histories_of("ddlll"), :legal_review).contains(
+    "<title>ddlll: drafting 2 &gt; legal review 3, sent</title>"
+      + "<rect x='-2' y='0' width='2' height='1' fill='#3f88c5'/>"
+      + "<rect x='0' y='0' width='3' height='1' fill='#f2b134'/></g>"
+  )
+}
+
+test "only open letters end in the mark" {
+  align = each(Step.all)
+  expect band_of(drawn(histories_of("ds d+ dls dl+ dd"), align)).count("class='open'") == 2
+  expect band_of(drawn(histories_of("ds dls"), align)).count("class='open'") == 0
+}
+
+test "a letter without the step is pale, and the key says so" {
+  svg = drawn(histories_of("ds dls"), :legal_review)
+  expect svg.contains("<g fill-opacity='0.35'><title>ds:") and svg.contains("pale: no legal review")
+  expect not drawn(histories_of("ds dls")).contains("pale")
+}
+
+test "a forgotten letter is cut short, and keeps its mark" {
+  svg = drawn(histories_of("{"ds ".repeat(30)} {"l".repeat(500)}+"))
+  expect band_of(svg).count("class='cut'") == 1 and band_of(svg).count("class='open'") == 1
+  expect svg.contains("runs off the chart") and not svg.contains("width='500'")
+}
+
+test "a thinned picture says so" {
+  svg = drawn(histories_of("d dd ddd dddd"), stripes: 2)
+  expect svg.contains("thinned to 2 stripes") and svg.count("(stands for 2 letters)") == 2
+}
+
+test "a letter's name can't add markup" {
+  svg = drawn([history_of("ds", letter: "</title><script>&\u{1}")])
+  expect not svg.contains("<script>") and not svg.contains("\u{1}")
+}
