@@ -46,3 +46,8 @@ test "a letter's name can't add markup" {
   svg = drawn([history_of("ds", letter: "</title><script>&\u{1}")])
   expect not svg.contains("<script>") and not svg.contains("\u{1}")
 }
+
+test "two long letters on opposite sides of the line are both drawn whole" {
+  svg = drawn(histories_of("{"d".repeat(40)} {"l".repeat(40)}"), :legal_review)
+  expect svg.count("width='40'") == 2
+}

@@ -35,7 +35,7 @@ pub fn days_to_show(lengths: [Int]) -> Int {
   require not lengths.is_empty()
 
   sorted = lengths.sorted()
-  usual = sorted[(sorted.size - 1) * 95 / 100]
+  usual = sorted[(sorted.size * 95).ceil_div(100) - 1]
   sorted.last_where(length => length <= 3 * max(usual, 10)) else panic("the usual length fits")
 }
 

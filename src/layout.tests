@@ -6,6 +6,7 @@ test "ticks fall on working weeks, on both sides of the line" {
 
 test "only a rare and extreme length is left off the axis" {
   expect days_to_show(List.filled(50, 20) + [60]) == 60
+  expect days_to_show([0, 40]) == 40
   expect days_to_show(List.filled(50, 20) + [900, 45]) == 45
   expect days_to_show(List.filled(50, 20) + List.filled(10, 900)) == 900
 }
