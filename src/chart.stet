@@ -1,7 +1,8 @@
-// Draws the whole picture: a heading, a key, and the stack of stripes.
+// Draws the whole picture: a heading, a key, the stack of stripes, and a card for each family.
 import markup
 import time { Date }
 import unicode
+import ./card { Card }
 import ./drawing { box, label, px }
 import ./families { Family }
 import ./history { History }
@@ -30,10 +31,12 @@ pub fn draw(histories: [History], families: [Family], choices: Choices) -> Text 
   height = body.bottom + margin + 16.0
 
   var parts: List<Html> = [
+    card.patterns,
     box(0.0, 0.0, page_width, height, drawing.paper),
     heading(histories, bands, choices),
     key(histories, axis, choices.align),
     grid(axis, body, choices.align),
+    cards(histories, families, body),
   ]
   for index, row in body.rows {
     parts.push(band(histories, bands[index], choices.align, axis, row, body.letter_height))
@@ -52,6 +55,36 @@ pub fn draw(histories: [History], families: [Family], choices: Choices) -> Text 
 
     """
   page.xml()
+}
+
+fn cards(histories: [History], families: [Family], body: Body) -> Html {
+  axis = card.axis(histories)
+  caption = "Each family's representative, and all its letters by working day since arrival"
+  var parts: List<Html> = [label(card.left, body.top - 34.0, :note, caption)], x = card.left
+  y = body.top - 23.0
+  add_to_key(edit parts, edit x, y, box(x, y, 16.0, 12.0, card.sent_color), "sent by then")
+  add_to_key(
+    edit parts,
+    edit x,
+    y,
+    box(x, y, 16.0, 12.0, card.unknown_fill),
+    "open, and not yet that old",
+  )
+
+  for index, family in families {
+    described = Card {
+      number: index + 1,
+      letters: family.members.map(letter => histories[letter]),
+      representative: histories[family.representative],
+      total_letters: histories.size,
+    }
+
+    row = body.rows[index]
+    parts.push(card.ribbon(margin + stack_width + 28.0, row))
+    parts.push(described.draw(axis, row.card_top))
+  }
+
+  Html.join(parts)
 }
 
 fn stack_axis(histories: [History], align: Step) -> Axis {
@@ -86,28 +119,29 @@ fn heading(histories: [History], bands: [List<Stripe>], choices: Choices) -> Htm
 
 // Explains the colors, and the marks that this picture has.
 fn key(histories: [History], axis: Axis, align: Step) -> Html {
+  y = 104.0
   var entries = List<Html>(), x = margin
   for stage in Stage.all {
-    add_to_key(edit entries, edit x, box(x, 104.0, 16.0, 12.0, stage.color), stage.label)
+    add_to_key(edit entries, edit x, y, box(x, y, 16.0, 12.0, stage.color), stage.label)
   }
 
-  add_to_key(edit entries, edit x, drawing.open_mark(x + 6.0, 110.0, 5.0), "still open")
+  add_to_key(edit entries, edit x, y, drawing.open_mark(x + 6.0, y + 6.0, 5.0), "still open")
   if histories.any(history => runs_off(history, axis, align)) {
-    add_to_key(edit entries, edit x, drawing.cut_mark(x + 2.0, 110.0), "runs off the chart")
+    add_to_key(edit entries, edit x, y, drawing.cut_mark(x + 2.0, y + 6.0), "runs off the chart")
   }
 
   if align != :sent and histories.any(history => not history.first_days.has(align)) {
-    swatch = box(x, 104.0, 16.0, 12.0, Stage.drafting.color)
+    swatch = box(x, y, 16.0, 12.0, Stage.drafting.color)
     meaning = "pale: no {align.label}, so it ends at the line"
-    add_to_key(edit entries, edit x, "<g opacity='{pale_opacity}'>{swatch}</g>", meaning)
+    add_to_key(edit entries, edit x, y, "<g opacity='{pale_opacity}'>{swatch}</g>", meaning)
   }
 
   Html.join(entries)
 }
 
-fn add_to_key(edit entries: List<Html>, edit x: F64, take symbol: Html, meaning: Str) {
+fn add_to_key(edit entries: List<Html>, edit x: F64, y: F64, take symbol: Html, meaning: Str) {
   entries.push(symbol)
-  entries.push(label(x + 22.0, 114.5, :body, meaning))
+  entries.push(label(x + 22.0, y + 10.5, :body, meaning))
   x += 44.0 + 6.2 * F64(meaning.size)
 }
 

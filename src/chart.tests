@@ -8,7 +8,7 @@ fn drawn(histories: [History], align: Step = :arrival, stripes: Int = 1000) -> T
 // The part of the picture that has the stripes and their marks.
 fn band_of(svg: Str) -> Str {
   (_, some(rest)) = svg.cut_text("<g class='band'>") else panic("there's no band")
-  rest.cut_text("<g class='card'>").0
+  rest
 }
 
 test "a stripe has a box for each spell, slid to the chosen step" {
@@ -34,7 +34,7 @@ test "a letter without the step is pale, and the key says so" {
 test "a forgotten letter is cut short, and keeps its mark" {
   svg = drawn(histories_of("{"ds ".repeat(30)} {"l".repeat(500)}+"))
   expect band_of(svg).count("class='cut'") == 1 and band_of(svg).count("class='open'") == 1
-  expect svg.contains("runs off the chart") and not svg.contains("width='500'")
+  expect svg.contains("runs off the chart") and not band_of(svg).contains("width='500'")
 }
 
 test "a thinned picture says so" {
@@ -49,5 +49,5 @@ test "a letter's name can't add markup" {
 
 test "two long letters on opposite sides of the line are both drawn whole" {
   svg = drawn(histories_of("{"d".repeat(40)} {"l".repeat(40)}"), :legal_review)
-  expect svg.count("width='40'") == 2
+  expect band_of(svg).count("width='40'") == 2
 }
