@@ -121,5 +121,5 @@ pub fn ribbon(from: F64, row: Row) -> Html {
   (card_top, card_bottom) = (px(row.card_top + 8.0), px(row.card_top + 48.0))
   outline = "M{start} {band_top}C{bend} {band_top} {bend} {card_top} {end} {card_top}V{card_bottom}"
     + "C{bend} {card_bottom} {bend} {band_bottom} {start} {band_bottom}z"
-  "<path d='{outline}' fill='{drawing.rule_color}' fill-opacity='0.7'/>\n"
+  "<path d='{outline}' fill='{drawing.band_color}'/>\n"
 }

@@ -16,13 +16,14 @@ pub data Choices { title: Text, as_of: Date, align: Step, stripes: Int }
 const page_width = 1440.0
 const margin = 48.0
 const stack_width = 730.0
+const band_width = stack_width + 28.0  // This leaves room for the marks.
 const body_top = 186.0
 const pale_opacity = "0.35"
 
 pub fn draw(histories: [History], families: [Family], choices: Choices) -> Text {
   ratio = Ratio { stripes: min(choices.stripes, histories.size), letters: histories.size }
   bands = families.map(family => {
-    members = stack.in_order(histories, family.members, choices.align)
+    members = stack.in_order(histories, family, choices.align)
     thinning.stripes(histories, members, choices.align, ratio)
   })
 
@@ -35,8 +36,8 @@ pub fn draw(histories: [History], families: [Family], choices: Choices) -> Text 
     box(0.0, 0.0, page_width, height, drawing.paper),
     heading(histories, bands, choices),
     key(histories, axis, choices.align),
-    grid(axis, body, choices.align),
     cards(histories, families, body),
+    grid(axis, body, choices.align),
   ]
   for index, row in body.rows {
     parts.push(band(histories, bands[index], choices.align, axis, row, body.letter_height))
@@ -80,7 +81,10 @@ fn cards(histories: [History], families: [Family], body: Body) -> Html {
     }
 
     row = body.rows[index]
-    parts.push(card.ribbon(margin + stack_width + 28.0, row))
+    middle = row.band_top + row.band_height / 2.0
+    parts.push(label(margin - 18.0, middle + 4.5, :body, "{described.number}", :end))
+    parts.push(box(margin, row.band_top, band_width, row.band_height, drawing.band_color))
+    parts.push(card.ribbon(margin + band_width, row))
     parts.push(described.draw(axis, row.card_top))
   }
 
@@ -130,9 +134,9 @@ fn key(histories: [History], axis: Axis, align: Step) -> Html {
     add_to_key(edit entries, edit x, y, drawing.cut_mark(x + 2.0, y + 6.0), "runs off the chart")
   }
 
-  if align != :sent and histories.any(history => not history.first_days.has(align)) {
+  if histories.any(history => not history.first_days.has(align)) {
     swatch = box(x, y, 16.0, 12.0, Stage.drafting.color)
-    meaning = "pale: no {align.label}, so it ends at the line"
+    meaning = "pale: no “{align.label}” step, so it ends at the line"
     add_to_key(edit entries, edit x, y, "<g opacity='{pale_opacity}'>{swatch}</g>", meaning)
   }
 

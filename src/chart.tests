@@ -14,8 +14,8 @@ fn band_of(svg: Str) -> Str {
 test "a stripe has a box for each spell, slid to the chosen step" {
   expect drawn(histories_of("ddlll"), :legal_review).contains(
     "<title>ddlll: drafting 2 &gt; legal review 3, sent</title>"
-      + "<rect x='-2' y='0' width='2' height='1' fill='#3f88c5'/>"
-      + "<rect x='0' y='0' width='3' height='1' fill='#f2b134'/></g>"
+      + "<rect x='-2' y='0' width='2' height='1' fill='#4f9bd9'/>"
+      + "<rect x='0' y='0' width='3' height='1' fill='#f4bd3f'/></g>"
   )
 }
 
@@ -27,7 +27,8 @@ test "only open letters end in the mark" {
 
 test "a letter without the step is pale, and the key says so" {
   svg = drawn(histories_of("ds dls"), :legal_review)
-  expect svg.contains("<g fill-opacity='0.35'><title>ds:") and svg.contains("pale: no legal review")
+  expect svg.contains("<g fill-opacity='0.35'><title>ds:")
+    and svg.contains("pale: no “legal review”")
   expect not drawn(histories_of("ds dls")).contains("pale")
 }
 

@@ -6,7 +6,8 @@ import ./layout { Axis }
 pub const ink = "#22272e"
 pub const faint_ink = "#667080"
 pub const paper = "#fbfaf7"
-pub const rule_color = "#e2dfd7"
+pub const band_color = "#efede6"
+pub const rule_color = "#dcd8ce"
 
 pub table Font | size: Int | weight: Int | color: Str {
   title        | 28        | 700         | ink

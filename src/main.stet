@@ -30,9 +30,9 @@ data Reading {
 }
 
 data Drawing {
-  align: Step = :arrival,                // the step on which to line up the stripes
-  stripes: Count = 1000,                 // thin the stripes to about this many
-  title: Text = "Paths of the letters",  // the heading
+  align: Step = :arrival,            // the step on which to line up the stripes
+  stripes: Count = 1000,             // thin the stripes to about this many
+  title: Text = "Paths of Letters",  // the heading
 }
 
 data Sample {

@@ -1,4 +1,5 @@
 // Puts a family's letters in order, and slides each one sideways to line up with the others.
+import ./families { Family }
 import ./history { History }
 import ./steps { Step }
 
@@ -8,19 +9,28 @@ pub fn start_of(history: History, step: Step) -> Int {
   -(history.first_days.get(step) else history.days.size)
 }
 
-// Sorts by the stages that the letters went through, and then by how far they reach past the line,
-// so that each route forms a wedge.
-pub fn in_order(histories: [History], members: [Int], step: Step) -> List<Int> {
-  claim is_permutation(result, members)
+// Sorts by the stages that the letters went through, with the representative's route first, and
+// then by how far they reach past the line, so that each route forms a wedge.
+pub fn in_order(histories: [History], family: Family, step: Step) -> List<Int> {
+  claim is_permutation(result, family.members)
 
-  var keyed = members.map(letter => (sort_key(histories[letter], step), letter))
+  main_route = route_of(histories[family.representative])
+  var keyed = family.members.map(letter => (sort_key(histories[letter], main_route, step), letter))
   keyed.sort()
   keyed.map(((_, letter)) => letter)
 }
 
-fn sort_key(history: History, step: Step) -> (List<Int>, Int, Int, List<u8>) {
-  // A wait before the work begins doesn't make it another route.
-  worked = history.spells().filter(spell => spell.stage != :waiting)
+fn sort_key(
+  history: History,
+  main_route: [Int],
+  step: Step,
+) -> (Bool, List<Int>, Int, Int, List<u8>) {
+  route = route_of(history)
   start = start_of(history, step)
-  (worked.map(spell => Int(spell.stage)), start + history.days.size, -start, history.spelling())
+  (route != main_route, route, start + history.days.size, -start, history.spelling())
+}
+
+// A wait before the work begins doesn't make it another route.
+fn route_of(history: History) -> List<Int> {
+  history.spells().filter(spell => spell.stage != :waiting).map(spell => Int(spell.stage))
 }

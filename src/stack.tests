@@ -16,10 +16,12 @@ test "a letter that hasn't taken the step ends at the line" {
 fn ordered(codes: Str, step: Step) -> Text {
   histories = histories_of(codes)
   members = List.filled_by(histories.size, letter => letter)
-  in_order(histories, members, step).map(letter => histories[letter].letter).join(" ")
+  in_order(histories, Family { representative: 0, members }, step)
+    .map(letter => histories[letter].letter)
+    .join(" ")
 }
 
-test "letters on one route stay together, shortest first" {
-  expect ordered("dddds dlls ds dls wds", :arrival) == "dls dlls ds wds dddds"
+test "letters on one route stay together, after those on the representative's" {
+  expect ordered("dddds dlls ds dls wds", :arrival) == "ds wds dddds dls dlls"
   expect ordered("dsss dddds dss ds", :signature) == "ds dddds dss dsss"
 }

@@ -3,10 +3,10 @@
 // Where a letter spends a working day.
 pub table Stage | label: Str     | color: Str {
   waiting       | "waiting"      | "#a9b4bf"
-  drafting      | "drafting"     | "#3f88c5"
-  legal_review  | "legal review" | "#f2b134"
-  signature     | "signature"    | "#1b8a6b"
-  rework        | "rework"       | "#d1495b"
+  drafting      | "drafting"     | "#4f9bd9"
+  legal_review  | "legal review" | "#f4bd3f"
+  signature     | "signature"    | "#14705f"
+  rework        | "rework"       | "#e2574c"
 }
 
 pub table Step | label: Str     | stage: Stage? {
