@@ -28,7 +28,7 @@ pub fn draw(histories: [History], families: [Family], choices: Choices) -> Text 
   })
 
   axis = stack_axis(histories, choices.align)
-  body = layout.arrange(families.map(family => family.members.size), body_top)
+  body = layout.arrange(families.map(family => family.members.size), ratio.stripes, body_top)
   height = body.bottom + margin + 16.0
 
   var parts: List<Html> = [

@@ -45,12 +45,14 @@ pub data Row { band_top: F64, band_height: F64, card_top: F64 }
 // Every letter has the same height, whichever family it's in.
 pub data Body { letter_height: F64, rows: List<Row>, top: F64, stack_bottom: F64, bottom: F64 }
 
-pub fn arrange(family_sizes: [Int], top: F64) -> Body {
+// The stack grows if that's needed to give each of `stripes` a pixel.
+pub fn arrange(family_sizes: [Int], stripes: Int, top: F64) -> Body {
   letters = F64(family_sizes.sum())
   count = F64(family_sizes.size)
   cards_height = count * (card_height + card_gap) - card_gap
   band_gaps = (count - 1.0) * band_gap
-  letter_height = min(max(full_stack_height, cards_height - band_gaps) / letters, max_letter_height)
+  room = max(max(full_stack_height, F64(stripes)), cards_height - band_gaps)
+  letter_height = min(room / letters, max_letter_height)
   stack_height = letters * letter_height + band_gaps
   height = max(stack_height, cards_height)
 

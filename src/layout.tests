@@ -15,7 +15,7 @@ type Letters = Int where 1 <= it <= 1_000_000
 
 test "bands are in proportion, and nothing overlaps" (first: Letters, rest: List<Letters>) {
   sizes: List<Int> = [first] + rest.map(size => Int(size))
-  body = arrange(sizes, 100.0)
+  body = arrange(sizes, min(sizes.sum(), 1000), 100.0)
   total = body.rows.sum(row => row.band_height)
   var band_end = 99.9, card_end = 99.9
   for index, row in body.rows {
@@ -26,4 +26,9 @@ test "bands are in proportion, and nothing overlaps" (first: Letters, rest: List
   }
 
   expect max(band_end, card_end) < body.bottom + 0.1
+}
+
+test "asking for more stripes makes the stack taller" {
+  expect arrange([4000], 1000, 0.0).letter_height == 0.25
+  expect arrange([4000], 4000, 0.0).letter_height == 1.0
 }
