@@ -1,0 +1,14 @@
+#!/bin/sh
+# Charts a log of 200,000 letters, one of which has been open since a mistyped year.
+set -eu
+
+"$PROGRAM" sample --letters 200000 > log.csv
+echo 'forgotten,1024-03-01,legal review' >> log.csv
+
+"$PROGRAM" chart log.csv --align signature --out chart.svg
+grep -qF '200,001 letters in 6 families' chart.svg
+[ "$(wc -c < chart.svg)" -lt 1000000 ]
+
+"$PROGRAM" list log.csv --out list.csv
+[ "$(tail -n +2 list.csv | cut -d, -f1 | sort -u | wc -l)" -eq 200001 ]
+[ "$(wc -l < list.csv)" -eq 200002 ]
