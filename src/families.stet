@@ -103,14 +103,19 @@ fn nearest(histories: [History], representatives: [Int], letter: Int) -> Int {
 
 fn choose_representatives(histories: [History], count: Int, pool_size: Int) -> List<Int> {
   pool = condense(distinct_histories(histories), max(pool_size, count))
+  chosen = if pool.size <= count { pool } else { most_central(histories, pool, count) }
+  chosen
+    .map(candidate => candidate.letter)
+    .sorted_by(letter => (histories[letter].days.size, histories[letter].spelling()))
+}
+
+fn most_central(histories: [History], pool: [Candidate], count: Int) -> List<Candidate> {
   points = parallel.map(pool, from => Point {
     weight: from.weight,
     distances: pool.map(to => edits(histories[from.letter].days, histories[to.letter].days)),
   })
 
-  medoids.choose(points, min(count, pool.size))
-    .map(at => pool[at].letter)
-    .sorted_by(letter => (histories[letter].days.size, histories[letter].spelling()))
+  medoids.choose(points, count).map(at => pool[at])
 }
 
 // Returns a candidate for each different sequence of days, in dictionary order. It's a sent letter

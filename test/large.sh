@@ -12,3 +12,7 @@ grep -qF '200,001 letters in 6 families' chart.svg
 "$PROGRAM" list log.csv --out list.csv
 [ "$(tail -n +2 list.csv | cut -d, -f1 | sort -u | wc -l)" -eq 200001 ]
 [ "$(wc -l < list.csv)" -eq 200002 ]
+
+# Asking for more families than there are histories gives each history its own.
+"$PROGRAM" sample --letters 10000 | "$PROGRAM" list - --families 1000000 > own.csv
+[ "$(tail -n +2 own.csv | cut -d, -f4 | sort -u)" = 0 ]
