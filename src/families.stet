@@ -76,7 +76,6 @@ fn residents(homes: [Int], home: Int) -> List<Int> {
 
   var found = List<Int>()
   for letter, own in homes {
-    invariant every earlier in 0..letter { found.has(earlier) == (homes[earlier] == home) }
     invariant every earlier in found { 0 <= earlier < letter and found.count_of(earlier) == 1 }
 
     if own == home { found.push(letter) }

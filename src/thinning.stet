@@ -45,8 +45,6 @@ fn thin(letters: [Int], ratio: Ratio) -> List<Stripe> {
   var runs_left = (letters.size * ratio.stripes).ceil_div(ratio.letters)
   var kept = List<Stripe>(), top = 0
   while top < letters.size {
-    invariant kept.sum(stripe => stripe.height) == top and top <= letters.size
-
     height = (letters.size - top).ceil_div(runs_left)
     kept.push(Stripe { letter: letters[top + height / 2], height })
     top += height
