@@ -13,3 +13,23 @@
 5. A history has one stage for each working day that the letter was in the office, and none for a weekend or a holiday.
 6. No letter is fewer edits from another family's representative than from its own.
 7. A row that can't be understood stops the run and is named. It's never skipped.
+
+## Other rules
+- Working days are Monday to Friday. A step on a day off counts as taken on the next working day.
+- A history includes the day of arrival and the day of sending, so a letter that's sent at once takes one day.
+- A day shows the last stage entered on it. A step that's over within a day isn't drawn, but the stripes can still be aligned on it.
+- Rows may come in any order. Within a date, `arrival` is first and `sent` is last. The rest go by time, with none counting as midnight, and then by their order in the file.
+- Times are the office's own, so one with a time zone is refused.
+- Headings and steps may be in any case, `arrived` means `arrival`, and other columns are ignored. Letters' names have to match exactly, apart from spaces around them.
+- A letter whose only step is `sent` is refused, as is a log with no letters.
+- A date in the future is refused unless `--as-of` is given. Rows after `--as-of` are left out, and so are letters that hadn't arrived.
+- An edit adds a day, removes one or changes its stage, and each costs the same.
+- Letters with the same days share a family, so there may be fewer families than were asked for.
+- Families are numbered from the shortest representative to the longest, and a tie for a letter goes to the lower number. Alignment and thinning never change them.
+- Above 2,000 different histories, representatives are chosen from 2,000 that stand for the rest.
+- A representative is an open letter only if no sent letter had the same days.
+- Within a family, sent letters come before open ones, and pale ones last. Each of those four kinds is thinned apart and keeps at least one stripe, so there may be a few more stripes than were asked for.
+- Heights are never rounded up, so in a very large log a tiny family's band may be under a pixel. It still has its card.
+- A stripe that reaches over 30 days from the line, and over three times as far as 95% of them, is cut off with a dotted mark.
+- A card's chart counts from arrival, whatever the stripes are aligned on, and covers all the family's letters, however they're thinned.
+- `--out` may not name an input.
