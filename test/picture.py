@@ -18,6 +18,9 @@ STAGES = {
     "#14705f": "signature",
     "#e2574c": "rework",
 }
+INK = "#22272e"
+BAND = "#efede6"
+Box = collections.namedtuple("Box", "left top right bottom")
 Letter = collections.namedtuple("Letter", "days is_open")
 
 
@@ -44,30 +47,100 @@ def read_letters(log):
     return letters
 
 
+def numbers(text):
+    return [float(number) for number in re.findall(r"-?[\d.]+(?:e-?\d+)?", text)]
+
+
+def near(a, b):
+    """The picture's lengths are rounded to 0.01 pixels, and a position adds up to three of them."""
+    return abs(a - b) <= 0.016
+
+
+def box_of(rect):
+    x, y, width, height = (float(rect.get(name)) for name in ("x", "y", "width", "height"))
+    return Box(x, y, x + width, y + height)
+
+
+class Scaled:
+    """A group whose units are days across and letters down."""
+
+    def __init__(self, group):
+        assert re.fullmatch(r"translate\(\S+ \S+\) scale\(\S+ \S+\)", group.get("transform"))
+        self.left, self.top, self.day_width, self.letter_height = numbers(group.get("transform"))
+
+    def x(self, day):
+        return self.left + day * self.day_width
+
+    def y(self, letters):
+        return self.top + letters * self.letter_height
+
+
 def drawn_days(group):
-    boxes = group.findall("{*}rect")
-    return [STAGES[box.get("fill")] for box in boxes for _ in range(int(box.get("width")))]
+    """Returns each day that's painted, with its stage."""
+    return [
+        (day, STAGES[rect.get("fill")])
+        for rect in group.findall("{*}rect")
+        for day in range(int(box_of(rect).left), int(box_of(rect).right))
+    ]
 
 
-def open_marks(group):
-    return len(group.findall("{*}path[@class='open']"))
+def check_open_marks(group, ends):
+    """There has to be an arrowhead at each of `ends`, pointing right, and no other."""
+    marks = group.findall("{*}path[@class='open']")
+    assert len(marks) == len(ends)
+    for mark, (x, y) in zip(marks, ends):
+        left, top, out, down, back, down_again = numbers(mark.get("d"))
+        assert near(left, x) and near(top + down, y), (mark.get("d"), x, y)
+        assert out == -back and down == down_again and min(out, down) >= 2.5
+        assert mark.get("fill") == INK
 
 
-def check_band(band, members, letters, step):
-    """Returns the height in pixels that the band gives each letter."""
-    top = open_stripes = 0
+def check_ticks(parent, scale):
+    """The labels on the axis have to stand where the stripes put those days."""
+    ticks = parent.findall("{*}text[@font-size='11'][@text-anchor='middle']")
+    assert len({tick.text for tick in ticks}) >= 2
+    for tick in ticks:
+        assert near(float(tick.get("x")), scale.x(int(tick.text))), tick.text
+
+
+def check_band(band, backdrop, members, letters, step):
+    """`backdrop` is the box that was laid out for the band."""
+    scale = Scaled(band[0])
+    top, open_ends, open_height = 0, [], 0
     for stripe in band[0]:
         name = stripe[0].text.split(":")[0]
         days, is_open = letters[name]
-        assert name in members and drawn_days(stripe) == days, name
         start = 0 if step == "arrival" else -(days.index(step) if step in days else len(days))
-        assert (int(stripe[1].get("x")), int(stripe[1].get("y"))) == (start, top), name
-        top += int(stripe[1].get("height"))
-        open_stripes += is_open
+        assert name in members and drawn_days(stripe) == list(enumerate(days, start)), name
+
+        boxes = [box_of(rect) for rect in stripe.findall("{*}rect")]
+        bottom = boxes[0].bottom
+        assert all((box.top, box.bottom) == (top, bottom) for box in boxes), name
+        left, right = scale.x(boxes[0].left), scale.x(boxes[-1].right)
+        assert backdrop.left - 0.01 <= left < right < backdrop.right, name
+        if is_open:
+            open_ends.append((right, scale.y((top + bottom) / 2)))
+            open_height += bottom - top
+        top = bottom
+
     assert top == len(members)
-    assert open_marks(band) == open_stripes
-    assert (open_stripes > 0) == any(letters[name].is_open for name in members)
-    return re.search(r"scale\(\S+ (\S+)\)", band[0].get("transform"))[1]
+    assert near(scale.y(0), backdrop.top) and near(scale.y(top), backdrop.bottom)
+    assert open_height == sum(letters[name].is_open for name in members)
+    check_open_marks(band, open_ends)
+
+
+def check_shares(backdrops, families, page_height):
+    """Each band has its family's share of the pixels, and they're stacked on the page in order."""
+    heights = [box.bottom - box.top for box in backdrops]
+    letters = sum(map(len, families))
+    for height, members in zip(heights, families):
+        share = len(members) / letters
+        rounding = 0.005 * (1 + share * len(heights))
+        assert abs(height - share * sum(heights)) <= rounding, (heights, len(members))
+    assert sum(heights) >= min(1000, 24 * letters) - 0.005 * len(heights)
+
+    edges = [edge for box in backdrops for edge in (box.top, box.bottom)]
+    assert edges == sorted(edges) and 0 < edges[0] and edges[-1] < page_height
 
 
 def check_card(card, members, letters):
@@ -75,8 +148,12 @@ def check_card(card, members, letters):
     assert count.startswith(f"{len(members):,} letters"), count
 
     name = caption.split(":")[0]
-    assert name in members and drawn_days(card.find("{*}g")) == letters[name].days, name
-    assert open_marks(card) == letters[name].is_open
+    days, is_open = letters[name]
+    stripe = card.find("{*}g")
+    assert name in members and drawn_days(stripe) == list(enumerate(days)), name
+    scale = Scaled(stripe)
+    check_ticks(card, scale)
+    check_open_marks(card, [(scale.x(len(days)), scale.y(0.5))] if is_open else [])
 
     times = sorted(len(letters[name].days) for name in members if not letters[name].is_open)
     half, most = (times[math.ceil(len(times) * percent / 100) - 1] for percent in (50, 90))
@@ -103,11 +180,17 @@ def main():
         assert len(bands) == len(cards) == len(families) == 6
         assert stripes <= sum(len(band[0]) for band in bands) <= min(stripes + 4 * 6, 1000)
 
-        letter_heights = set()
-        for band, card, members in zip(bands, cards, families.values()):
-            letter_heights.add(check_band(band, members, letters, step))
+        # The key has a swatch of the bands' color too.
+        boxes = map(box_of, svg.findall(f"{{*}}rect[@fill='{BAND}']"))
+        backdrops = [box for box in boxes if box.right - box.left > 100]
+        assert len(backdrops) == len(families)
+        check_shares(backdrops, list(families.values()), float(svg.get("height")))
+
+        for band, backdrop, card, members in zip(bands, backdrops, cards, families.values()):
+            check_ticks(svg, Scaled(band[0]))
+            check_band(band, backdrop, members, letters, step)
             check_card(card, members, letters)
-        assert len(letter_heights) == 1
+        assert len({Scaled(band[0]).letter_height for band in bands}) == 1
 
 
 main()
