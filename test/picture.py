@@ -10,6 +10,7 @@ import os
 import re
 import subprocess
 import xml.etree.ElementTree as xml
+from fractions import Fraction
 
 STAGES = {
     "#a9b4bf": "arrival",
@@ -20,6 +21,7 @@ STAGES = {
 }
 INK = "#22272e"
 BAND = "#efede6"
+PLACES = {**STAGES, "#efede6": "sent", "url(#unknown)": "not yet known"}
 Box = collections.namedtuple("Box", "left top right bottom")
 Letter = collections.namedtuple("Letter", "days is_open")
 
@@ -44,7 +46,7 @@ def read_letters(log):
                 days.append([step for on, step in rows if on <= date and step != "sent"][-1])
             date += datetime.timedelta(days=1)
         letters[name] = Letter(days, is_open)
-    return letters
+    return letters, last_date
 
 
 def numbers(text):
@@ -118,6 +120,9 @@ def check_band(band, backdrop, members, letters, step):
         assert all((box.top, box.bottom) == (top, bottom) for box in boxes), name
         left, right = scale.x(boxes[0].left), scale.x(boxes[-1].right)
         assert backdrop.left - 0.01 <= left < right < backdrop.right, name
+        others = f" (stands for {bottom - top:.0f} letters)" if bottom - top > 1 else ""
+        status = "still open" if is_open else "sent"
+        assert stripe[0].text == f"{name}: {route(days, '>')}, {status}{others}", stripe[0].text
         if is_open:
             open_ends.append((right, scale.y((top + bottom) / 2)))
             open_height += bottom - top
@@ -143,30 +148,104 @@ def check_shares(backdrops, families, page_height):
     assert edges == sorted(edges) and 0 < edges[0] and edges[-1] < page_height
 
 
-def check_card(card, members, letters):
-    _, count, completion, caption = [text.text for text in card.findall("{*}text")[:4]]
-    assert count.startswith(f"{len(members):,} letters"), count
+def counted(count, one, many):
+    return f"{count:,} {one if count == 1 else many}"
+
+
+def route(days, arrow):
+    spells = itertools.groupby("waiting" if day == "arrival" else day for day in days)
+    return f" {arrow} ".join(f"{stage} {len(list(run))}" for stage, run in spells)
+
+
+def place_on(day, letter):
+    if day < len(letter.days):
+        return letter.days[day]
+    return "not yet known" if letter.is_open else "sent"
+
+
+def level_at(path, x):
+    """Returns the y of a layer's top edge, which goes in steps from left to right."""
+    steps = re.findall(r"V([\d.]+)H([\d.]+)", path.get("d"))
+    return next(float(y) for y, until in steps if x < float(until))
+
+
+def check_day_by_day(card, scale, family, days):
+    """On each day, the part of the chart that's left showing a place has to be that place's share."""
+    layers = [path for path in card.findall("{*}path") if path.get("class") is None]
+    left, bottom, top = numbers(layers[0].get("d"))[:3]
+    assert near(left, scale.x(0)) and bottom - top >= 50
+    assert all(numbers(layer.get("d"))[:2] == [left, bottom] for layer in layers)
+    assert all(near(numbers(layer.get("d"))[-2], scale.x(days)) for layer in layers)
+
+    for day in range(days):
+        showing, covered_to = collections.Counter(), bottom
+        for layer in reversed(layers):
+            level = min(level_at(layer, scale.x(day + 0.5)), covered_to)
+            showing[PLACES[layer.get("fill")]] += covered_to - level
+            covered_to = level
+        census = collections.Counter(place_on(day, letter) for letter in family)
+        for place in PLACES.values():
+            assert near(showing[place], (bottom - top) * census[place] / len(family)), (day, place)
+
+
+def check_count(text, size, total):
+    count, share = text.split(" · ")
+    assert count == counted(size, "letter", "letters"), text
+    if size * 1000 < total:
+        assert share == "under 0.1%", text
+    else:
+        assert re.fullmatch(r"\d+(\.\d)?%", share), text
+        assert abs(Fraction(share[:-1]) - Fraction(100 * size, total)) <= Fraction(1, 20), text
+
+
+def completion_of(family):
+    times = sorted(len(letter.days) for letter in family if not letter.is_open)
+    still_open = f"{len(family) - len(times):,} still open"
+    if not times:
+        return f"None sent yet · {still_open}"
+    half, most = (times[math.ceil(len(times) * percent / 100) - 1] for percent in (50, 90))
+    within = f"half within {counted(half, 'day', 'days')}, 90% within {most}"
+    return f"{len(times):,} sent: {within} · {still_open}"
+
+
+def check_card(card, number, members, letters):
+    family = [letters[name] for name in members]
+    title, count, completion, caption = [text.text for text in card.findall("{*}text")[:4]]
+    assert title == f"Family {number}"
+    check_count(count, len(members), len(letters))
+    assert completion == completion_of(family), completion
 
     name = caption.split(":")[0]
     days, is_open = letters[name]
+    whole = f"{name}: {route(days, '›')}"
+    assert caption == (whole if len(whole) <= 78 else whole[:77] + "…"), caption
+
     stripe = card.find("{*}g")
     assert name in members and drawn_days(stripe) == list(enumerate(days)), name
     scale = Scaled(stripe)
     check_ticks(card, scale)
     check_open_marks(card, [(scale.x(len(days)), scale.y(0.5))] if is_open else [])
+    check_day_by_day(card, scale, family, max(len(letter.days) for letter in letters.values()))
 
-    times = sorted(len(letters[name].days) for name in members if not letters[name].is_open)
-    half, most = (times[math.ceil(len(times) * percent / 100) - 1] for percent in (50, 90))
-    assert completion == (
-        f"{len(times):,} sent: half within {half} days, 90% within {most}"
-        f" · {len(members) - len(times):,} still open"
-    ), completion
+
+def check_heading(svg, letters, families, stripes, as_of):
+    still_open = sum(letter.is_open for letter in letters.values())
+    if stripes == len(letters):
+        scale = "Each stripe is one letter."
+    else:
+        scale = f"They're thinned to {counted(stripes, 'stripe', 'stripes')},"
+        scale += " and each family keeps its share of the height."
+    heading = svg.findall("{*}text")[1].text
+    assert heading == (
+        f"{counted(len(letters), 'letter', 'letters')} in {counted(families, 'family', 'families')},"
+        f" with {still_open:,} still open on {as_of}. {scale}"
+    ), heading
 
 
 def main():
     run("sample", "--out", "log.csv")
     with open("log.csv") as log:
-        letters = read_letters(log.read())
+        letters, as_of = read_letters(log.read())
 
     families = collections.defaultdict(list)
     for row in csv.DictReader(io.StringIO(run("list", "log.csv"))):
@@ -178,7 +257,9 @@ def main():
         svg = xml.fromstring(run("chart", "log.csv", *options))
         bands, cards = svg.findall("{*}g[@class='band']"), svg.findall("{*}g[@class='card']")
         assert len(bands) == len(cards) == len(families) == 6
-        assert stripes <= sum(len(band[0]) for band in bands) <= min(stripes + 4 * 6, 1000)
+        drawn = sum(len(band[0]) for band in bands)
+        assert stripes <= drawn <= min(stripes + 4 * 6, 1000)
+        check_heading(svg, letters, len(families), drawn, as_of)
 
         # The key has a swatch of the bands' color too.
         boxes = map(box_of, svg.findall(f"{{*}}rect[@fill='{BAND}']"))
@@ -186,10 +267,10 @@ def main():
         assert len(backdrops) == len(families)
         check_shares(backdrops, list(families.values()), float(svg.get("height")))
 
-        for band, backdrop, card, members in zip(bands, backdrops, cards, families.values()):
+        for band, backdrop, card, (number, members) in zip(bands, backdrops, cards, families.items()):
             check_ticks(svg, Scaled(band[0]))
             check_band(band, backdrop, members, letters, step)
-            check_card(card, members, letters)
+            check_card(card, number, members, letters)
         assert len({Scaled(band[0]).letter_height for band in bands}) == 1
 
 
