@@ -1,5 +1,5 @@
 #!/usr/bin/env python3
-"""Reads the built program's SVG back, and checks it against histories worked out here."""
+"""Reads the built program's SVG back, and checks it against histories that office.py works out."""
 import collections
 import csv
 import datetime
@@ -7,10 +7,13 @@ import io
 import itertools
 import math
 import os
+import pathlib
 import re
 import subprocess
 import xml.etree.ElementTree as xml
 from fractions import Fraction
+
+import office
 
 STAGES = {
     "#a9b4bf": "arrival",
@@ -21,32 +24,15 @@ STAGES = {
 }
 INK = "#22272e"
 BAND = "#efede6"
+CUT_WIDTH = 14
 PLACES = {**STAGES, "#efede6": "sent", "url(#unknown)": "not yet known"}
 Box = collections.namedtuple("Box", "left top right bottom")
-Letter = collections.namedtuple("Letter", "days is_open")
+Family = collections.namedtuple("Family", "representative members")
+Axis = collections.namedtuple("Axis", "first last")
 
 
 def run(*arguments):
     return subprocess.check_output([os.environ["PROGRAM"], *arguments], encoding="utf-8")
-
-
-def read_letters(log):
-    """A sample's rows are in order, and all on working days."""
-    moves = collections.defaultdict(list)
-    for row in csv.DictReader(io.StringIO(log)):
-        moves[row["letter"]].append((datetime.date.fromisoformat(row["date"]), row["step"]))
-    last_date = max(rows[-1][0] for rows in moves.values())
-
-    letters = {}
-    for name, rows in moves.items():
-        is_open = rows[-1][1] != "sent"
-        date, days = rows[0][0], []
-        while date <= (last_date if is_open else rows[-1][0]):
-            if date.weekday() < 5:
-                days.append([step for on, step in rows if on <= date and step != "sent"][-1])
-            date += datetime.timedelta(days=1)
-        letters[name] = Letter(days, is_open)
-    return letters, last_date
 
 
 def numbers(text):
@@ -86,6 +72,45 @@ def drawn_days(group):
     ]
 
 
+def start_of(letter, step):
+    return -letter.first_days.get(step, len(letter.days))
+
+
+def days_shown(reaches):
+    """A stripe is cut if it reaches over 30 days, and over three times as far as 95% of them."""
+    usual = sorted(reaches)[math.ceil(len(reaches) * Fraction(95, 100)) - 1]
+    return max(reach for reach in reaches if reach <= 30 or reach <= 3 * usual)
+
+
+def axis_of(letters, step):
+    before = [-start_of(letter, step) for letter in letters.values()]
+    after = [start_of(letter, step) + len(letter.days) for letter in letters.values()]
+    return Axis(-days_shown(before), days_shown(after))
+
+
+def check_stripe(stripe, letter, step, axis, scale, y):
+    """Returns where its dotted marks should be, and where its arrowhead should."""
+    days = list(enumerate(letter.days, start_of(letter, step)))
+    shown = [(day, stage) for day, stage in days if axis.first <= day < axis.last]
+    assert drawn_days(stripe) == shown, letter
+
+    cuts, x = [], scale.x(min(days[-1][0] + 1, axis.last))
+    if days[0][0] < axis.first:
+        cuts.append((scale.x(axis.first) - CUT_WIDTH, y))
+    if days[-1][0] >= axis.last:
+        cuts.append((x, y))
+        x += CUT_WIDTH
+    return cuts, [(x, y)] if letter.is_open else []
+
+
+def check_cut_marks(group, cuts):
+    marks = group.findall("{*}path[@class='cut']")
+    assert len(marks) == len(cuts)
+    for mark, (x, y) in zip(marks, cuts):
+        left, level, width = numbers(mark.get("d"))
+        assert x < left < left + width < x + CUT_WIDTH and near(level, y), (mark.get("d"), x, y)
+
+
 def check_open_marks(group, ends):
     """There has to be an arrowhead at each of `ends`, pointing right, and no other."""
     marks = group.findall("{*}path[@class='open']")
@@ -105,33 +130,38 @@ def check_ticks(parent, scale):
         assert near(float(tick.get("x")), scale.x(int(tick.text))), tick.text
 
 
-def check_band(band, backdrop, members, letters, step):
+def check_band(band, backdrop, members, letters, step, axis):
     """`backdrop` is the box that was laid out for the band."""
     scale = Scaled(band[0])
-    top, open_ends, open_height = 0, [], 0
+    assert near(scale.x(axis.first), backdrop.left)
+    assert 2 * CUT_WIDTH - 0.01 <= backdrop.right - scale.x(axis.last) <= 3 * CUT_WIDTH
+
+    top, all_cuts, all_ends, heights = 0, [], [], collections.Counter()
     for stripe in band[0]:
-        name = stripe[0].text.split(":")[0]
-        days, is_open = letters[name]
-        start = 0 if step == "arrival" else -(days.index(step) if step in days else len(days))
-        assert name in members and drawn_days(stripe) == list(enumerate(days, start)), name
+        name, words = stripe[0].text.split(": ")
+        letter = letters[name]
+        height = int(re.search(r"stands for (\d+)|$", words)[1] or 1)
+        others = f" (stands for {height} letters)" if height > 1 else ""
+        status = "still open" if letter.is_open else "sent"
+        assert name in members and words == f"{route(letter.days, '>')}, {status}{others}", name
+        assert stripe.get("fill-opacity") == ("1" if step in letter.first_days else "0.35"), name
 
-        boxes = [box_of(rect) for rect in stripe.findall("{*}rect")]
-        bottom = boxes[0].bottom
-        assert all((box.top, box.bottom) == (top, bottom) for box in boxes), name
-        left, right = scale.x(boxes[0].left), scale.x(boxes[-1].right)
-        assert backdrop.left - 0.01 <= left < right < backdrop.right, name
-        others = f" (stands for {bottom - top:.0f} letters)" if bottom - top > 1 else ""
-        status = "still open" if is_open else "sent"
-        assert stripe[0].text == f"{name}: {route(days, '>')}, {status}{others}", stripe[0].text
-        if is_open:
-            open_ends.append((right, scale.y((top + bottom) / 2)))
-            open_height += bottom - top
-        top = bottom
+        boxes = map(box_of, stripe.findall("{*}rect"))
+        assert all((box.top, box.bottom) == (top, top + height) for box in boxes), name
+        cuts, ends = check_stripe(stripe, letter, step, axis, scale, scale.y(top + height / 2))
+        all_cuts += cuts
+        all_ends += ends
+        heights[kind_of(letter, step)] += height
+        top += height
 
-    assert top == len(members)
+    assert heights == collections.Counter(kind_of(letters[name], step) for name in members)
     assert near(scale.y(0), backdrop.top) and near(scale.y(top), backdrop.bottom)
-    assert open_height == sum(letters[name].is_open for name in members)
-    check_open_marks(band, open_ends)
+    check_cut_marks(band, all_cuts)
+    check_open_marks(band, all_ends)
+
+
+def kind_of(letter, step):
+    return letter.is_open, step in letter.first_days
 
 
 def check_shares(backdrops, families, page_height):
@@ -208,24 +238,24 @@ def completion_of(family):
     return f"{len(times):,} sent: {within} · {still_open}"
 
 
-def check_card(card, number, members, letters):
-    family = [letters[name] for name in members]
+def check_card(card, number, listed, letters):
+    family = [letters[name] for name in listed.members]
     title, count, completion, caption = [text.text for text in card.findall("{*}text")[:4]]
     assert title == f"Family {number}"
-    check_count(count, len(members), len(letters))
+    check_count(count, len(family), len(letters))
     assert completion == completion_of(family), completion
 
-    name = caption.split(":")[0]
-    days, is_open = letters[name]
-    whole = f"{name}: {route(days, '›')}"
+    representative = letters[listed.representative]
+    whole = f"{listed.representative}: {route(representative.days, '›')}"
     assert caption == (whole if len(whole) <= 78 else whole[:77] + "…"), caption
 
-    stripe = card.find("{*}g")
-    assert name in members and drawn_days(stripe) == list(enumerate(days)), name
+    stripe, axis = card.find("{*}g"), axis_of(letters, "arrival")
     scale = Scaled(stripe)
+    cuts, ends = check_stripe(stripe, representative, "arrival", axis, scale, scale.y(0.5))
+    check_cut_marks(card, cuts)
+    check_open_marks(card, ends)
     check_ticks(card, scale)
-    check_open_marks(card, [(scale.x(len(days)), scale.y(0.5))] if is_open else [])
-    check_day_by_day(card, scale, family, max(len(letter.days) for letter in letters.values()))
+    check_day_by_day(card, scale, family, axis.last)
 
 
 def check_heading(svg, letters, families, stripes, as_of):
@@ -242,36 +272,108 @@ def check_heading(svg, letters, families, stripes, as_of):
     ), heading
 
 
-def main():
-    run("sample", "--out", "log.csv")
-    with open("log.csv") as log:
-        letters, as_of = read_letters(log.read())
+def check_listing(listing, letters):
+    """Returns the families, in order."""
+    rows = list(csv.DictReader(io.StringIO(listing)))
+    assert sorted(row["letter"] for row in rows) == sorted(letters)
+    families = {}
+    for row in rows:
+        family = families.setdefault(int(row["family"]), Family(row["representative"], []))
+        assert row["representative"] == family.representative
+        family.members.append(row["letter"])
+    assert list(families) == list(range(1, len(families) + 1))
+    assert all(family.representative in family.members for family in families.values())
 
-    families = collections.defaultdict(list)
-    for row in csv.DictReader(io.StringIO(run("list", "log.csv"))):
-        families[row["family"]].append(row["letter"])
-    assert sorted(sum(families.values(), [])) == sorted(letters)
+    models = [letters[family.representative].days for family in families.values()]
+    assert list(map(len, models)) == sorted(map(len, models))
+    for row in rows:
+        days, is_open, _ = letters[row["letter"]]
+        assert row["history"] == route(days, ">"), row
+        ending = ("open", "") if is_open else ("sent", str(len(days)))
+        assert (row["status"], row["days_to_send"]) == ending, row
+        counts = [office.edits(days, model) for model in models]
+        assert int(row["edits"]) == min(counts), row
+        assert int(row["family"]) == counts.index(min(counts)) + 1, row
+    return list(families.values())
 
-    for step, stripes in itertools.product(["arrival", "legal review", "sent"], [1000, 130, 1]):
+
+def check_picture(svg, letters, families, step, stripes, as_of):
+    bands, cards = svg.findall("{*}g[@class='band']"), svg.findall("{*}g[@class='card']")
+    # The key has a swatch of the bands' color too.
+    boxes = map(box_of, svg.findall(f"{{*}}rect[@fill='{BAND}']"))
+    backdrops = [box for box in boxes if box.right - box.left > 100]
+    assert len(bands) == len(cards) == len(backdrops) == len(families)
+    check_shares(backdrops, [family.members for family in families], float(svg.get("height")))
+    assert len({Scaled(band[0]).letter_height for band in bands}) == 1
+
+    drawn = sum(len(band[0]) for band in bands)
+    assert min(stripes, len(letters)) <= drawn <= min(stripes + 4 * len(families), len(letters))
+    check_heading(svg, letters, len(families), drawn, as_of)
+
+    # The line that the stripes are aligned on is at day 0. Arrival needs none.
+    lines = [box_of(rect) for rect in svg.findall(f"{{*}}rect[@fill='{INK}']")]
+    assert len(lines) == (step != "arrival")
+    assert all(near((line.left + line.right) / 2, Scaled(bands[0][0]).x(0)) for line in lines)
+
+    axis, ribbons = axis_of(letters, step), svg.findall(f"{{*}}path[@fill='{BAND}']")
+    for at, family in enumerate(families):
+        check_ticks(svg, Scaled(bands[at][0]))
+        check_band(bands[at], backdrops[at], family.members, letters, step, axis)
+        check_ribbon(ribbons[at], backdrops[at], box_of(cards[at].find("{*}rect")))
+        check_card(cards[at], at + 1, family, letters)
+
+
+def check_ribbon(ribbon, backdrop, frame):
+    """It's what tells a reader which card is a band's."""
+    outline = numbers(ribbon.get("d"))
+    assert near(outline[0], backdrop.right) and near(outline[1], backdrop.top)
+    assert near(outline[-1], backdrop.bottom)
+    assert near(outline[6], frame.left) and frame.top <= outline[7] < outline[8] <= frame.bottom
+
+
+def check_log(log, steps, thinnings, count=6, holidays=(), as_of=None):
+    """Returns the pictures."""
+    letters, last_date = office.read_letters(log, holidays, as_of)
+    pathlib.Path("log.csv").write_text(log)
+    pathlib.Path("holidays").write_text("".join(f"{date}\n" for date in holidays))
+    reading = ["log.csv", "--families", str(count)]
+    reading += ["--holidays", "holidays"] if holidays else []
+    reading += ["--as-of", str(as_of)] if as_of else []
+
+    families = check_listing(run("list", *reading), letters)
+    assert len(families) == min(count, len({tuple(letter.days) for letter in letters.values()}))
+
+    pictures = []
+    for step, stripes in itertools.product(steps, thinnings):
+        print("checking", len(letters), "letters:", *reading, step, stripes)
         options = ["--align", step.replace(" ", "-"), "--stripes", str(stripes)]
-        svg = xml.fromstring(run("chart", "log.csv", *options))
-        bands, cards = svg.findall("{*}g[@class='band']"), svg.findall("{*}g[@class='card']")
-        assert len(bands) == len(cards) == len(families) == 6
-        drawn = sum(len(band[0]) for band in bands)
-        assert stripes <= drawn <= min(stripes + 4 * 6, 1000)
-        check_heading(svg, letters, len(families), drawn, as_of)
+        pictures.append(xml.fromstring(run("chart", *reading, *options)))
+        check_picture(pictures[-1], letters, families, step, stripes, last_date)
+    return pictures
 
-        # The key has a swatch of the bands' color too.
-        boxes = map(box_of, svg.findall(f"{{*}}rect[@fill='{BAND}']"))
-        backdrops = [box for box in boxes if box.right - box.left > 100]
-        assert len(backdrops) == len(families)
-        check_shares(backdrops, list(families.values()), float(svg.get("height")))
 
-        for band, backdrop, card, (number, members) in zip(bands, backdrops, cards, families.items()):
-            check_ticks(svg, Scaled(band[0]))
-            check_band(band, backdrop, members, letters, step)
-            check_card(card, number, members, letters)
-        assert len({Scaled(band[0]).letter_height for band in bands}) == 1
+def main():
+    check_log(run("sample"), ["arrival", "legal review", "sent"], [1000, 130, 1])
+
+    # The holidays are out of order, with a repeat and a Saturday.
+    dates = ["2024-01-01", "2023-12-25", "2023-12-26", "2023-11-23", "2023-12-25", "2023-12-30"]
+    holidays = list(map(datetime.date.fromisoformat, dates))
+    steps = ["arrival", *office.WORK, "sent"]
+
+    # The office is shown on the log's last date, a Friday, a Sunday, a holiday, and after its end.
+    for seed, as_of in enumerate([None, "2023-12-15", "2023-12-17", "2023-12-26", "2024-03-01"]):
+        as_of = as_of and datetime.date.fromisoformat(as_of)
+        check_log(office.untidy_log(seed, 150), steps, [1000, 20], 4, holidays, as_of)
+
+    # Tiny logs have families of one, and families with nothing sent.
+    for letters in (1, 2, 5):
+        check_log(office.untidy_log(letters, letters), steps, [1000, 1], 3, holidays)
+
+    # Stripes are cut off, and with this many families, so are representatives.
+    log = office.untidy_log(9, 100) + office.FORGOTTEN
+    for svg in check_log(log, ["arrival", "legal review", "sent"], [1000], 8, holidays):
+        for part in ("band", "card"):
+            assert svg.find(f"{{*}}g[@class='{part}']/{{*}}path[@class='cut']") is not None
 
 
 main()

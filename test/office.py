@@ -1,0 +1,82 @@
+"""For picture.py: makes up untidy logs, and works out their histories by walking through the dates.
+
+The model follows NOTES.md, and shares nothing with the program.
+"""
+import collections
+import csv
+import datetime
+import io
+import random
+
+WORK = ["drafting", "legal review", "signature", "rework"]
+Row = collections.namedtuple("Row", "date time step")
+Letter = collections.namedtuple("Letter", "days is_open first_days")
+
+
+def plus(date, days):
+    return date + datetime.timedelta(days=days)
+
+
+def read_letters(log, holidays, as_of):
+    """Returns the letters by name, and the date that they run to."""
+    rows = collections.defaultdict(list)
+    for row in csv.DictReader(io.StringIO(log)):
+        date, _, time = row["date"].partition(" ")
+        rows[row["letter"]].append(Row(datetime.date.fromisoformat(date), time, row["step"]))
+    as_of = as_of or max(row.date for own in rows.values() for row in own)
+
+    known = {name: [row for row in own if row.date <= as_of] for name, own in rows.items()}
+    return {name: walk(own, holidays, as_of) for name, own in known.items() if own}, as_of
+
+
+def walk(rows, holidays, as_of):
+    waiting = sorted(rows, key=lambda row: (row.date, row.step != "arrival", row.time or "00:00"))
+    is_open = all(row.step != "sent" for row in rows)
+    date, days, first_days = waiting[0].date, [], {"arrival": 0}
+    while waiting or (is_open and date <= as_of):
+        if date.weekday() < 5 and date not in holidays:
+            while waiting and waiting[0].date <= date:
+                step = waiting.pop(0).step
+                if step != "sent":
+                    stage = step
+                    first_days.setdefault(step, len(days))
+            days.append(stage)
+        date = plus(date, 1)
+    if not is_open:
+        first_days["sent"] = len(days)
+    return Letter(days, is_open, first_days)
+
+
+def edits(a, b):
+    above = list(range(len(b) + 1))
+    for row, stage in enumerate(a, 1):
+        cells = [row]
+        for column, other in enumerate(b):
+            cells.append(min(above[column] + (stage != other), above[column + 1] + 1, cells[-1] + 1))
+        above = cells
+    return above[-1]
+
+
+def untidy_log(seed, letters):
+    """Its rows are shuffled, fall on any day from mid-November 2023, and often share a date."""
+    rng, rows = random.Random(seed), []
+    for number in range(letters):
+        date = plus(datetime.date(2023, 11, 15), rng.randrange(60))
+        steps = ["arrival"] * rng.randrange(2) + rng.choices(WORK, k=rng.randint(1, 5))
+        for step in steps + ["sent"] * (rng.random() < 0.8):
+            time = rng.choice(["", " 00:00", " 09:30", " 16:45"])
+            rows.append(f"{step},a note,{date}{time},U-{number}\n")
+            date = plus(date, rng.choice([0, 0, 1, 1, 2, 3, 8]))
+    rng.shuffle(rows)
+    return "step,note,date,letter\n" + "".join(rows)
+
+
+# Rows to add to such a log, for stripes that run off one end of the axis or both.
+FORGOTTEN = """\
+legal review,,2022-01-03,stuck
+drafting,,2022-01-08,late
+legal review,,2023-12-01,late
+sent,,2023-12-09,late
+drafting,,2021-06-01,both
+legal review,,2022-09-01,both
+"""
