@@ -57,8 +57,8 @@ Sample is cli.Cli { letters as "--letters N", seed as "--seed N" }
 // Each holds the message for the user.
 type Failure = bad_input(Text) | unusable_file(Text) | lost_output(Text)
 
-// `out` is where the result will go, which mustn't be this file.
-fn read_text(path: Path?, out: cli.File?) -> Text {
+// A message calls the file `name`. `out` is where the result will go, which mustn't be this file.
+fn read_text(path: Path?, name: Str, out: cli.File?) -> Text {
   bytes = {
     if path is some(input) and out is some(output) and io.is_same_file(input, output.path()) {
       fail Failure.unusable_file("--out would overwrite {output.text()}, which is an input")
@@ -69,12 +69,17 @@ fn read_text(path: Path?, out: cli.File?) -> Text {
     fail Failure.unusable_file("{e}")
   }
 
-  bytes.into_text() else fail Failure.bad_input("an input isn't UTF-8 text")
+  if bytes.find_invalid_utf8() is some(at) {
+    line = bytes[..at].count(byte => byte == '\n') + 1
+    fail Failure.bad_input("line {line} of {name} isn't UTF-8 text")
+  }
+
+  bytes.into_text() else panic("it's valid UTF-8")
 }
 
 fn read_calendar(holidays: cli.File?, out: cli.File?) -> Calendar {
   file = holidays else return Calendar()
-  text = read_text(file.path(), out)
+  text = read_text(file.path(), file.text(), out)
   Calendar.parse(text) catch e { fail Failure.bad_input("{file.text()}: {e}") }
 }
 
@@ -94,7 +99,7 @@ fn last_date(entries: [Entry]) -> Date {
 // Also returns the date that the histories run to.
 fn read_histories(log: cli.FileOrDash, reading: Reading, out: cli.File?) -> (List<History>, Date) {
   calendar = read_calendar(reading.holidays, out)
-  text = read_text(log.path(), out)
+  text = read_text(log.path(), "the log", out)
   {
     entries = office_log.read(text)
     as_of = reading.as_of else last_date(entries)

@@ -59,7 +59,17 @@ test "a mistake in an input exits with 1" with scenarios {
     expect run_command("list log --holidays log")
       == refusal(1, "log: line 1: expected a date such as 2024-12-25")
     write_file("latin", [u8(0xe9)])
-    expect run_command("list latin") == refusal(1, "an input isn't UTF-8 text")
+    expect run_command("list latin") == refusal(1, "line 1 of the log isn't UTF-8 text")
+  })
+}
+
+test "a row that isn't UTF-8 is named" with scenarios {
+  with_tool(() => {
+    write_file("latin", concat([log, "\nRen", [u8(0xe9)], ",2019-03-05,drafting\n"]))
+    expect run_command("chart latin") == refusal(1, "line 7 of the log isn't UTF-8 text")
+    write_file("closed", concat(["2019-03-04\r\n2019-12-25 # No", [u8(0xeb)], "l\r\n"]))
+    expect run_command("chart log --holidays closed")
+      == refusal(1, "line 2 of closed isn't UTF-8 text")
   })
 }
 

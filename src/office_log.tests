@@ -2,6 +2,11 @@ import tasks
 
 const header = "letter,date,step\n"
 
+fn refused_line(text: Str) -> Int? {
+  _ = read(text) catch e { return e.line }
+  none
+}
+
 test "columns are found by name, and others are ignored" {
   entries = read("\u{feff}Clerk, Step ,DATE,Letter\r\nAnn,Legal review,2024-03-01,\" a, b \"\r\n")
   date = Date { year: 2024, month: 3, day: 1 }
@@ -25,6 +30,20 @@ test "a row that can't be understood is named" {
     "a,2024-03-01,\"sent",
   )
   expect read("{header}a,2024-03-01,drafting\n\n{row}\n") fails InvalidLog { line: 4, .. }
+}
+
+test "every row is read, unless one is bad, wherever that is" (
+  before: List<Step>,
+  after: List<Step>,
+) {
+  good = (before + after).map(step => "a,2024-03-01,{step.label}\n")
+  entries = read(header + good.join(""))
+  expect entries.map(entry => entry.step) == before + after
+  expect entries.map(entry => entry.line) == List.filled_by(good.size, at => at + 2)
+
+  bad = each(",,", " ", "a,,sent", "a,2024-03-01,", "a,2024-03-01,sent,", "letter,date,step")
+  text = "{header}{good[..before.size].join("")}{bad}\n{good[before.size..].join("")}"
+  expect refused_line(text) == before.size + 2
 }
 
 test "a missing column is named" {
