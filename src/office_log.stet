@@ -15,13 +15,22 @@ pub data Entry {
 pub data InvalidLog { line: Int, problem: Text }
 
 pub fn read(text: Str) -> List<Entry> {
+  // No row is skipped.
+  claim if succeeds { result.size == rows_in(text) - 1 }
+
   read_rows(text) catch csv.ParseError(e) {
     fail InvalidLog { line: e.line, problem: "{e.kind.message()}" }
   }
 }
 
+// Counts the header too, but not blank lines.
+spec fn rows_in(text: [u8]) -> Int { csv.table_of(csv.without_bom(text, true), ',').size }
+
 fn read_rows(text: Str) -> List<Entry> {
+  claim if succeeds { result.size == rows_in(text) - 1 }
+
   var reader = csv.named_reader(text, ',')
+  proof csv.table_splits_at_first_record(reader.names, csv.without_bom(text, true), ',')
   reader.rename_columns(name => name.trim().lower_ascii())
   letter_column = find_column(reader.names, "letter")
   date_column = find_column(reader.names, "date")
@@ -29,6 +38,9 @@ fn read_rows(text: Str) -> List<Entry> {
 
   var entries = List<Entry>()
   while reader.next() {
+    invariant entries.size + csv.table_of(reader.remaining(), ',').size == rows_in(text) - 1
+    invariant reader.separator_byte() == ',' and not reader.is_exact()
+
     row = reader.row
     entries.push(read_entry(row[letter_column], row[date_column], row[step_column], reader.line))
   }
