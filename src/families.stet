@@ -2,7 +2,7 @@
 import parallel
 import ./distance { edits }
 import ./history { History }
-import ./medoids { Point }
+import ./medoids { Point, are_different_positions }
 
 // Letters are named by their positions in the list of histories.
 pub data Family { representative: Int, members: List<Int> }
@@ -21,6 +21,7 @@ pub fn group(histories: [History], count: Int, pool_size: Int = default_pool_siz
   claim is_partition(histories.size, result)
   claim every family in result { family.members.has(family.representative) }
   claim are_nearest(histories, result)
+  claim 1 <= result.size <= count
 
   gather(histories, choose_representatives(histories, count, pool_size))
 }
@@ -54,11 +55,8 @@ spec fn are_nearest(histories: [History], families: [Family]) -> Bool {
 }
 
 fn gather(histories: [History], representatives: [Int]) -> List<Family> {
-  require every letter in representatives { 0 <= letter < histories.size }
-  require every a in 0..representatives.size {
-    every b in 0..a { representatives[a] != representatives[b] }
-  }
-
+  proved require are_different_positions(representatives, histories.size)
+  claim result.size == representatives.size
   claim is_partition(histories.size, result)
   claim every family in result { family.members.has(family.representative) }
   claim are_nearest(histories, result)
@@ -101,6 +99,9 @@ fn nearest(histories: [History], representatives: [Int], letter: Int) -> Int {
 }
 
 fn choose_representatives(histories: [History], count: Int, pool_size: Int) -> List<Int> {
+  proved require count >= 1, not histories.is_empty()
+  claim 1 <= result.size <= count and are_different_positions(result, histories.size)
+
   pool = condense(distinct_histories(histories), max(pool_size, count))
   chosen = if pool.size <= count { pool } else { most_central(histories, pool, count) }
   chosen
@@ -108,7 +109,17 @@ fn choose_representatives(histories: [History], count: Int, pool_size: Int) -> L
     .sorted_by(letter => (histories[letter].days.size, histories[letter].spelling()))
 }
 
+spec fn are_different_letters(candidates: [Candidate], letters: Int) -> Bool {
+  (every candidate in candidates { 0 <= candidate.letter < letters })
+    and every a in 0..candidates.size {
+      every b in 0..a { candidates[a].letter != candidates[b].letter }
+    }
+}
+
 fn most_central(histories: [History], pool: [Candidate], count: Int) -> List<Candidate> {
+  proved require are_different_letters(pool, histories.size)
+  claim result.size == count and are_different_letters(result, histories.size)
+
   points = parallel.map(pool, from => Point {
     weight: from.weight,
     distances: pool.map(to => edits(histories[from.letter].days, histories[to.letter].days)),
@@ -120,18 +131,42 @@ fn most_central(histories: [History], pool: [Candidate], count: Int) -> List<Can
 // Returns a candidate for each different sequence of days, in dictionary order. It's a sent letter
 // if one had those days, as that shows a whole route.
 fn distinct_histories(histories: [History]) -> List<Candidate> {
+  claim are_different_letters(result, histories.size)
+  claim result.is_empty() == histories.is_empty()
+
   spellings = histories.map(history => history.spelling())
-  var letters = List.filled_by(histories.size, letter => letter), candidates = List<Candidate>()
+  var letters = List.filled_by(histories.size, letter => letter)
   letters.sort_by(letter => (spellings[letter][..], histories[letter].is_open))
-  for alike in letters.chunks_by(letter => spellings[letter][..]) {
-    candidates.push(Candidate { letter: alike[0], weight: alike.size })
+  prove are_different_positions(letters, histories.size)
+  runs = letters.chunks_by(letter => spellings[letter][..])
+  proof runs_begin_differently(letters, histories.size, runs)
+  runs.map(alike => Candidate { letter: alike[0], weight: alike.size })
+}
+
+// However different letters are cut into runs, the runs begin with different letters.
+proof fn runs_begin_differently(letters: [Int], size: Int, runs: [[Int]]) {
+  require are_different_positions(letters, size)
+  require runs.flat_map(run => run) == letters, every run in runs { run.size > 0 }
+  claim every run in runs { letters.has(run[0]) }
+  claim every a in 0..runs.size {
+    every b in 0..a { runs[a][0] != runs[b][0] }
   }
 
-  candidates
+  if runs.size == 0 { return }
+  rest = runs[1..].flat_map(run => run)
+  prove runs == [runs[0]] + runs[1..]
+  prove letters == runs[0] + rest
+  prove rest == letters[runs[0].size..]
+  runs_begin_differently(rest, size, runs[1..])
 }
 
 // Merges neighbors until there are at most `limit`. The commonest in each run stands for them all.
 fn condense(candidates: [Candidate], limit: Int) -> List<Candidate> {
+  claim result.size == min(limit, candidates.size)
+  claim every letters: Size {
+    if are_different_letters(candidates, letters) { are_different_letters(result, letters) }
+  }
+
   runs = min(limit, candidates.size)
   List.filled_by(runs, at => {
     run = candidates[at * candidates.size / runs..(at + 1) * candidates.size / runs]

@@ -14,17 +14,32 @@ const unreached = Int.max_value()
 // Returns the positions of `count` different points.
 pub fn choose(points: [Point], count: Int) -> List<Int> {
   require 1 <= count <= points.size
+  claim result.size == count and are_different_positions(result, points.size)
 
   var centers = add_greedily(points, count)
 
   // Each swap lowers the total distance, so this ends.
-  while swap_where_better(points, edit centers) {}
+  while swap_where_better(points, edit centers) {
+    invariant centers.size == count and are_different_positions(centers, points.size)
+  }
+
   centers
 }
 
-fn add_greedily(points: [Point], count: Int) -> List<Int> {
+// Each is a position in a list of `size` items, and none is repeated.
+pub spec fn are_different_positions(positions: [Int], size: Int) -> Bool {
+  (every at in positions { 0 <= at < size }) and every a in 0..positions.size {
+    every b in 0..a { positions[a] != positions[b] }
+  }
+}
+
+fn add_greedily(points: [Point], count: Size) -> List<Int> {
+  claim result.size == count and are_different_positions(result, points.size)
+
   var centers = List<Int>(), nearest = List.filled(points.size, unreached)
-  for _ in 0..count {
+  for added in 0..count {
+    invariant centers.size == added and are_different_positions(centers, points.size)
+
     candidates = List.filled_by(points.size, at => at).filter(at => not centers.has(at))
     best = candidates.min_by(at => total_with(points[at], points, nearest))
       else panic("there are at least as many points as centers")
@@ -48,8 +63,13 @@ fn total_with(added: Point, points: [Point], nearest: [Int]) -> Int {
 // Offers each point the place of the center that it would best replace. Returns whether any took
 // it.
 fn swap_where_better(points: [Point], edit centers: List<Int>) -> Bool {
+  proved require are_different_positions(centers, points.size)
+  claim centers.size == old centers.size and are_different_positions(centers, points.size)
+
   var reaches = points.map(point => reach(point, centers)), has_swapped = false
   for candidate in 0..points.size {
+    invariant centers.size == old centers.size and are_different_positions(centers, points.size)
+
     if centers.has(candidate) { continue }
 
     // The gain is the same whichever center leaves, and the loss falls on that center's own points.
