@@ -1,6 +1,6 @@
 // Sorts the letters into families, each around a real letter that represents it.
 import parallel
-import ./distance { edits }
+import ./distance { edits, fewest_edits }
 import ./history { History }
 import ./medoids { Point, are_different_positions }
 
@@ -47,8 +47,8 @@ spec fn are_nearest(histories: [History], families: [Family]) -> Bool {
   every own in families {
     every member in own.members {
       every other in families {
-        edits(histories[member].days, histories[own.representative].days)
-          <= edits(histories[member].days, histories[other.representative].days)
+        fewest_edits(histories[member].days, histories[own.representative].days)
+          <= fewest_edits(histories[member].days, histories[other.representative].days)
       }
     }
   }
@@ -89,8 +89,8 @@ fn nearest(histories: [History], representatives: [Int], letter: Int) -> Int {
   claim 0 <= result < representatives.size
   claim if representatives.has(letter) { representatives[result] == letter }
   claim every other in representatives {
-    edits(histories[letter].days, histories[representatives[result]].days)
-      <= edits(histories[letter].days, histories[other].days)
+    fewest_edits(histories[letter].days, histories[representatives[result]].days)
+      <= fewest_edits(histories[letter].days, histories[other].days)
   }
 
   if representatives.find(letter) is some(own) { return own }
