@@ -1,6 +1,8 @@
 // Turns each letter's rows into a sequence of working days.
-import time { Date }
-import ./calendar { Calendar }
+part proofs/history
+
+import time { Date, epoch_day }
+import ./calendar { Calendar, numbers_count_working_days }
 import ./office_log { Entry, InvalidLog }
 import ./steps { Stage, Step }
 
@@ -19,27 +21,138 @@ pub data Spell { stage: Stage, start: Int, length: Int }
 
 // Returns every letter's history as it stood on `as_of`, in order of name.
 pub fn from_entries(entries: [Entry], calendar: Calendar, as_of: Date) -> List<History> {
+  // Each letter that had arrived has a history, and only one.
+  claim if succeeds {
+    every entry in entries {
+      if entry.date <= as_of { result.any(history => history.letter == entry.letter) }
+    }
+  }
+
+  claim if succeeds {
+    every a in 0..result.size {
+      every b in 0..a { result[b].letter < result[a].letter }
+    }
+  }
+
+  claim if succeeds {
+    every history in result {
+      is_history_of(history, rows_of(history.letter, entries, as_of), calendar, as_of)
+    }
+  }
+
+  claim if fails {
+    any entry in entries { is_senseless(rows_of(entry.letter, entries, as_of)) }
+  }
+
   var known = entries.filter(entry => entry.date <= as_of)
 
   // The sort is stable, so steps at the same time stay in the log's order.
   known.sort_by(entry => (entry.letter[..], entry.date, entry.step != :arrival, entry.time_ms))
 
+  letters = known.chunks_by(entry => entry.letter.bytes)
+  prove identical(letters, by_letter(known))
+  prove is_sorted_log(known) and is_known_part(known, entries, as_of)
+  proof runs_are_whole_letters(letters, known, entries, as_of)
+
   var histories = List<History>()
-  for rows in known.chunks_by(entry => entry.letter[..]) {
-    histories.push(trace_letter(rows, calendar, as_of))
+  for at, rows in letters {
+    invariant histories.size == at
+    invariant every done in 0..at { histories[done].letter == letters[done][0].letter }
+    invariant every history in histories {
+      is_history_of(history, rows_of(history.letter, entries, as_of), calendar, as_of)
+    }
+
+    history = trace_letter(rows, calendar, as_of)
+    proof order_is_ignored(history, rows, rows_of(history.letter, entries, as_of), calendar, as_of)
+    histories.push(history)
   }
 
+  prove every rows in letters { histories.any(history => history.letter == rows[0].letter) }
   histories
+}
+
+spec fn rows_of(letter: Str, entries: [Entry], as_of: Date) -> [Entry] {
+  entries.filter(entry => entry.letter == letter and entry.date <= as_of)
+}
+
+// The letter moves on a later date than it was sent, or it's sent and has no other step.
+spec fn is_senseless(rows: [Entry]) -> Bool {
+  any sent in rows {
+    sent.step == :sent
+      and (rows.any(row => row.date > sent.date) or rows.all(row => row.step == :sent))
+  }
+}
+
+// `rows` are one letter's, in any order.
+spec fn is_history_of(history: History, rows: [Entry], calendar: Calendar, as_of: Date) -> Bool {
+  rows.size > 0
+    and not is_senseless(rows)
+    and history.is_open == rows.all(row => row.step != :sent)
+    and every first in rows {
+      every last in rows {
+        if every row in rows { first.date <= row.date <= last.date } {
+          has_right_length(history, calendar, first.date, last.date, as_of)
+            and has_right_stages(history, rows, calendar, first.date)
+        }
+      }
+    }
+}
+
+// A history runs through the working day that its last step counts as, and an open one at least
+// through `as_of`.
+spec fn has_right_length(
+  history: History,
+  calendar: Calendar,
+  first: Date,
+  last: Date,
+  as_of: Date,
+) -> Bool {
+  to_last_step = calendar.working_days(epoch_day(first), epoch_day(last)) + 1
+  so_far = calendar.working_days(epoch_day(first), epoch_day(as_of) + 1)
+  history.days.size == if history.is_open { max(to_last_step, so_far) } else { to_last_step }
+}
+
+// The history's days are the working days from `first` on, each with the stage at its close.
+spec fn has_right_stages(history: History, rows: [Entry], calendar: Calendar, first: Date) -> Bool {
+  every day: Int {
+    if day >= epoch_day(first) and calendar.is_working(day) {
+      if history.days.get(calendar.working_days(epoch_day(first), day)) is some(stage) {
+        any row in rows { row.step.stage == stage and is_latest(row, rows, day) }
+      }
+    }
+  }
+}
+
+spec fn is_latest(row: Entry, rows: [Entry], day: Int) -> Bool {
+  epoch_day(row.date) <= day and every other in rows {
+    if other.step != :sent and epoch_day(other.date) <= day { not is_before(row, other) }
+  }
+}
+
+// Within a date, arrival is first, and the rest go by time.
+spec fn is_before(a: Entry, b: Entry) -> Bool {
+  if a.date != b.date { return epoch_day(a.date) < epoch_day(b.date) }
+  if (a.step == :arrival) != (b.step == :arrival) { return a.step == :arrival }
+  a.time_ms < b.time_ms
 }
 
 // `rows` are one letter's, in order of time.
 fn trace_letter(rows: [Entry], calendar: Calendar, as_of: Date) -> History {
+  proved require rows.size > 0 and is_in_order(rows)
+  claim fails == is_senseless(rows)
+  claim if succeeds {
+    result.letter == rows[0].letter and is_history_of(result, rows, calendar, as_of)
+  }
+
   sending = rows.first_where(row => row.step == :sent)
   if sending is some(sent) { check_sending(rows, sent) }
 
+  proof numbers_rise(rows, calendar)
   arrival = calendar.day_of(rows[0].date)
   var days = List<Stage>(), first_days = Map.of_pairs([(Step.arrival, 0)])
-  for row in rows {
+  for at, row in rows {
+    invariant is_traced(days, rows, calendar, at)
+
     stage = row.step.stage else continue
     day = calendar.day_of(row.date) - arrival
     _ = first_days.get_or_insert(row.step, day)
@@ -53,10 +166,15 @@ fn trace_letter(rows: [Entry], calendar: Calendar, as_of: Date) -> History {
   days.grow_to(max(end - arrival + 1, days.size), days[days.size - 1])
   if sending is not none { first_days[:sent] = days.size }
 
-  History { letter: rows[0].letter, days, is_open: sending is none, first_days }
+  history = History { letter: rows[0].letter, days, is_open: sending is none, first_days }
+  proof numbers_give_length(history, calendar, rows[0].date, rows[rows.size - 1].date, as_of)
+  proof numbers_give_stages(history, rows, calendar)
+  history
 }
 
 fn check_sending(rows: [Entry], sent: Entry) {
+  claim succeeds == (rows.all(row => row.date <= sent.date) and rows.any(row => row.step != :sent))
+
   if rows.first_where(row => row.date > sent.date) is some(late) {
     problem = "\"{late.letter}\" was already sent on {sent.date}, at line {sent.line}"
     fail InvalidLog { line: late.line, problem }
