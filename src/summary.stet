@@ -39,7 +39,8 @@ pub type Whereabouts = at(Stage) | sent | not_yet_known
 
 pub fn whereabouts(letter: History, day: Size) -> Whereabouts {
   // An open letter is never shown as sent.
-  claim if letter.is_open { result != :sent }
+  claim (result == :sent) == (not letter.is_open and day >= letter.days.size)
+  claim if day < letter.days.size { result == :at(letter.days[day]) }
 
   if letter.days.get(day) is some(stage) { return :at(stage) }
   if letter.is_open { :not_yet_known } else { :sent }
@@ -47,5 +48,11 @@ pub fn whereabouts(letter: History, day: Size) -> Whereabouts {
 
 // Counts the letters that are in `place` on each of their first `days` days.
 pub fn census(letters: [History], place: Whereabouts, days: Size) -> List<Int> {
+  // The letters that are shown as sent are just those that the completion times count.
+  claim result.size == days
+  claim if place == :sent {
+    every day in 0..days { result[day] == sent_within(letters, day) }
+  }
+
   List.filled_by(days, day => letters.count(letter => whereabouts(letter, day) == place))
 }

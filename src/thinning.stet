@@ -23,10 +23,37 @@ pub fn stripes(histories: [History], members: [Int], step: Step, ratio: Ratio) -
   claim result.sum(stripe => stripe.height) == members.size
   claim every stripe in result { stripe.height >= 1 and members.has(stripe.letter) }
 
-  thin(in_section(histories, members, step, :sent), ratio)
-    + thin(in_section(histories, members, step, :open), ratio)
-    + thin(in_section(histories, members, step, :sent_without), ratio)
-    + thin(in_section(histories, members, step, :open_without), ratio)
+  // Thinning never makes open letters look sent, or sent ones open.
+  claim open_height(histories, result) == members.count(letter => is_open(histories, letter))
+
+  thin_section(histories, members, step, :sent, ratio)
+    + thin_section(histories, members, step, :open, ratio)
+    + thin_section(histories, members, step, :sent_without, ratio)
+    + thin_section(histories, members, step, :open_without, ratio)
+}
+
+spec fn open_height(histories: [History], kept: [Stripe]) -> Int {
+  kept.sum(stripe => if is_open(histories, stripe.letter) { stripe.height } else { 0 })
+}
+
+spec fn is_open(histories: [History], letter: Int) -> Bool {
+  0 <= letter < histories.size and histories[letter].is_open
+}
+
+fn thin_section(
+  histories: [History],
+  members: [Int],
+  step: Step,
+  section: Section,
+  ratio: Ratio,
+) -> List<Stripe> {
+  claim open_height(histories, result)
+    == if section.is_open { result.sum(stripe => stripe.height) } else { 0 }
+
+  letters = in_section(histories, members, step, section)
+  kept = thin(letters, ratio)
+  prove every stripe in kept { is_open(histories, stripe.letter) == section.is_open }
+  kept
 }
 
 fn in_section(histories: [History], members: [Int], step: Step, section: Section) -> List<Int> {
