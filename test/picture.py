@@ -136,7 +136,7 @@ def check_band(band, backdrop, members, letters, step, axis):
     assert near(scale.x(axis.first), backdrop.left)
     assert 2 * CUT_WIDTH - 0.01 <= backdrop.right - scale.x(axis.last) <= 3 * CUT_WIDTH
 
-    top, all_cuts, all_ends, heights = 0, [], [], collections.Counter()
+    top, all_cuts, all_ends, kinds = 0, [], [], []
     for stripe in band[0]:
         name, words = stripe[0].text.split(": ")
         letter = letters[name]
@@ -151,17 +151,18 @@ def check_band(band, backdrop, members, letters, step, axis):
         cuts, ends = check_stripe(stripe, letter, step, axis, scale, scale.y(top + height / 2))
         all_cuts += cuts
         all_ends += ends
-        heights[kind_of(letter, step)] += height
+        kinds += [kind_of(letter, step)] * height
         top += height
 
-    assert heights == collections.Counter(kind_of(letters[name], step) for name in members)
+    assert kinds == sorted(kind_of(letters[name], step) for name in members)
     assert near(scale.y(0), backdrop.top) and near(scale.y(top), backdrop.bottom)
     check_cut_marks(band, all_cuts)
     check_open_marks(band, all_ends)
 
 
 def kind_of(letter, step):
-    return letter.is_open, step in letter.first_days
+    """Sent letters come before open ones, and pale ones last."""
+    return step not in letter.first_days, letter.is_open
 
 
 def check_shares(backdrops, families, page_height):
@@ -286,6 +287,10 @@ def check_listing(listing, letters):
 
     models = [letters[family.representative].days for family in families.values()]
     assert list(map(len, models)) == sorted(map(len, models))
+    for letter in (letters[family.representative] for family in families.values()):
+        twins = [other for other in letters.values() if other.days == letter.days]
+        assert letter.is_open == all(twin.is_open for twin in twins), letter
+
     for row in rows:
         days, is_open, _ = letters[row["letter"]]
         assert row["history"] == route(days, ">"), row
