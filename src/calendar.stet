@@ -37,7 +37,6 @@ pub proof fn numbers_count_working_days(calendar: Calendar, from: Int, until: In
   if from == until { return }
   numbers_count_working_days(calendar, from, until - 1)
   holiday_counts_once(calendar.holidays, until - 1)
-  prove weekdays_before(until) == weekdays_before(until - 1) + Int(is_weekday(until - 1))
 }
 
 pub type InvalidHoliday { line: Int }

@@ -41,8 +41,6 @@ pub fn edits(a: [Stage], b: [Stage]) -> Size {
   // How much each cell exceeds the one on its left, in the last row that's been worked out.
   var deltas = List.filled(short.size, i8(1)), top: Size = 0
   while top < long.size {
-    invariant top <= long.size and is_row(deltas, long, short, top)
-
     bottom = min(top + block_rows, long.size)
     advance(long, top, bottom, short, edit deltas)
     top = bottom
@@ -57,11 +55,7 @@ fn without_shared_ends(a: [Stage], b: [Stage]) -> ([Stage], [Stage]) {
   claim fewest_edits(result.0, result.1) == fewest_edits(a, b)
 
   var start = 0, a_end = a.size, b_end = b.size
-  while start < a_end and start < b_end and a[start] == b[start] {
-    invariant every at in 0..start { a[at] == b[at] }
-
-    start += 1
-  }
+  while start < a_end and start < b_end and a[start] == b[start] { start += 1 }
 
   while start < a_end and start < b_end and a[a_end - 1] == b[b_end - 1] {
     invariant cell(a, b, a_end, b_end) == fewest_edits(a, b)
@@ -90,9 +84,11 @@ fn advance(rows: [Stage], top: Size, bottom: Size, columns: [Stage], edit deltas
   last_row = bottom - top - 1
   var above = Differences { plus: ~u64(0), minus: 0 }
   for column, stage in columns {
+    // `above` holds the table's current column. The deltas on its left have moved down to the
+    // block's last row, and the rest are still above the block.
     invariant is_column(above, rows, columns, top, bottom, column)
-    invariant every at in 0..column { deltas[at] == across(rows, columns, bottom, at) }
-    invariant every at in column..columns.size { deltas[at] == across(rows, columns, top, at) }
+      and (every at in 0..column { deltas[at] == across(rows, columns, bottom, at) })
+      and every at in column..columns.size { deltas[at] == across(rows, columns, top, at) }
 
     matches = rows_in_stage[Int(stage)]
     proof neighbors_are_close(rows, columns, top, column)
@@ -111,7 +107,6 @@ inline fn rows_by_stage(block: [Stage]) -> [u64; Stage.all.size] {
   }
 
   var masks = [u64(0); Stage.all.size]
-  proof zero_has_no_bits()
   for row, stage in block {
     invariant every other: Stage {
       every at in 0..block_rows {
@@ -119,7 +114,6 @@ inline fn rows_by_stage(block: [Stage]) -> [u64; Stage.all.size] {
       }
     }
 
-    proof set_bit_if(masks[Int(stage)], row, true)
     masks[Int(stage)] |= u64(1) << row
   }
 

@@ -154,9 +154,6 @@ proof fn runs_begin_differently(letters: [Int], size: Int, runs: [[Int]]) {
 
   if runs.size == 0 { return }
   rest = runs[1..].flat_map(run => run)
-  prove runs == [runs[0]] + runs[1..]
-  prove letters == runs[0] + rest
-  prove rest == letters[runs[0].size..]
   runs_begin_differently(rest, size, runs[1..])
 }
 

@@ -50,14 +50,13 @@ pub fn from_entries(entries: [Entry], calendar: Calendar, as_of: Date) -> List<H
   known.sort_by(entry => (entry.letter[..], entry.date, entry.step != :arrival, entry.time_ms))
 
   letters = known.chunks_by(entry => entry.letter.bytes)
-  prove identical(letters, by_letter(known))
-  prove is_sorted_log(known) and is_known_part(known, entries, as_of)
   proof runs_are_whole_letters(letters, known, entries, as_of)
 
   var histories = List<History>()
   for at, rows in letters {
-    invariant histories.size == at
     invariant every done in 0..at { histories[done].letter == letters[done][0].letter }
+
+    // Each history so far is right for its letter's rows in the whole log.
     invariant every history in histories {
       is_history_of(history, rows_of(history.letter, entries, as_of), calendar, as_of)
     }
@@ -67,7 +66,6 @@ pub fn from_entries(entries: [Entry], calendar: Calendar, as_of: Date) -> List<H
     histories.push(history)
   }
 
-  prove every rows in letters { histories.any(history => history.letter == rows[0].letter) }
   histories
 }
 

@@ -19,10 +19,7 @@ pub fn choose(points: [Point], count: Int) -> List<Int> {
   var centers = add_greedily(points, count)
 
   // Each swap lowers the total distance, so this ends.
-  while swap_where_better(points, edit centers) {
-    invariant centers.size == count and are_different_positions(centers, points.size)
-  }
-
+  while swap_where_better(points, edit centers) {}
   centers
 }
 
@@ -68,8 +65,6 @@ fn swap_where_better(points: [Point], edit centers: List<Int>) -> Bool {
 
   var reaches = points.map(point => reach(point, centers)), has_swapped = false
   for candidate in 0..points.size {
-    invariant centers.size == old centers.size and are_different_positions(centers, points.size)
-
     if centers.has(candidate) { continue }
 
     // The gain is the same whichever center leaves, and the loss falls on that center's own points.

@@ -39,7 +39,6 @@ fn read_rows(text: Str) -> List<Entry> {
   var entries = List<Entry>()
   while reader.next() {
     invariant entries.size + csv.table_of(reader.remaining(), ',').size == rows_in(text) - 1
-    invariant reader.separator_byte() == ',' and not reader.is_exact()
 
     row = reader.row
     entries.push(read_entry(row[letter_column], row[date_column], row[step_column], reader.line))

@@ -50,10 +50,7 @@ fn thin_section(
   claim open_height(histories, result)
     == if section.is_open { result.sum(stripe => stripe.height) } else { 0 }
 
-  letters = in_section(histories, members, step, section)
-  kept = thin(letters, ratio)
-  prove every stripe in kept { is_open(histories, stripe.letter) == section.is_open }
-  kept
+  thin(in_section(histories, members, step, section), ratio)
 }
 
 fn in_section(histories: [History], members: [Int], step: Step, section: Section) -> List<Int> {

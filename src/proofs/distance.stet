@@ -73,8 +73,6 @@ proof fn column_follows(
   if count == 0 { return }
   column_follows(a, b, top, column, count - 1, above, matches, left, next)
   prove follows_rule(above, matches, across(a, b, top, column), left, next, count - 1)
-  prove above.at(count - 1) == down(a, b, top + count - 1, column)
-  prove next.at(count - 1) == down(a, b, top + count - 1, column + 1)
 }
 
 proof fn row_adds_up(deltas: [i8], a: [Stage], b: [Stage], columns: Int) {
@@ -163,6 +161,4 @@ proof fn diagonal_is_zero(a: [Stage], b: [Stage], days: Int) {
   if days == 0 { return }
   diagonal_is_zero(a, b, days - 1)
   length_takes_edits(a, b, days - 1, days - 1)
-  length_takes_edits(a, b, days - 1, days)
-  length_takes_edits(a, b, days, days - 1)
 }

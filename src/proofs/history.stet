@@ -117,12 +117,6 @@ proof fn stages_ignore_order(
   claim if has_right_stages(history, a, calendar, first) {
     has_right_stages(history, b, calendar, first)
   }
-
-  prove every row in a {
-    every day: Int {
-      if is_latest(row, a, day) { is_latest(row, b, day) }
-    }
-  }
 }
 
 proof fn order_is_ignored(
@@ -186,13 +180,6 @@ spec fn is_traced(days: [Stage], rows: [Entry], calendar: Calendar, count: Int) 
     }
 }
 
-proof fn dates_compare_by_number(a: Date, b: Date) {
-  claim (a <= b) == (epoch_day(a) <= epoch_day(b)) and (a == b) == (epoch_day(a) == epoch_day(b))
-
-  time.epoch_day_is_monotonic(a, b)
-  time.epoch_day_is_monotonic(b, a)
-}
-
 proof fn numbers_rise(rows: [Entry], calendar: Calendar) {
   require is_in_order(rows)
   claim every later in 0..rows.size {
@@ -201,7 +188,6 @@ proof fn numbers_rise(rows: [Entry], calendar: Calendar) {
         and position(rows, calendar, earlier) <= position(rows, calendar, later)
     }
   } by {
-    dates_compare_by_number(rows[earlier].date, rows[later].date)
     numbers_count_working_days(calendar, epoch_day(rows[earlier].date), epoch_day(rows[later].date))
   }
 }
@@ -223,7 +209,6 @@ proof fn numbers_give_length(
 
   claim has_right_length(history, calendar, first, last, as_of)
 
-  dates_compare_by_number(first, last)
   numbers_count_working_days(calendar, epoch_day(first), epoch_day(last))
   if epoch_day(first) <= epoch_day(as_of) {
     numbers_count_working_days(calendar, epoch_day(first), epoch_day(as_of) + 1)
