@@ -15,7 +15,7 @@
 7. A row that can't be understood stops the run and is named. It's never skipped.
 
 ## Other rules
-- Working days are Monday to Friday. A step on a day off counts as taken on the next working day.
+- Working days are Monday to Friday. A step on a day off counts as taken on the next working day. The letter's history has that day, even if it's after the log's last date or `--as-of`.
 - A history includes the day of arrival and the day of sending, so a letter that's sent at once takes one day.
 - A day shows the last stage entered on it. A step that's over within a day isn't drawn, but the stripes can still be aligned on it.
 - Rows may come in any order. Within a date, `arrival` is first and `sent` is last. The rest go by time, with none counting as midnight, and then by their order in the file.

@@ -33,13 +33,19 @@ The last three are for `chart` alone. The exit code is 1 for a mistake in an inp
 
 ## What's proved, and what's tested
 
-Proved, for any histories:
-- Every letter is in exactly one family, and each representative is one of its family's letters. This relies on the search choosing different, real letters, which is checked on every run.
-- No letter is fewer edits from another family's representative than from its own. Counting the edits is only tested, against the textbook's table.
-- "Half within" and "90% within" are the exact figures for the sent letters that they're given, whatever open ones are among them.
-- Sorting a family loses and repeats no letter. However it's thinned, its stripes are its own letters, and their heights add up to its count.
+Each proof covers every input, but only the runs that finish. That none panics or hangs is only tested.
 
-Only tested:
-- Reading the log, telling open letters from sent ones, and counting working days.
-- How good the families are. The search ends when no single swap of a representative helps, which needn't be the best of all choices.
-- The picture itself: marks, alignment, heights in pixels and cards. test/picture.py reads the SVG back and compares it with histories that it works out separately.
+Proved:
+- **Rows.** If a log is accepted, every row below its header has been read. Blank lines aren't rows.
+- **Histories.** Each letter that had arrived by the chosen date has one history, whatever the order of its rows. It's open just if it has no `sent` row by then. The history has a day for each weekday that isn't a holiday, from arrival through sending, or through the chosen date for an open letter. A step on a day off counts on the next working day. Each day shows the stage of the latest step by then. A letter is refused only if it has a step on a later date than `sent`, or no step but `sent`.
+- **Families.** Every letter is in exactly one family. Each representative is a real letter of its own family, and there are never more families than were asked for.
+- **Edits.** The count of edits is the textbook's (Levenshtein) distance, and is 0 only for the same days. By that count, no letter is nearer to another family's representative than to its own.
+- **Completion times.** "Half within" and "90% within" are the exact figures for the sent letters that they're given, whatever open ones are among them. The day-by-day counts show a letter as sent only after its last day, and an open one never.
+- **Thinning.** Sorting a family loses and repeats no letter. However it's thinned, its stripes are its own letters, their heights add up to its count, and the open ones' heights add up to its count of open letters. These heights are in letters, not pixels.
+
+The proofs begin at the rows' values and end at those numbers. The rest is only tested:
+- Reading each cell and the holidays' file, refusing a bad row and naming its line, and which of two steps at the same time comes last.
+- How good the families are, and that there are as many as there can be. The search ends when no single swap of a representative helps, which needn't be the best of all choices.
+- That the commands pass each proved part the right letters and options, and all that they print. That includes alignment, heights in pixels, the marks, the cards and the figures in words.
+
+For that last job, test/picture.py reads the list and the SVG back, and compares them with a separate model in test/office.py. It checks to about a hundredth of a pixel that the stripes fill their bands, that each band has its family's share, that an arrowhead ends each open stripe and no other, and that a card's chart shows all its letters. It uses the sample, and untidy logs with shuffled rows, days off, holidays, `--as-of` and stripes that are cut off. It reads coordinates and doesn't render them, so it wouldn't notice one shape hiding another, apart from the layers of a card's chart.
