@@ -36,7 +36,7 @@ The last three are for `chart` alone. The exit code is 1 for a mistake in an inp
 Each proof covers every input, but only the runs that finish. That none panics or hangs is only tested.
 
 Proved:
-- **Rows.** If a log is accepted, every row below its header has been read. Blank lines aren't rows.
+- **Rows.** If a log is accepted, as many steps were read as it has rows below its header. Blank lines aren't rows.
 - **Histories.** Each letter that had arrived by the chosen date has one history, whatever the order of its rows. It's open just if it has no `sent` row by then. The history has a day for each weekday that isn't a holiday, from arrival through sending, or through the chosen date for an open letter. A step on a day off counts on the next working day. Each day shows the stage of the latest step by then. A letter is refused only if it has a step on a later date than `sent`, or no step but `sent`.
 - **Families.** Every letter is in exactly one family. Each representative is a real letter of its own family, and there are never more families than were asked for.
 - **Edits.** The count of edits is the textbook's (Levenshtein) distance, and is 0 only for the same days. By that count, no letter is nearer to another family's representative than to its own.
