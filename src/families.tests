@@ -27,6 +27,12 @@ test "a small pool still finds the routes" {
     == ["dds: ds dds dds ddds", "wwwwwd: wwwwd wwwwwd wwwwwd wwwwwwd"]
 }
 
+test "a common history isn't lost behind a commoner one that begins as it does" {
+  rare = "wd wdd wddd wdddd wl wll wlll"
+  found = grouped("{rare} {"ds ".repeat(9)} {"dssssssss ".repeat(8)}", 3, pool_size: 4)
+  expect found.has("dssssssss:{" dssssssss".repeat(8)}")
+}
+
 test "each letter is in one family, that of a nearest representative" (
   first: Drawn,
   rest: List<Drawn>,

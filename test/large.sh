@@ -16,3 +16,12 @@ grep -qF '200,001 letters in 6 families' chart.svg
 # Asking for more families than there are histories gives each history its own.
 "$PROGRAM" sample --letters 10000 | "$PROGRAM" list - --families 1000000 > own.csv
 [ "$(tail -n +2 own.csv | cut -d, -f4 | sort -u)" = 0 ]
+
+# Two common routes begin alike, among thousands of different histories. Each has its own family.
+"$PROGRAM" sample --letters 30000 > common.csv
+seq 5000 | while read -r n; do
+  printf '%s\n' "quick-$n,2024-03-04,rework" "quick-$n,2024-03-05,signature" "quick-$n,2024-03-05,sent"
+  printf '%s\n' "slow-$n,2024-03-04,rework" "slow-$n,2024-03-05,signature" "slow-$n,2024-06-05,sent"
+done >> common.csv
+"$PROGRAM" list common.csv --out common-list.csv
+grep -q '^slow-1,[0-9]*,slow-[0-9]*,0,' common-list.csv
