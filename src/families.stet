@@ -8,7 +8,7 @@ import ./medoids { Point, are_different_positions }
 pub data Family { representative: Int, members: List<Int> }
 
 // A letter that stands for `weight` letters with the same days, or similar ones.
-data Candidate { letter: Int, weight: Int }
+data Candidate { letter: Int, weight: Int } where weight >= 1
 
 // Choosing representatives compares every pair of candidates, so their number sets the time and
 // the memory that it takes.
@@ -157,11 +157,22 @@ proof fn runs_begin_differently(letters: [Int], size: Int, runs: [[Int]]) {
   runs_begin_differently(rest, size, runs[1..])
 }
 
+spec fn total_weight(candidates: [Candidate]) -> Int {
+  candidates.sum(candidate => candidate.weight)
+}
+
 // Merges neighbors until there are at most `limit`. The commonest in each run stands for them all.
 fn condense(candidates: [Candidate], limit: Int) -> List<Candidate> {
   claim result.size == min(limit, candidates.size)
   claim every letters: Size {
     if are_different_letters(candidates, letters) { are_different_letters(result, letters) }
+  }
+
+  // A history that has a fair share of the letters can always be chosen as a representative.
+  claim every candidate in candidates {
+    if candidate.weight * limit >= total_weight(candidates) {
+      result.any(kept => kept.letter == candidate.letter)
+    }
   }
 
   runs = min(limit, candidates.size)

@@ -52,3 +52,17 @@ test "each letter is in one family, that of a nearest representative" (
     }
   }
 }
+
+type Scale = Int where 0 <= it <= 10
+
+test "every letter is counted in the pool, and few under a history that isn't theirs" (
+  first: Scale,
+  rest: List<Scale>,
+) {
+  weights = ([first] + rest).map(scale => Int(2).pow(scale))
+  candidates = List.filled_by(weights.size, at => Candidate { letter: at, weight: weights[at] })
+  limit = each(1, 2, 3, 7, 20)
+  pool = condense(candidates, limit)
+  expect pool.sum(kept => kept.weight) == weights.sum()
+  expect pool.all(kept => 0 <= (kept.weight - weights[kept.letter]) * limit < weights.sum())
+}
