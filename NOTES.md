@@ -26,7 +26,7 @@
 - An edit adds a day, removes one or changes its stage, and each costs the same.
 - Letters with the same days share a family, so there may be fewer families than were asked for.
 - Families are numbered from the shortest representative to the longest, and a tie for a letter goes to the lower number. Alignment and thinning never change them.
-- Above 2,000 different histories, representatives are chosen from 2,000 that stand for the rest.
+- Above 2,000 different histories, representatives are chosen from 2,000 that stand for the rest. A history that one letter in 2,000 has is always among them. Rarer ones may be passed over, however odd they are.
 - A representative is an open letter only if no sent letter had the same days.
 - Within a family, sent letters come before open ones, and pale ones last. Each of those four kinds is thinned apart and keeps at least one stripe, so there may be a few more stripes than were asked for.
 - Heights are never rounded up, so in a very large log a tiny family's band may be under a pixel. It still has its card.

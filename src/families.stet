@@ -161,8 +161,10 @@ spec fn total_weight(candidates: [Candidate]) -> Int {
   candidates.sum(candidate => candidate.weight)
 }
 
-// Merges neighbors until there are at most `limit`. The commonest in each run stands for them all.
+// Merges neighbors until there are at most `limit`. A run ends as soon as it has a fair share of
+// the letters, and the commonest in it stands for them all.
 fn condense(candidates: [Candidate], limit: Int) -> List<Candidate> {
+  proved require limit >= 1
   claim result.size == min(limit, candidates.size)
   claim every letters: Size {
     if are_different_letters(candidates, letters) { are_different_letters(result, letters) }
@@ -175,10 +177,43 @@ fn condense(candidates: [Candidate], limit: Int) -> List<Candidate> {
     }
   }
 
-  runs = min(limit, candidates.size)
-  List.filled_by(runs, at => {
-    run = candidates[at * candidates.size / runs..(at + 1) * candidates.size / runs]
-    commonest = run.max_by(candidate => candidate.weight) else panic("no run is empty")
-    Candidate { letter: commonest.letter, weight: run.sum(candidate => candidate.weight) }
-  })
+  fair_share = candidates.sum(candidate => candidate.weight).ceil_div(limit)
+  var pool = List<Candidate>(), start = 0, weight = 0
+  for at, candidate in candidates {
+    // The run so far is from `start` to `at`, and has less than a fair share.
+    invariant 0 <= start <= at and 0 <= weight < max(fair_share, 1)
+    invariant every open in start..at { candidates[open].weight <= weight }
+
+    // The pool will just be filled, by fair shares or by all the candidates that are left.
+    invariant min(limit, candidates.size) <= pool.size + candidates.size - at and pool.size <= at
+    invariant (start == at and candidates.size - at <= limit - pool.size)
+      or weight + total_weight(candidates[at..]) <= (limit - pool.size) * fair_share
+    invariant pool.size <= limit and (start == at or at < candidates.size)
+
+    invariant every kept in pool {
+      any done in 0..start { candidates[done].letter == kept.letter }
+    }
+
+    invariant every letters: Size {
+      if are_different_letters(candidates, letters) { are_different_letters(pool, letters) }
+    }
+
+    invariant every done in 0..start {
+      if candidates[done].weight >= fair_share {
+        pool.any(kept => kept.letter == candidates[done].letter)
+      }
+    }
+
+    weight += candidate.weight
+
+    // Once there's room for all that are left, none needs merging.
+    if weight < fair_share and candidates.size - at > limit - pool.size { continue }
+    commonest =
+      candidates[start..at + 1].max_by(other => other.weight) else panic("no run is empty")
+    pool.push(Candidate { letter: commonest.letter, weight })
+    start = at + 1
+    weight = 0
+  }
+
+  pool
 }
