@@ -2,6 +2,9 @@
 # Charts a log of 200,000 letters, one of which has been open since a mistyped year.
 set -eu
 
+# No run below needs more than a few seconds of the processor.
+ulimit -t 40
+
 "$PROGRAM" sample --letters 200000 > log.csv
 echo 'forgotten,1024-03-01,legal review' >> log.csv
 
