@@ -1,4 +1,5 @@
-import ./examples { Drawn, histories_from, histories_of }
+import tasks
+import ./examples { Drawn, histories_from, histories_of, history_of }
 
 // Writes each family as its representative and then its members.
 fn grouped(codes: Str, count: Int, pool_size: Int = 100) -> List<Text> {
@@ -65,4 +66,13 @@ test "every letter is counted in the pool, and few under a history that isn't th
   pool = condense(candidates, limit)
   expect pool.sum(kept => kept.weight) == weights.sum()
   expect pool.all(kept => 0 <= (kept.weight - weights[kept.letter]) * limit < weights.sum())
+}
+
+test "a letter of any length adds little to the time that each of the others takes" {
+  days = each("w", "d", "l", "s", "r").repeat(250_000)
+  forgotten = history_of(each(days, "{days}+", "dd{days}s"))
+  histories = histories_of("wddddlllllllls wddsssssssssrs ".repeat(15_000)) + [forgotten]
+  count = each(2, 3)
+  found = tasks.isolated(limits: tasks.Limits { cpu: :total(1s) }, () => group(histories, count))
+  expect found[count - 1].members == [30_000]
 }
