@@ -13,6 +13,7 @@ const block_rows = 64
 // The textbook's definition, which claims use in place of the code below.
 pub spec fn fewest_edits(a: [Stage], b: [Stage]) -> Int {
   claim result >= 0 and (result == 0) == (a == b)
+  claim result >= (a.size - b.size).abs()
 
   proof length_takes_edits(a, b, a.size, b.size)
   proof diagonal_is_zero(a, b, min(a.size, b.size))

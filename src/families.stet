@@ -84,7 +84,7 @@ fn residents(homes: [Int], home: Int) -> List<Int> {
 
 // Returns a position in `representatives`. The first wins a tie.
 fn nearest(histories: [History], representatives: [Int], letter: Int) -> Int {
-  require 0 <= letter < histories.size
+  require 0 <= letter < histories.size, not representatives.is_empty()
   require every other in representatives { 0 <= other < histories.size }
   claim 0 <= result < representatives.size
   claim if representatives.has(letter) { representatives[result] == letter }
@@ -94,8 +94,27 @@ fn nearest(histories: [History], representatives: [Int], letter: Int) -> Int {
   }
 
   if representatives.find(letter) is some(own) { return own }
-  representatives.find_min_by(other => edits(histories[letter].days, histories[other].days))
-    else panic("there's a representative")
+
+  days = histories[letter].days
+  var best = 0, fewest: Int = edits(days, histories[representatives[0]].days)
+  for at in 1..representatives.size {
+    invariant fewest == fewest_edits(days, histories[representatives[best]].days)
+    invariant every done in 0..at {
+      fewest <= fewest_edits(days, histories[representatives[done]].days)
+    }
+
+    // Each extra day takes an edit. The shortest come first, so a very long one is ruled out
+    // without counting.
+    other = histories[representatives[at]].days
+    if (other.size - days.size).abs() >= fewest { continue }
+    count = edits(days, other)
+    if count < fewest {
+      best = at
+      fewest = count
+    }
+  }
+
+  best
 }
 
 fn choose_representatives(histories: [History], count: Int, pool_size: Int) -> List<Int> {
