@@ -22,6 +22,9 @@ printf 'letter,date,step\na,2024-03-01,drafting\na,2024-03-04,sent\n' > log.csv
 expect_exit 0 "$PROGRAM" list log.csv --out list.csv
 expect_text list.csv 'drafting 2'
 
+expect_exit 2 "$PROGRAM" chart - --out log.csv < log.csv
+expect_text log.csv 'a,2024-03-04,sent'
+
 expect_exit 2 "$PROGRAM" list missing
 expect_text err 'no such file or folder'
 
