@@ -92,6 +92,21 @@ test "a file that can't be used exits with 2, and lost output with 3" with scena
   })
 }
 
+test "no run changes an input, however it's given, and other files can be replaced" with scenarios {
+  holidays = "2019-03-04\n"
+  command = "{each("list", "chart")} {each("log", "./log", "-")} --holidays closed"
+  out = each("log", "./log", "closed", "./closed", "other")
+  with_tool(() => {
+    write_file("closed", holidays)
+    write_file("other", log.upper_ascii())
+    expected = run_command(command, input: log).stdout
+    outcome = run_command("{command} --out {out}", input: log)
+    expect read_file("log") == log and read_file("closed") == holidays
+    expect outcome.exit_code == if out == "other" { 0 } else { 2 }
+    expect (read_file("other") == expected) == (out == "other")
+  })
+}
+
 test "a reader that goes away ends the tool with 141" with scenarios {
   with_tool(() => {
     process = start_command("list log")
