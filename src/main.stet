@@ -64,7 +64,16 @@ fn read_text(path: Path?, name: Str, out: cli.File?) -> Text {
       fail Failure.unusable_file("--out would overwrite {output.text()}, which is an input")
     }
 
-    io.reader_or_stdin(path).read_all()
+    contents = io.reader_or_stdin(path).read_all()
+
+    // A pipe doesn't say which file it came from, so only its contents can tell.
+    if out is some(output) and not contents.is_empty() and has_contents(output.path(), contents) {
+      fail Failure.unusable_file(
+        "--out would overwrite {output.text()}, which is the same as {name}"
+      )
+    }
+
+    contents
   } catch io.Error(e) {
     fail Failure.unusable_file("{e}")
   }
@@ -75,6 +84,12 @@ fn read_text(path: Path?, name: Str, out: cli.File?) -> Text {
   }
 
   bytes.into_text() else panic("it's valid UTF-8")
+}
+
+// It only reads an ordinary file, since reading a pipe would wait.
+fn has_contents(path: Path, contents: [u8]) -> Bool {
+  stat = io.stat(path) else return false
+  stat.kind == :file and stat.size == contents.size and io.read(path) == contents
 }
 
 fn read_calendar(holidays: cli.File?, out: cli.File?) -> Calendar {
