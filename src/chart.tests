@@ -52,3 +52,13 @@ test "two long letters on opposite sides of the line are both drawn whole" {
   svg = drawn(histories_of("{"d".repeat(40)} {"l".repeat(40)}"), :legal_review)
   expect band_of(svg).count("width='40'") == 2
 }
+
+test "a rare, slow step is drawn when the stripes are aligned on it" {
+  svg = drawn(histories_of("{"ds ".repeat(30)} d{"r".repeat(35)}s"), :rework)
+  expect band_of(svg).contains("fill='{Stage.rework.color}'")
+}
+
+test "a letter that has waited long for the step still has a stripe" {
+  svg = drawn(histories_of("{"ds ".repeat(30)} {"w".repeat(40)}+"), :drafting)
+  expect band_of(svg).contains("fill='{Stage.waiting.color}'")
+}
