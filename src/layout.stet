@@ -34,6 +34,9 @@ pub fn Axis.ticks(self) -> List<Int> {
 pub fn days_to_show(lengths: [Int]) -> Int {
   require not lengths.is_empty()
 
+  // No stripe loses any of its first 30 days.
+  claim every length in lengths { result >= min(length, 30) }
+
   sorted = lengths.sorted()
   usual = sorted[(sorted.size * 95).ceil_div(100) - 1]
   sorted.last_where(length => length <= 3 * max(usual, 10)) else panic("the usual length fits")

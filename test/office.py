@@ -71,6 +71,18 @@ def untidy_log(seed, letters):
     return "step,note,date,letter\n" + "".join(rows)
 
 
+def two_speed_log(seed, slow_days):
+    """Most letters take a few days, and one in 25 takes up to `slow_days` in each of two steps."""
+    rng, rows = random.Random(seed), []
+    for number in range(100):
+        date, is_slow = plus(datetime.date(2023, 1, 2), rng.randrange(30)), number % 25 == 0
+        for step in rng.sample(["arrival", "legal review", "rework"], 2) if is_slow else ["drafting"]:
+            rows.append(f"T-{number},{date},{step}\n")
+            date = plus(date, rng.randint(slow_days // 2, slow_days) if is_slow else rng.randrange(4))
+        rows.append(f"T-{number},{date},signature\nT-{number},{date},sent\n")
+    return "letter,date,step\n" + "".join(rows)
+
+
 # Rows to add to such a log, for stripes that run off one end of the axis or both.
 FORGOTTEN = """\
 legal review,,2022-01-03,stuck

@@ -93,6 +93,7 @@ def check_stripe(stripe, letter, step, axis, scale, y):
     days = list(enumerate(letter.days, start_of(letter, step)))
     shown = [(day, stage) for day, stage in days if axis.first <= day < axis.last]
     assert drawn_days(stripe) == shown, letter
+    assert all((day, stage) in shown for day, stage in days if -30 <= day < 30), letter
 
     cuts, x = [], scale.x(min(days[-1][0] + 1, axis.last))
     if days[0][0] < axis.first:
@@ -373,6 +374,10 @@ def main():
     # Tiny logs have families of one, and families with nothing sent.
     for letters in (1, 2, 5):
         check_log(office.untidy_log(letters, letters), steps, [1000, 1], 3, holidays)
+
+    # A few letters are far slower than the rest, with none in between.
+    for seed, slow_days in enumerate([30, 60, 400]):
+        check_log(office.two_speed_log(seed, slow_days), steps, [1000], 3)
 
     # Stripes are cut off, and with this many families, so are representatives.
     log = office.untidy_log(9, 100) + office.FORGOTTEN
