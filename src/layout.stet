@@ -29,7 +29,7 @@ pub fn Axis.ticks(self) -> List<Int> {
   days
 }
 
-// Returns how many days an axis needs for stripes of these lengths. It leaves out a rare one that's
+// Returns how many days an axis needs for stripes of these lengths. It cuts short a rare one that's
 // far longer than the rest, since one forgotten letter would squeeze all the others into a sliver.
 pub fn days_to_show(lengths: [Int]) -> Int {
   require not lengths.is_empty()
@@ -39,7 +39,8 @@ pub fn days_to_show(lengths: [Int]) -> Int {
 
   sorted = lengths.sorted()
   usual = sorted[(sorted.size * 95).ceil_div(100) - 1]
-  sorted.last_where(length => length <= 3 * max(usual, 10)) else panic("the usual length fits")
+  sorted.map(length => if length <= 3 * usual { length } else { min(length, 30) }).max()
+    else panic("there's a length")
 }
 
 // A family's band of stripes, and the card that describes it.

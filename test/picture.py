@@ -79,7 +79,8 @@ def start_of(letter, step):
 def days_shown(reaches):
     """A stripe is cut if it reaches over 30 days, and over three times as far as 95% of them."""
     usual = sorted(reaches)[math.ceil(len(reaches) * Fraction(95, 100)) - 1]
-    return max(reach for reach in reaches if reach <= 30 or reach <= 3 * usual)
+    whole = [reach for reach in reaches if reach <= 30 or reach <= 3 * usual]
+    return max(whole) if len(whole) == len(reaches) else max(30, *whole)
 
 
 def axis_of(letters, step):
