@@ -29,3 +29,11 @@ test "the layers of the day-by-day chart have each place's share" {
     "<path d='M0 58V0H10V58H20V58z' fill='{Stage.drafting.color}'/>",
   ]
 }
+
+test "a small, slow family's card shows its whole route" {
+  slow = "{"d".repeat(40)}{"r".repeat(20)}s"
+  svg = card_of("{slow} {slow}").draw(axis(histories_of("{"ds ".repeat(50)} {slow} {slow}")), 0.0)
+
+  // Each stage is drawn in the representative, and again in the chart.
+  expect svg.text().count(each(Stage.drafting, Stage.rework, Stage.signature).color) == 2
+}
