@@ -254,6 +254,8 @@ def check_card(card, number, listed, letters):
 
     stripe, axis = card.find("{*}g"), axis_of(letters, "arrival")
     scale = Scaled(stripe)
+    assert drawn_days(stripe) == list(enumerate(representative.days)), listed.representative
+    assert scale.x(len(representative.days)) < box_of(card.find("{*}rect")).right
     cuts, ends = check_stripe(stripe, representative, "arrival", axis, scale, scale.y(0.5))
     check_cut_marks(card, cuts)
     check_open_marks(card, ends)
@@ -380,11 +382,11 @@ def main():
     for seed, slow_days in enumerate([30, 60, 400]):
         check_log(office.two_speed_log(seed, slow_days), steps, [1000], 3)
 
-    # Stripes are cut off, and with this many families, so are representatives.
+    # Stripes are cut off. With this many families they're representatives too, whole on their cards.
     log = office.untidy_log(9, 100) + office.FORGOTTEN
     for svg in check_log(log, ["arrival", "legal review", "sent"], [1000], 8, holidays):
-        for part in ("band", "card"):
-            assert svg.find(f"{{*}}g[@class='{part}']/{{*}}path[@class='cut']") is not None
+        assert svg.find("{*}g[@class='band']/{*}path[@class='cut']") is not None
+        assert svg.find("{*}g[@class='card']/{*}path[@class='cut']") is None
 
 
 main()
