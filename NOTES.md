@@ -32,4 +32,5 @@
 - Heights are never rounded up, so in a very large log a tiny family's band may be under a pixel. It still has its card.
 - A stripe that reaches over 30 days from the line, and over three times as far as 95% of them, is cut off with a dotted mark. It keeps at least 30 days on each side.
 - A card's chart counts from arrival, whatever the stripes are aligned on, and covers all the family's letters, however they're thinned.
+- The cards share one scale. A card whose representative doesn't fit on it says "on a longer scale", and runs to its longest letter that's at most three times as long as the representative.
 - `--out` may not name an input, or a file with just the same contents, which is how one that was piped in is recognized. A log that was changed on its way through the pipe can't be.

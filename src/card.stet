@@ -28,15 +28,27 @@ pub data Card {
   total_letters: Int,  // In all the families.
 }
 
-// All the cards share this axis, so that they can be compared.
+// The cards share this axis where they can, so that they can be compared.
 pub fn axis(histories: [History]) -> Axis {
   days = layout.days_to_show(histories.map(history => history.days.size))
   Axis { first: 0, last: days, left: left + padding + 32.0, width: width - 2.0 * padding - 46.0 }
 }
 
-pub fn Card.draw(self, axis: Axis, top: F64) -> Html {
+// If the representative doesn't fit on the shared axis, the card has a longer one. That still
+// leaves out a letter that's far longer than the representative.
+fn Card.days_to_show(self, shared_days: Int) -> Int {
+  claim result >= @representative.days.size
+
+  usual = @representative.days.size
+  if usual <= shared_days { return shared_days }
+  lengths = @letters.map(letter => letter.days.size) + [usual]
+  lengths.filter(length => length <= 3 * usual).max() else panic("the usual length fits")
+}
+
+pub fn Card.draw(self, shared_axis: Axis, top: F64) -> Html {
   x = left + padding
-  parts: List<Html> = [
+  axis = Axis { ..shared_axis, last: @days_to_show(shared_axis.last) }
+  var parts: List<Html> = [
     "<rect x='{px(left)}' y='{px(top)}' width='{px(width)}' height='{px(card_height)}' rx='5' fill='#fff' stroke='{drawing.rule_color}'/>\n",
     label(x, top + 24.0, :heading, "Family {@number}"),
     label(left + width - padding, top + 24.0, :heading, @count(), :end),
@@ -46,6 +58,10 @@ pub fn Card.draw(self, axis: Axis, top: F64) -> Html {
     drawing.end_marks(@representative, 0, axis, top + 79.5, 6.0),
     day_by_day(@letters, axis, top + 95.0),
   ]
+  if axis != shared_axis {
+    parts.push(label(x + 110.0, top + 24.0, :note, "on a longer scale"))
+  }
+
   "<g class='card'>\n{parts}</g>\n"
 }
 

@@ -253,6 +253,12 @@ def check_card(card, number, listed, letters):
     assert caption == (whole if len(whole) <= 78 else whole[:77] + "…"), caption
 
     stripe, axis = card.find("{*}g"), axis_of(letters, "arrival")
+    is_longer = len(representative.days) > axis.last
+    assert is_longer == any(text.text == "on a longer scale" for text in card.findall("{*}text"))
+    if is_longer:
+        lengths = [len(letter.days) for letter in family]
+        axis = Axis(0, max(days for days in lengths if days <= 3 * len(representative.days)))
+
     scale = Scaled(stripe)
     assert drawn_days(stripe) == list(enumerate(representative.days)), listed.representative
     assert scale.x(len(representative.days)) < box_of(card.find("{*}rect")).right
