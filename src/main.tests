@@ -82,6 +82,13 @@ test "a date in the future needs --as-of" with scenarios {
   })
 }
 
+test "a mistyped year in --as-of is refused" with scenarios {
+  message = "--as-of 2190-03-05 is in the future, and after the log's last date"
+  with_tool(() => {
+    expect run_command("list log --as-of 2190-03-05") == refusal(2, message)
+  })
+}
+
 test "a file that can't be used exits with 2, and lost output with 3" with scenarios {
   with_tool(() => {
     expect run_command("list x") == refusal(2, "\"x\": no such file or folder")
