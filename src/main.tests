@@ -89,6 +89,25 @@ test "a mistyped year in --as-of is refused" with scenarios {
   })
 }
 
+fn from_today(days: Int) -> Date { time.date(Clock.now() + 24h * days) }
+
+test "a date is shown just if it has come, or was asked for and is in the log" with scenarios {
+  (last_row, asked) = (each(-9, 0, 1, 2, 400), each<Int?>(none, -9, 0, 1, 2, 400, 401))
+  with_tool(() => {
+    input = "{log}\nb,{from_today(last_row)},rework"
+    option = if asked is some(days) { " --as-of {from_today(days)}" } else { "" }
+    shown = asked else last_row
+    outcome = run_command("chart -{option}", input: input)
+
+    // The office may already be in tomorrow.
+    if shown <= 1 or (asked is not none and shown <= last_row) {
+      expect outcome.stdout.contains("still open on {from_today(shown)}.")
+    } else {
+      expect outcome.stdout == "" and outcome.exit_code == if asked is none { 1 } else { 2 }
+    }
+  })
+}
+
 test "a file that can't be used exits with 2, and lost output with 3" with scenarios {
   with_tool(() => {
     expect run_command("list x") == refusal(2, "\"x\": no such file or folder")
