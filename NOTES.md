@@ -22,7 +22,7 @@
 - Times are the office's own, so one with a time zone is refused.
 - Headings and steps may be in any case, `arrived` means `arrival`, and other columns are ignored. Letters' names have to match exactly, apart from spaces around them.
 - A letter whose only step is `sent` is refused, as is a log with no letters.
-- A date in the future is refused unless `--as-of` is given. Rows after `--as-of` are left out, and so are letters that hadn't arrived.
+- A date in the future is refused unless `--as-of` is given, and that may only be in the future if the log goes as far. Rows after `--as-of` are left out, and so are letters that hadn't arrived.
 - An edit adds a day, removes one or changes its stage, and each costs the same.
 - Letters with the same days share a family, so there may be fewer families than were asked for.
 - Families are numbered from the shortest representative to the longest, and a tie for a letter goes to the lower number. Alignment and thinning never change them.

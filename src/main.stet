@@ -55,7 +55,7 @@ Drawing is cli.Cli {
 Sample is cli.Cli { letters as "--letters N", seed as "--seed N" }
 
 // Each holds the message for the user.
-type Failure = bad_input(Text) | unusable_file(Text) | lost_output(Text)
+type Failure = bad_input(Text) | bad_option(Text) | unusable_file(Text) | lost_output(Text)
 
 // A message calls the file `name`. `out` is where the result will go, which mustn't be this file.
 fn read_text(path: Path?, name: Str, out: cli.File?) -> Text {
@@ -98,12 +98,20 @@ fn read_calendar(holidays: cli.File?, out: cli.File?) -> Calendar {
   Calendar.parse(text) catch e { fail Failure.bad_input("{file.text()}: {e}") }
 }
 
-// One mistyped year would otherwise add years to every open letter.
-fn last_date(entries: [Entry]) -> Date {
+// Refuses a date in the future, since one mistyped year would add years to every open letter. It's
+// only believed if it was asked for, and the log goes that far too.
+fn date_to_show(entries: [Entry], asked: Date?) -> Date {
   latest = entries.max_by(entry => entry.date) else fail Failure.bad_input("the log has no letters")
+  today = time.date(Clock.now() + 24h)  // The office may be a day ahead of UTC.
+  if asked is some(date) {
+    if date > today and date > latest.date {
+      fail Failure.bad_option("--as-of {date} is in the future, and after the log's last date")
+    }
 
-  // The office may be a day ahead of UTC.
-  if latest.date > time.date(Clock.now() + 24h) {
+    return date
+  }
+
+  if latest.date > today {
     problem = "{latest.date} is in the future. Correct it, or choose a date with --as-of"
     fail InvalidLog { line: latest.line, problem }
   }
@@ -117,7 +125,7 @@ fn read_histories(log: cli.FileOrDash, reading: Reading, out: cli.File?) -> (Lis
   text = read_text(log.path(), "the log", out)
   {
     entries = office_log.read(text)
-    as_of = reading.as_of else last_date(entries)
+    as_of = date_to_show(entries, reading.as_of)
     histories = history.from_entries(entries, calendar, as_of)
     if histories.is_empty() { fail Failure.bad_input("no letter had arrived by {as_of}") }
     (histories, as_of)
@@ -155,7 +163,7 @@ fn main() -> u8 {
   run(options) catch failure {
     return match failure {
       :bad_input(message) => report_error(1, message)
-      :unusable_file(message) => report_error(2, message)
+      :bad_option(message) | :unusable_file(message) => report_error(2, message)
       :lost_output(message) => report_error(3, message)
     }
   }
