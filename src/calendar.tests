@@ -27,3 +27,7 @@ test "a list of holidays may have comments and blank lines" {
     == [date("2024-12-25"), date("2024-12-26")]
   expect Calendar.parse("2024-12-25\nBoxing Day") fails InvalidHoliday { line: 2 }
 }
+
+test "a comment doesn't hide the holidays after it, where lines end in CR alone" {
+  expect Calendar.parse("2024-12-25 # Christmas\r2024-12-26\r").holidays.size == 2
+}
