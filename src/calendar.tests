@@ -31,3 +31,16 @@ test "a list of holidays may have comments and blank lines" {
 test "a comment doesn't hide the holidays after it, where lines end in CR alone" {
   expect Calendar.parse("2024-12-25 # Christmas\r2024-12-26\r").holidays.size == 2
 }
+
+test "every holiday is read, and a bad line named, however lines end" (offsets: List<Offset>) {
+  (ending, comment) = (each("\n", "\r\n", "\r"), each("", " # closed"))
+  holidays = offsets.map(offset => date("2024-12-01").plus_days(offset) else panic("in range"))
+  text = "# Holidays{ending}" + holidays.map(day => "{day}{comment}{ending}").join("")
+  expect Calendar.parse(text) == Calendar(holidays)
+  expect refused_line("{text}soon") == holidays.size + 2
+}
+
+fn refused_line(text: Str) -> Int? {
+  _ = Calendar.parse(text) catch e { return e.line }
+  none
+}
