@@ -61,10 +61,10 @@ pub fn Calendar.new(holidays: [Date] = []) -> Calendar {
   Calendar { holidays: on_weekdays }
 }
 
-// Reads one holiday from each line. A # begins a comment.
+// Reads one holiday from each line, which may end in LF, CR LF or CR. A # begins a comment.
 pub fn Calendar.parse(text: Str) -> Calendar {
   var holidays = List<Date>()
-  for index, line in text.trim_prefix("\u{feff}").lines() {
+  for index, line in text.replace("\r\n", "\n").replace("\r", "\n").lines() {
     (entry, _) = line.cut('#')
     if entry.is_blank() { continue }
     holidays.push(Date.parse(entry.trim()) else fail InvalidHoliday { line: index + 1 })

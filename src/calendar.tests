@@ -35,7 +35,8 @@ test "a comment doesn't hide the holidays after it, where lines end in CR alone"
 test "every holiday is read, and a bad line named, however lines end" (offsets: List<Offset>) {
   (ending, comment) = (each("\n", "\r\n", "\r"), each("", " # closed"))
   holidays = offsets.map(offset => date("2024-12-01").plus_days(offset) else panic("in range"))
-  text = "# Holidays{ending}" + holidays.map(day => "{day}{comment}{ending}").join("")
+  text = "{each("", "\u{feff}")}# Holidays{ending}"
+    + holidays.map(day => "{day}{comment}{ending}").join("")
   expect Calendar.parse(text) == Calendar(holidays)
   expect refused_line("{text}soon") == holidays.size + 2
 }
