@@ -55,6 +55,12 @@ test "a missing column is named" {
   expect read("") fails InvalidLog { line: 1, .. }
 }
 
+test "a header is named by its own line, after blank ones" {
+  expect refused_line(
+    "\n\n{each("letter,when,step", "letter,date,step,date", "letter,date,step,Date")}\n"
+  ) == 3
+}
+
 test "a damaged log is read or refused, with no panic or hang" (position: u16, new_byte: u8?) {
   var input = copy "{header}\"a\",2024-03-01 09:30,drafting\r\na,2024-03-04,sent\n".bytes
   index = Int(position) % input.size
