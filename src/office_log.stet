@@ -32,9 +32,9 @@ fn read_rows(text: Str) -> List<Entry> {
   var reader = csv.named_reader(text, ',')
   proof csv.table_splits_at_first_record(reader.names, csv.without_bom(text, true), ',')
   reader.rename_columns(name => name.trim().lower_ascii())
-  letter_column = find_column(reader.names, "letter")
-  date_column = find_column(reader.names, "date")
-  step_column = find_column(reader.names, "step")
+  letter_column = find_column(reader, "letter")
+  date_column = find_column(reader, "date")
+  step_column = find_column(reader, "step")
 
   var entries = List<Entry>()
   while reader.next() {
@@ -47,9 +47,10 @@ fn read_rows(text: Str) -> List<Entry> {
   entries
 }
 
-fn find_column(names: [Text], name: Str) -> Int {
-  names.find_where(heading => heading == name)
-    else fail InvalidLog { line: 1, problem: "the header has no column called {name}" }
+// `reader` is still at the header.
+fn find_column(reader: csv.Reader, name: Str) -> Int {
+  reader.names.find_where(heading => heading == name)
+    else fail InvalidLog { line: reader.line, problem: "the header has no column called {name}" }
 }
 
 fn read_entry(letter_cell: Str, date_cell: Str, step_cell: Str, line: Int) -> Entry {
