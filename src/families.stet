@@ -99,6 +99,8 @@ fn nearest(histories: [History], representatives: [Int], letter: Int) -> Int {
   var best = 0, fewest: Int = edits(days, histories[representatives[0]].days)
   for at in 1..representatives.size {
     invariant fewest == fewest_edits(days, histories[representatives[best]].days)
+
+    // None so far is nearer, even of those that were ruled out by their length.
     invariant every done in 0..at {
       fewest <= fewest_edits(days, histories[representatives[done]].days)
     }

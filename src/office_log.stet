@@ -30,7 +30,10 @@ fn read_rows(text: Str) -> List<Entry> {
   claim if succeeds { result.size == rows_in(text) - 1 }
 
   var reader = csv.named_reader(text, ',')
+
+  // The rows that are left are all but the header.
   proof csv.table_splits_at_first_record(reader.names, csv.without_bom(text, true), ',')
+
   reader.rename_columns(name => name.trim().lower_ascii())
   letter_column = find_column(reader, "letter")
   date_column = find_column(reader, "date")
