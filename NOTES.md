@@ -2,8 +2,13 @@
 
 ## Open questions
 - **Should an open letter be compared as if it were finished?** It's compared by the days that it has had so far, so one that has only just arrived joins the quickest family, and may move as the log grows.
-- **Can a letter come back after it's sent?** A step on a later date than `sent` is refused as a mistake in the log. A letter that comes back needs a new name.
+- **Can a letter come back after it's sent?** A step on a later date than `sent` is refused as a mistake in the log. A letter that comes back needs a new name. But a step later on the same date is accepted, so a letter that's sent at 09:00 and reworked at 15:00 counts as sent.
 - **Where does a letter go if it never took the step that the stripes are aligned on?** It keeps its place in its family, is drawn pale, and ends at the line.
+- **Should a date that's far in the past be refused?** Any year is believed. A letter from 0024, for 2024, lasts 2,000 years and may take up a family, and two such letters in different stages take about 15 seconds to compare. The alternative is to refuse a letter that lasts longer than some limit, which the spec doesn't give.
+- **Should a small, slow family stretch the stack?** Under 5% of the letters don't, so their stripes may be cut off at 30 days, though their card shows more. Stretching would squeeze all the other stripes.
+- **Can a log be newest first, with no times?** Two steps on one date go by their order in the file, so in such a log the letter stays in the earlier stage, without a warning. The alternative is to refuse a tie, or to have an option for it.
+- **Should an `arrival` after work has begun be refused?** It puts the letter back to waiting, though it could be a name that's been used twice.
+- **Does a letter that's sent on a day off take an extra day?** It does, so one that arrives on Friday and is sent on Saturday takes two. The alternative is to count it on the working day before.
 
 ## Rules that must always hold
 1. Every letter is in one family, and only one.
@@ -33,4 +38,5 @@
 - A stripe that reaches over 30 days from the line, and over three times as far as 95% of them, is cut off with a dotted mark. It keeps at least 30 days on each side.
 - A card's chart counts from arrival, whatever the stripes are aligned on, and covers all the family's letters, however they're thinned.
 - The cards share one scale. A card whose representative doesn't fit on it says "on a longer scale", and runs to its longest letter that's at most three times as long as the representative.
+- A card's caption is cut at 78 characters, and the name in it at 24. `list` has both in full.
 - `--out` may not name an input, or a file with just the same contents, which is how one that was piped in is recognized. A log that was changed on its way through the pipe can't be.

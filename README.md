@@ -23,7 +23,7 @@ The steps are `arrival`, `drafting`, `legal review`, `signature`, `rework` and `
 | Option | What it does |
 |-|-|
 | `--families N` | Finds N families. The default is 6. |
-| `--as-of DATE` | Shows the office on that date. The default is the log's last. |
+| `--as-of DATE` | Shows the office on that date, which can't be after both today and the log's last. The default is the log's last. |
 | `--holidays FILE` | Leaves out these dates, one on each line, as well as weekends. |
 | `--align STEP` | Lines the stripes up where that step first begins. The default is `arrival`. |
 | `--stripes N` | Thins the stripes to about N. The default is 1,000. |
@@ -38,14 +38,15 @@ Each proof covers every input, but only the runs that finish. That none panics o
 Proved:
 - **Rows.** If a log is accepted, as many steps were read as it has rows below its header. Blank lines aren't rows.
 - **Histories.** Each letter that had arrived by the chosen date has one history, whatever the order of its rows. It's open just if it has no `sent` row by then. The history has a day for each weekday that isn't a holiday, from arrival through sending, or through the chosen date for an open letter. A step on a day off counts on the next working day. Each day shows the stage of the latest step by then. A letter is refused only if it has a step on a later date than `sent`, or no step but `sent`.
-- **Families.** Every letter is in exactly one family. Each representative is a real letter of its own family, and there are never more families than were asked for.
+- **Families.** Every letter is in exactly one family. Each representative is a real letter of its own family, and there are never more families than were asked for. Narrowing a log's histories to 2,000 candidates keeps every one that at least one letter in 2,000 has.
 - **Edits.** The count of edits is the textbook's (Levenshtein) distance, and is 0 only for the same days. By that count, no letter is nearer to another family's representative than to its own.
 - **Completion times.** "Half within" and "90% within" are the exact figures for the sent letters that they're given, whatever open ones are among them. The day-by-day counts show a letter as sent only after its last day, and an open one never.
 - **Thinning.** Sorting a family loses and repeats no letter. However it's thinned, its stripes are its own letters, their heights add up to its count, and the open ones' heights add up to its count of open letters. These heights are in letters, not pixels.
+- **Scales.** The stack's axis has room for at least 30 days of a stripe on each side of the line, and a card's has room for its whole representative.
 
 The proofs begin at the rows' values and end at those numbers. The rest is only tested:
-- Reading each cell and the holidays' file, refusing a bad row and naming its line, and which of two steps at the same time comes last.
-- How good the families are, and that there are as many as there can be. The search ends when no single swap of a representative helps, which needn't be the best of all choices.
+- Reading each cell and the holidays' file, refusing a bad row and naming its line, accepting a good log, and which of two steps at the same time comes last.
+- How good the families are, counting the letters that have each history, and that there are as many as there can be. The search ends when no single swap of a representative helps, which needn't be the best of all choices. Above 2,000 different histories, it only weighs 2,000 that stand for the rest.
 - That the commands pass each proved part the right letters and options, and all that they print. That includes alignment, heights in pixels, the marks, the cards and the figures in words.
 
-For that last job, test/picture.py reads the list and the SVG back, and compares them with a separate model in test/office.py. It checks to about a hundredth of a pixel that the stripes fill their bands, that each band has its family's share, that an arrowhead ends each open stripe and no other, and that a card's chart shows all its letters. It uses the sample, and untidy logs with shuffled rows, days off, holidays, `--as-of` and stripes that are cut off. It reads coordinates and doesn't render them, so it wouldn't notice one shape hiding another, apart from the layers of a card's chart.
+For that last job, test/picture.py reads the list and the SVG back, and compares them with a separate model in test/office.py. It checks to about a hundredth of a pixel that the stripes fill their bands, that each band has its family's share, that an arrowhead ends each open stripe and no other, and that a card shows its whole representative and charts all its letters. It uses the sample, and untidy logs with shuffled rows, days off, holidays, `--as-of` and stripes that are cut off. It reads coordinates and doesn't render them, so it wouldn't notice one shape hiding another, apart from the layers of a card's chart.
