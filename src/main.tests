@@ -159,3 +159,60 @@ test "chart takes a step, a title and a number of stripes" with scenarios {
     expect run_command("chart log --stripes 0").exit_code == 2
   })
 }
+
+fn log_of(rows: [Str]) -> Text { "letter,date,step\n{rows.join("\n")}\n" }
+
+fn listing_of(rows: [Str]) -> CommandResult {
+  header = "letter,family,representative,edits,status,days_to_send,history"
+  CommandResult { stdout: "{header}\n{rows.join("\n")}\n" }
+}
+
+test "a letter with a mistyped year is refused, and nothing is saved" with scenarios {
+  input = log_of([
+    "L-1,2024-03-01,drafting",
+    "L-1,2024-03-04,sent",
+    "L-2,0024-03-01,drafting",
+    "L-2,2024-03-05,signature",
+    "L-2,2024-03-06,sent",
+  ])
+  message = "line 4: \"L-2\" lasts from 0024-03-01 to 2024-03-06, which is over 3,650 days"
+  with_tool(() => {
+    expect run_command("{each("list", "chart")} - -o saved", input: input) == refusal(1, message)
+    expect read_file("saved") is none
+  })
+}
+
+test "an open letter lasts until the date that's shown" with scenarios {
+  input = log_of(["new,2024-02-29,drafting", "new,2024-03-01,sent", "long,2014-03-04,legal review"])
+  message = "line 4: \"long\" lasts from 2014-03-04 to 2024-03-02, which is over 3,650 days"
+  with_tool(() => {
+    expect run_command("list - --as-of 2024-03-02", input: input) == refusal(1, message)
+    expect run_command("list -", input: input).stdout.contains(",open,,legal review 2609\n")
+  })
+}
+
+test "a mistyped year is refused even if --as-of has it too" with scenarios {
+  message = "line 2: \"b\" lasts from 2019-03-01 to 2204-06-28, which is over 3,650 days"
+  with_tool(() => {
+    expect run_command("list - --as-of 2204-06-28", input: "{log}\nc,2204-06-28,drafting")
+      == refusal(1, message)
+  })
+}
+
+test "a letter may be old, or last 3,650 days" with scenarios {
+  input = log_of([
+    "old,1999-03-01,drafting",
+    "old,1999-03-02,sent",
+    "long,2014-03-04,legal review",
+    "long,2024-03-01,sent",
+    "new,2024-03-04,drafting",
+    "new,2024-03-06,signature",
+  ])
+  with_tool(() => {
+    expect run_command("list -", input: input) == listing_of([
+      "old,1,old,0,sent,2,drafting 2",
+      "new,2,new,0,open,,drafting 2 > signature 1",
+      "long,3,long,0,sent,2609,legal review 2609",
+    ])
+  })
+}
