@@ -41,7 +41,12 @@ pub fn from_entries(entries: [Entry], calendar: Calendar, as_of: Date) -> List<H
   }
 
   claim if fails {
-    any entry in entries { is_senseless(rows_of(entry.letter, entries, as_of)) }
+    any entry in entries { is_senseless(rows_of(entry.letter, entries, as_of), as_of) }
+  }
+
+  // Whatever the dates, no history has more than ten years of weekdays to compare and draw.
+  claim if succeeds {
+    every history in result { history.days.size <= 2609 }
   }
 
   var known = entries.filter(entry => entry.date <= as_of)
@@ -73,18 +78,36 @@ spec fn rows_of(letter: Str, entries: [Entry], as_of: Date) -> [Entry] {
   entries.filter(entry => entry.letter == letter and entry.date <= as_of)
 }
 
+// These are all the reasons to refuse a letter.
+spec fn is_senseless(rows: [Entry], as_of: Date) -> Bool {
+  is_wrongly_sent(rows) or lasts_too_long(rows, as_of)
+}
+
 // The letter moves on a later date than it was sent, or it's sent and has no other step.
-spec fn is_senseless(rows: [Entry]) -> Bool {
+spec fn is_wrongly_sent(rows: [Entry]) -> Bool {
   any sent in rows {
     sent.step == :sent
       and (rows.any(row => row.date > sent.date) or rows.all(row => row.step == :sent))
   }
 }
 
+// The letter is sent, or is still open, more than 3,650 calendar days after one of its rows.
+spec fn lasts_too_long(rows: [Entry], as_of: Date) -> Bool {
+  any row in rows {
+    if rows.all(other => other.step != :sent) {
+      epoch_day(as_of) - epoch_day(row.date) > 3650
+    } else {
+      any sent in rows {
+        sent.step == :sent and epoch_day(sent.date) - epoch_day(row.date) > 3650
+      }
+    }
+  }
+}
+
 // `rows` are one letter's, in any order.
 spec fn is_history_of(history: History, rows: [Entry], calendar: Calendar, as_of: Date) -> Bool {
   rows.size > 0
-    and not is_senseless(rows)
+    and not is_senseless(rows, as_of)
     and history.is_open == rows.all(row => row.step != :sent)
     and every first in rows {
       every last in rows {
@@ -137,7 +160,7 @@ spec fn is_before(a: Entry, b: Entry) -> Bool {
 // `rows` are one letter's, in order of time.
 fn trace_letter(rows: [Entry], calendar: Calendar, as_of: Date) -> History {
   proved require rows.size > 0 and is_in_order(rows)
-  claim fails == is_senseless(rows)
+  claim fails == is_senseless(rows, as_of)
   claim if succeeds {
     result.letter == rows[0].letter and is_history_of(result, rows, calendar, as_of)
   }

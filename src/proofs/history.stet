@@ -70,7 +70,7 @@ spec fn is_whole_letter(run: [Entry], entries: [Entry], as_of: Date) -> Bool {
   run.size > 0
     and (any entry in entries { entry.letter == run[0].letter })
     and have_same_rows(run, rows_of(run[0].letter, entries, as_of))
-    and is_senseless(run) == is_senseless(rows_of(run[0].letter, entries, as_of))
+    and is_senseless(run, as_of) == is_senseless(rows_of(run[0].letter, entries, as_of), as_of)
 }
 
 proof fn run_is_whole_letter(run: [Entry], known: [Entry], entries: [Entry], as_of: Date) {
