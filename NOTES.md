@@ -4,7 +4,6 @@
 - **Should an open letter be compared as if it were finished?** It's compared by the days that it has had so far, so one that has only just arrived joins the quickest family, and may move as the log grows.
 - **Can a letter come back after it's sent?** A step on a later date than `sent` is refused as a mistake in the log. A letter that comes back needs a new name. But a step later on the same date is accepted, so a letter that's sent at 09:00 and reworked at 15:00 counts as sent.
 - **Where does a letter go if it never took the step that the stripes are aligned on?** It keeps its place in its family, is drawn pale, and ends at the line.
-- **Should a date that's far in the past be refused?** Any year is believed. A letter from 0024, for 2024, lasts 2,000 years and may take up a family, and two such letters in different stages take about 15 seconds to compare. The alternative is to refuse a letter that lasts longer than some limit, which the spec doesn't give.
 - **Should a small, slow family stretch the stack?** Under 5% of the letters don't, so their stripes may be cut off at 30 days, though their card shows more. Stretching would squeeze all the other stripes.
 - **Can a log be newest first, with no times?** Two steps on one date go by their order in the file, so in such a log the letter stays in the earlier stage, without a warning. The alternative is to refuse a tie, or to have an option for it.
 - **Should an `arrival` after work has begun be refused?** It puts the letter back to waiting, though it could be a name that's been used twice.
@@ -18,6 +17,7 @@
 5. A history has one stage for each working day that the letter was in the office, and none for a weekend or a holiday.
 6. No letter is fewer edits from another family's representative than from its own.
 7. A row that can't be understood stops the run and is named. It's never skipped.
+8. A letter is refused just when a stated rule says so, and none is dropped or shortened instead.
 
 ## Other rules
 - Working days are Monday to Friday. A step on a day off counts as taken on the next working day. The letter's history has that day, even if it's after the log's last date or `--as-of`.

@@ -39,6 +39,13 @@ pub proof fn numbers_count_working_days(calendar: Calendar, from: Int, until: In
   holiday_counts_once(calendar.holidays, until - 1)
 }
 
+pub proof fn weeks_have_five_days(calendar: Calendar, from: Int, until: Int) {
+  require from <= until
+  claim calendar.working_days(from, until) <= (until - from) / 7 * 5 + min((until - from) % 7, 5)
+
+  numbers_count_working_days(calendar, from, until)
+}
+
 pub type InvalidHoliday { line: Int }
 
 InvalidHoliday is Shown {

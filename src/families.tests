@@ -76,3 +76,10 @@ test "a letter of any length adds little to the time that each of the others tak
   found = tasks.isolated(limits: tasks.Limits { cpu: :total(1s) }, () => group(histories, count))
   expect found[count - 1].members == [30_000]
 }
+
+test "so do a hundred of the longest that a log may have, each with its own family" {
+  longest = List.filled_by(100, at => history_of("{"l".repeat(at)}{"r".repeat(2609 - at)}+"))
+  histories = histories_of("wddddlllllllls wddsssssssssrs ".repeat(15_000)) + longest
+  found = tasks.isolated(limits: tasks.Limits { cpu: :total(1s) }, () => group(histories, 102))
+  expect found[2..].all(family => family.members.size == 1)
+}

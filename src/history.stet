@@ -2,9 +2,12 @@
 part proofs/history
 
 import time { Date, epoch_day }
-import ./calendar { Calendar, numbers_count_working_days }
+import ./calendar { Calendar, numbers_count_working_days, weeks_have_five_days }
 import ./office_log { Entry, InvalidLog }
 import ./steps { Stage, Step }
+
+// A letter that lasts more calendar days than this is taken to have a mistyped year.
+const max_calendar_days = 3650
 
 pub data History {
   letter: Text,
@@ -67,6 +70,7 @@ pub fn from_entries(entries: [Entry], calendar: Calendar, as_of: Date) -> List<H
     }
 
     history = trace_letter(rows, calendar, as_of)
+    proof length_is_limited(history, rows, calendar, as_of)
     proof order_is_ignored(history, rows, rows_of(history.letter, entries, as_of), calendar, as_of)
     histories.push(history)
   }
@@ -167,6 +171,7 @@ fn trace_letter(rows: [Entry], calendar: Calendar, as_of: Date) -> History {
 
   sending = rows.first_where(row => row.step == :sent)
   if sending is some(sent) { check_sending(rows, sent) }
+  check_length(rows[0], sending?.date else as_of)
 
   proof numbers_rise(rows, calendar)
   arrival = calendar.day_of(rows[0].date)
@@ -203,6 +208,13 @@ fn check_sending(rows: [Entry], sent: Entry) {
 
   if rows.all(row => row.step == :sent) {
     fail InvalidLog { line: sent.line, problem: "\"{sent.letter}\" is sent, but has no other step" }
+  }
+}
+
+fn check_length(first: Entry, end: Date) {
+  if end.day_number() - first.date.day_number() > max_calendar_days {
+    span = "from {first.date} to {end}, which is over {max_calendar_days.with_commas()} days"
+    fail InvalidLog { line: first.line, problem: "\"{first.letter}\" lasts {span}" }
   }
 }
 

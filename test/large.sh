@@ -1,12 +1,12 @@
 #!/bin/sh
-# Charts a log of 200,000 letters, one of which has been open since a mistyped year.
+# Charts a log of 200,000 letters, one of which has been open for as long as is allowed.
 set -eu
 
 # No run below needs more than a few seconds of the processor.
 ulimit -t 40
 
 "$PROGRAM" sample --letters 200000 > log.csv
-echo 'forgotten,1024-03-01,legal review' >> log.csv
+echo 'forgotten,2014-07-01,legal review' >> log.csv
 
 "$PROGRAM" chart log.csv --align signature --out chart.svg
 grep -qF '200,001 letters in 6 families' chart.svg
@@ -15,6 +15,29 @@ grep -qF '200,001 letters in 6 families' chart.svg
 "$PROGRAM" list log.csv --out list.csv
 [ "$(tail -n +2 list.csv | cut -d, -f1 | sort -u | wc -l)" -eq 200001 ]
 [ "$(wc -l < list.csv)" -eq 200002 ]
+grep -q '^forgotten,.*,legal review 2609$' list.csv
+
+# Long representatives add little to the time that 200,000 other letters take. These 108 last over
+# 1,000 years between them, so counting every letter's edits to each would pass the limit above.
+{
+  echo 'letter,date,step'
+  seq 200000 | sed 's/.*/&,2024-05-27,drafting\n&,2024-06-10,signature\n&,2024-06-28,sent/'
+  for year in $(seq 2015 2023); do
+    for month in $(seq -w 12); do
+      echo "long-$year-$month,2014-07-01,legal review"
+      echo "long-$year-$month,$year-$month-01,rework"
+    done
+  done
+} > long.csv
+"$PROGRAM" chart long.csv --families 109 --align signature --out long.svg
+grep -qF '200,108 letters in 109 families' long.svg
+[ "$(wc -c < long.svg)" -lt 1000000 ]
+"$PROGRAM" list long.csv --families 109 --out long-list.csv
+[ "$(grep -c '^\(long-[0-9-]*\),[0-9]*,\1,0,open,' long-list.csv)" -eq 108 ]
+
+# Letters with a mistyped year are refused before any time is spent on them.
+seq 1000 | sed 's/.*/typo-&,0024-03-01,rework/' >> log.csv
+"$PROGRAM" list log.csv 2>&1 | grep -qF '"typo-1" lasts from 0024-03-01 to 2024-06-28'
 
 # Asking for more families than there are histories gives each history its own.
 "$PROGRAM" sample --letters 10000 | "$PROGRAM" list - --families 1000000 > own.csv

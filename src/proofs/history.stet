@@ -217,6 +217,19 @@ proof fn numbers_give_length(
   }
 }
 
+proof fn length_is_limited(history: History, rows: [Entry], calendar: Calendar, as_of: Date) {
+  require is_in_order(rows), is_history_of(history, rows, calendar, as_of)
+  require every row in rows { row.date <= as_of }
+  claim history.days.size <= 2609
+
+  spec first = rows[0].date
+  spec last = rows[rows.size - 1].date
+  prove every row in rows { first <= row.date <= last }
+  prove has_right_length(history, calendar, first, last, as_of)
+  weeks_have_five_days(calendar, epoch_day(first), epoch_day(last))
+  weeks_have_five_days(calendar, epoch_day(first), epoch_day(as_of) + 1)
+}
+
 // A row counts on a working day, or on one before it, just if its date is no later.
 proof fn counts_by(calendar: Calendar, date: Int, day: Int) {
   require calendar.is_working(day)
