@@ -216,3 +216,27 @@ test "a letter may be old, or last 3,650 days" with scenarios {
     ])
   })
 }
+
+test "an arrival after work began is refused" with scenarios {
+  input = log_of(["A,2024-03-01,drafting", "A,2024-03-05,arrival", "A,2024-03-08,sent"])
+  message = "line 3: \"A\" arrives on 2024-03-05, but work on it began on 2024-03-01"
+  command = each("list", "chart")
+  with_tool(() => {
+    expect run_command("{command} -", input: input) == refusal(1, message)
+    expect run_command("{command} - --as-of 2024-03-04", input: input).exit_code == 0
+  })
+}
+
+test "an arrival may be repeated, up to the date that work began" with scenarios {
+  input = log_of([
+    "A,2024-03-01,arrival",
+    "A,2024-03-04,arrival",
+    "A,2024-03-05 09:00,drafting",
+    "A,2024-03-05 16:00,arrival",
+    "A,2024-03-08,sent",
+  ])
+  with_tool(() => {
+    expect run_command("list -", input: input)
+      == listing_of(["A,1,A,0,sent,6,waiting 2 > drafting 4"])
+  })
+}
