@@ -52,6 +52,11 @@ pub fn from_entries(entries: [Entry], calendar: Calendar, as_of: Date) -> List<H
     every history in result { history.days.size <= 2609 }
   }
 
+  // No letter goes back to waiting once work on it has begun.
+  claim if succeeds {
+    every history in result { waits_only_at_first(history.days) }
+  }
+
   var known = entries.filter(entry => entry.date <= as_of)
 
   // The sort is stable, so steps at the same time stay in the log's order.
@@ -84,7 +89,7 @@ spec fn rows_of(letter: Str, entries: [Entry], as_of: Date) -> [Entry] {
 
 // These are all the reasons to refuse a letter.
 spec fn is_senseless(rows: [Entry], as_of: Date) -> Bool {
-  is_wrongly_sent(rows) or lasts_too_long(rows, as_of)
+  is_wrongly_sent(rows) or lasts_too_long(rows, as_of) or arrives_late(rows)
 }
 
 // The letter moves on a later date than it was sent, or it's sent and has no other step.
@@ -105,6 +110,20 @@ spec fn lasts_too_long(rows: [Entry], as_of: Date) -> Bool {
         sent.step == :sent and epoch_day(sent.date) - epoch_day(row.date) > 3650
       }
     }
+  }
+}
+
+spec fn arrives_late(rows: [Entry]) -> Bool {
+  any arrival in rows {
+    arrival.step == :arrival and any work in rows {
+      work.step is :drafting | :legal_review | :signature | :rework and work.date < arrival.date
+    }
+  }
+}
+
+spec fn waits_only_at_first(days: [Stage]) -> Bool {
+  every later in 0..days.size {
+    every earlier in 0..later { days[later] != :waiting or days[earlier] == :waiting }
   }
 }
 
@@ -168,6 +187,8 @@ fn trace_letter(rows: [Entry], calendar: Calendar, as_of: Date) -> History {
   claim if succeeds {
     result.letter == rows[0].letter and is_history_of(result, rows, calendar, as_of)
   }
+
+  claim if succeeds { waits_only_at_first(result.days) }
 
   sending = rows.first_where(row => row.step == :sent)
   if sending is some(sent) { check_sending(rows, sent) }
