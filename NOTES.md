@@ -6,7 +6,6 @@
 - **Where does a letter go if it never took the step that the stripes are aligned on?** It keeps its place in its family, is drawn pale, and ends at the line.
 - **Should a small, slow family stretch the stack?** Under 5% of the letters don't, so their stripes may be cut off at 30 days, though their card shows more. Stretching would squeeze all the other stripes.
 - **Can a log be newest first, with no times?** Two steps on one date go by their order in the file, so in such a log the letter stays in the earlier stage, without a warning. The alternative is to refuse a tie, or to have an option for it.
-- **Should an `arrival` after work has begun be refused?** It puts the letter back to waiting, though it could be a name that's been used twice.
 - **Does a letter that's sent on a day off take an extra day?** It does, so one that arrives on Friday and is sent on Saturday takes two. The alternative is to count it on the working day before.
 
 ## Rules that must always hold
@@ -26,6 +25,7 @@
 - Rows may come in any order. Within a date, `arrival` is first and `sent` is last. The rest go by time, with none counting as midnight, and then by their order in the file.
 - Times are the office's own, so one with a time zone is refused.
 - Headings and steps may be in any case, `arrived` means `arrival`, and other columns are ignored. Letters' names have to match exactly, apart from spaces around them.
+- An `arrival` may be repeated, up to and on the date that work began.
 - A letter whose only step is `sent` is refused, as is a log with no letters.
 - A date in the future is refused unless `--as-of` is given, and that may only be in the future if the log goes as far. Rows after `--as-of` are left out, and so are letters that hadn't arrived.
 - An edit adds a day, removes one or changes its stage, and each costs the same.

@@ -20,7 +20,7 @@ The log is a CSV file, or `-` for standard input, with a row for each step that 
 
 The steps are `arrival`, `drafting`, `legal review`, `signature`, `rework` and `sent`. A letter arrives with its first row, so `arrival` is only needed if it waits before work begins. A letter with no `sent` row is open.
 
-A letter is refused if it ends more than 3,650 calendar days after its earliest row, which usually means a mistyped year. It ends on the date that it was sent or, if it's open, on the date shown. A smaller slip, such as 2023 for 2024, is believed. Rows after `--as-of` are left out first.
+A letter is refused if it ends more than 3,650 calendar days after its earliest row, which usually means a mistyped year. It ends on the date that it was sent or, if it's open, on the date shown. A smaller slip, such as 2023 for 2024, is believed. An `arrival` is refused if it's dated after the letter's earliest drafting, legal review, signature or rework, which means a wrong date or a name that's used twice. For both rules, rows after `--as-of` are left out first.
 
 | Option | What it does |
 |-|-|
@@ -39,8 +39,8 @@ Each proof covers every input, but only the runs that finish. That none panics o
 
 Proved:
 - **Rows.** If a log is accepted, as many steps were read as it has rows below its header. Blank lines aren't rows.
-- **Histories.** Each letter that had arrived by the chosen date has one history, whatever the order of its rows. It's open just if it has no `sent` row by then. The history has a day for each weekday that isn't a holiday, from arrival through sending, or through the chosen date for an open letter. A step on a day off counts on the next working day. Each day shows the stage of the latest step by then. No history has more than 2,609 days.
-- **Refusals.** A letter is refused just if, by the chosen date, it has a step on a later date than `sent`, has no step but `sent`, or lasts more than 3,650 calendar days.
+- **Histories.** Each letter that had arrived by the chosen date has one history, whatever the order of its rows. It's open just if it has no `sent` row by then. The history has a day for each weekday that isn't a holiday, from arrival through sending, or through the chosen date for an open letter. A step on a day off counts on the next working day. Each day shows the stage of the latest step by then. No history has more than 2,609 days, or goes back to waiting once work has begun.
+- **Refusals.** A letter is refused just if, by the chosen date, it has a step on a later date than `sent`, has no step but `sent`, lasts more than 3,650 calendar days, or arrives on a later date than work began.
 - **Families.** Every letter is in exactly one family. Each representative is a real letter of its own family, and there are never more families than were asked for. Narrowing a log's histories to 2,000 candidates keeps every one that at least one letter in 2,000 has.
 - **Edits.** The count of edits is the textbook's (Levenshtein) distance, and is 0 only for the same days. By that count, no letter is nearer to another family's representative than to its own.
 - **Completion times.** "Half within" and "90% within" are the exact figures for the sent letters that they're given, whatever open ones are among them. The day-by-day counts show a letter as sent only after its last day, and an open one never.

@@ -193,6 +193,7 @@ fn trace_letter(rows: [Entry], calendar: Calendar, as_of: Date) -> History {
   sending = rows.first_where(row => row.step == :sent)
   if sending is some(sent) { check_sending(rows, sent) }
   check_length(rows[0], sending?.date else as_of)
+  check_arrivals(rows)
 
   proof numbers_rise(rows, calendar)
   arrival = calendar.day_of(rows[0].date)
@@ -236,6 +237,17 @@ fn check_length(first: Entry, end: Date) {
   if end.day_number() - first.date.day_number() > max_calendar_days {
     span = "from {first.date} to {end}, which is over {max_calendar_days.with_commas()} days"
     fail InvalidLog { line: first.line, problem: "\"{first.letter}\" lasts {span}" }
+  }
+}
+
+fn check_arrivals(rows: [Entry]) {
+  proved require is_in_order(rows)
+  claim fails == arrives_late(rows)
+
+  work = rows.first_where(row => row.step.is_work()) else return
+  if rows.first_where(row => row.step == :arrival and row.date > work.date) is some(late) {
+    problem = "\"{late.letter}\" arrives on {late.date}, but work on it began on {work.date}"
+    fail InvalidLog { line: late.line, problem }
   }
 }
 

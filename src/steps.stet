@@ -18,6 +18,8 @@ pub table Step | label: Str     | stage: Stage? {
   sent         | "sent"         | none
 }
 
+pub fn Step.is_work(self) -> Bool { self is not :arrival | :sent }
+
 // Reads a step's name in any case, with a space, a hyphen or an underscore between its words.
 pub fn Step.parse(text: Str) -> Step? {
   name = text.trim().lower_ascii().replace("-", "_").replace(" ", "_")

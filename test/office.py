@@ -76,7 +76,8 @@ def two_speed_log(seed, slow_days):
     rng, rows = random.Random(seed), []
     for number in range(100):
         date, is_slow = plus(datetime.date(2023, 1, 2), rng.randrange(30)), number % 25 == 0
-        for step in rng.sample(["arrival", "legal review", "rework"], 2) if is_slow else ["drafting"]:
+        steps = rng.sample(["arrival", "legal review", "rework"], 2) if is_slow else ["drafting"]
+        for step in sorted(steps, key=lambda step: step in WORK):
             rows.append(f"T-{number},{date},{step}\n")
             date = plus(date, rng.randint(slow_days // 2, slow_days) if is_slow else rng.randrange(4))
         rows.append(f"T-{number},{date},signature\nT-{number},{date},sent\n")
