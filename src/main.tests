@@ -240,3 +240,53 @@ test "an arrival may be repeated, up to the date that work began" with scenarios
       == listing_of(["A,1,A,0,sent,6,waiting 2 > drafting 4"])
   })
 }
+
+const newest_first = """
+  letter,date,step
+  A,2024-03-08,sent
+  A,2024-03-07,signature
+  A,2024-03-04,legal review
+  A,2024-03-04,drafting
+  A,2024-03-01,arrival
+  """
+
+test "a log that runs backward and has a tie is refused, whatever date is shown" with scenarios {
+  command = "{each("list", "chart")} -{each("", " --as-of 2024-03-01")}"
+  message = "line 5: \"A\" has another step at the same time, at line 4, and the log runs backward."
+    + " Choose --order newest-first or --order oldest-first"
+  with_tool(() => {
+    expect run_command(command, input: newest_first) == refusal(1, message)
+  })
+}
+
+test "--order says which row of a tie is the later step" with scenarios {
+  with_tool(() => {
+    expect run_command("list - --order newest-first", input: newest_first)
+      == listing_of(["A,1,A,0,sent,6,waiting 1 > legal review 3 > signature 2"])
+    expect run_command("list - --order oldest-first", input: newest_first)
+      == listing_of(["A,1,A,0,sent,6,waiting 1 > drafting 3 > signature 2"])
+  })
+}
+
+test "--order takes no other value" with scenarios {
+  value = each("", "newest", "newest_first", "oldest_first", "Oldest-First", "1")
+  with_tool(() => {
+    outcome = run_command("{each("list", "chart")} log --order={value}")
+    expect outcome.exit_code == 2 and outcome.stdout == ""
+  })
+}
+
+test "a log that runs backward needs no --order if it has no tie" with scenarios {
+  input = log_of([
+    "A,2024-03-08,sent",
+    "A,2024-03-08,signature",
+    "A,2024-03-05 14:00,legal review",
+    "A,2024-03-05 16:00,arrival",
+    "A,2024-03-05 09:00,drafting",
+    "A,2024-03-01,arrival",
+  ])
+  with_tool(() => {
+    expect run_command("list -", input: input)
+      == listing_of(["A,1,A,0,sent,6,waiting 2 > legal review 3 > signature 1"])
+  })
+}
