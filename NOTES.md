@@ -22,7 +22,7 @@
 - Working days are Monday to Friday. A step on a day off counts as taken on the next working day. The letter's history has that day, even if it's after the log's last date or `--as-of`.
 - A history includes the day of arrival and the day of sending, so a letter that's sent at once takes one day.
 - A day shows the last stage entered on it. A step that's over within a day isn't drawn, but the stripes can still be aligned on it.
-- Rows may come in any order. Within a date, `arrival` is first and `sent` is last. The rest go by time, with none counting as midnight, and then by their order in the file.
+- Rows may come in any order. Within a date, `arrival` is first and `sent` is last. The rest go by time, with none counting as midnight, and then by their order in the file, which is from the bottom with `--order newest-first`.
 - Times are the office's own, so one with a time zone is refused.
 - Headings and steps may be in any case, `arrived` means `arrival`, and other columns are ignored. Letters' names have to match exactly, apart from spaces around them.
 - An `arrival` may be repeated, up to and on the date that work began.

@@ -27,6 +27,7 @@ A letter is refused if it ends more than 3,650 calendar days after its earliest 
 | `--families N` | Finds N families. The default is 6. |
 | `--as-of DATE` | Shows the office on that date, which can't be after both today and the log's last. The default is the log's last. |
 | `--holidays FILE` | Leaves out these dates, one on each line, as well as weekends. |
+| `--order ORDER` | Says which row of a tie is the later step: the lower with `oldest-first`, or the higher with `newest-first`. |
 | `--align STEP` | Lines the stripes up where that step first begins. The default is `arrival`. |
 | `--stripes N` | Thins the stripes to about N. The default is 1,000. |
 | `--title TEXT` | Sets the heading. |

@@ -9,6 +9,7 @@ import ./families
 import ./history { History }
 import ./listing
 import ./office_log { Entry, InvalidLog }
+import ./row_order { Order }
 import ./sample
 import ./steps { Step }
 
@@ -27,6 +28,7 @@ data Reading {
   families: Count = 6,  // how many families to find
   holidays: cli.File?,  // a file of dates on which the office is closed, one on each line
   as_of: Date?,         // show the office on this date, and not on the log's last
+  order: Order?,        // oldest-first or newest-first, for a letter's steps at the same time
 }
 
 data Drawing {
@@ -45,7 +47,10 @@ type Count = Int where it >= 1, "must be at least 1"
 Options is cli.Cli { command as "COMMAND", out as "-o --out FILE" }
 
 Reading is cli.Cli {
-  families as "-k --families N", holidays as "--holidays FILE", as_of as "--as-of DATE"
+  families as "-k --families N",
+  holidays as "--holidays FILE",
+  as_of as "--as-of DATE",
+  order as "--order ORDER"
 }
 
 Drawing is cli.Cli {
@@ -124,8 +129,9 @@ fn read_histories(log: cli.FileOrDash, reading: Reading, out: cli.File?) -> (Lis
   calendar = read_calendar(reading.holidays, out)
   text = read_text(log.path(), "the log", out)
   {
-    entries = office_log.read(text)
+    var entries = office_log.read(text)
     as_of = date_to_show(entries, reading.as_of)
+    row_order.put_oldest_first(edit entries, reading.order)
     histories = history.from_entries(entries, calendar, as_of)
     if histories.is_empty() { fail Failure.bad_input("no letter had arrived by {as_of}") }
     (histories, as_of)
