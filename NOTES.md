@@ -5,7 +5,6 @@
 - **Can a letter come back after it's sent?** A step on a later date than `sent` is refused as a mistake in the log. A letter that comes back needs a new name. But a step later on the same date is accepted, so a letter that's sent at 09:00 and reworked at 15:00 counts as sent.
 - **Where does a letter go if it never took the step that the stripes are aligned on?** It keeps its place in its family, is drawn pale, and ends at the line.
 - **Should a small, slow family stretch the stack?** Under 5% of the letters don't, so their stripes may be cut off at 30 days, though their card shows more. Stretching would squeeze all the other stripes.
-- **Can a log be newest first, with no times?** Two steps on one date go by their order in the file, so in such a log the letter stays in the earlier stage, without a warning. The alternative is to refuse a tie, or to have an option for it.
 - **Does a letter that's sent on a day off take an extra day?** It does, so one that arrives on Friday and is sent on Saturday takes two. The alternative is to count it on the working day before.
 
 ## Rules that must always hold
@@ -17,6 +16,7 @@
 6. No letter is fewer edits from another family's representative than from its own.
 7. A row that can't be understood stops the run and is named. It's never skipped.
 8. A letter is refused just when a stated rule says so, and none is dropped or shortened instead.
+9. A log turned upside down below its header, with `--order newest-first`, gives the same list and chart as the original with `--order oldest-first`.
 
 ## Other rules
 - Working days are Monday to Friday. A step on a day off counts as taken on the next working day. The letter's history has that day, even if it's after the log's last date or `--as-of`.

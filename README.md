@@ -22,6 +22,8 @@ The steps are `arrival`, `drafting`, `legal review`, `signature`, `rework` and `
 
 A letter is refused if it ends more than 3,650 calendar days after its earliest row, which usually means a mistyped year. It ends on the date that it was sent or, if it's open, on the date shown. A smaller slip, such as 2023 for 2024, is believed. An `arrival` is refused if it's dated after the letter's earliest drafting, legal review, signature or rework, which means a wrong date or a name that's used twice. For both rules, rows after `--as-of` are left out first.
 
+Rows may be in any order, but that leaves a *tie* open: two rows of one letter with the same date and time (none counts as midnight) and different steps, neither being `arrival` or `sent`. `--order` settles it. Without `--order`, a log that has a tie and *runs backward* is refused, and any other is read oldest first. A log runs backward if a row's date is earlier than that of the same letter's previous row more often than it's later. That's judged on the whole log, whatever `--as-of` is.
+
 | Option | What it does |
 |-|-|
 | `--families N` | Finds N families. The default is 6. |
@@ -42,6 +44,7 @@ Proved:
 - **Rows.** If a log is accepted, as many steps were read as it has rows below its header. Blank lines aren't rows.
 - **Histories.** Each letter that had arrived by the chosen date has one history, whatever the order of its rows. It's open just if it has no `sent` row by then. The history has a day for each weekday that isn't a holiday, from arrival through sending, or through the chosen date for an open letter. A step on a day off counts on the next working day. Each day shows the stage of the latest step by then. No history has more than 2,609 days, or goes back to waiting once work has begun.
 - **Refusals.** A letter is refused just if, by the chosen date, it has a step on a later date than `sent`, has no step but `sent`, lasts more than 3,650 calendar days, or arrives on a later date than work began.
+- **Order.** A log is refused for its order just if it runs backward, has a tie and was given no `--order`. With `newest-first` its rows are exactly reversed, and otherwise they're left as they are.
 - **Families.** Every letter is in exactly one family. Each representative is a real letter of its own family, and there are never more families than were asked for. Narrowing a log's histories to 2,000 candidates keeps every one that at least one letter in 2,000 has.
 - **Edits.** The count of edits is the textbook's (Levenshtein) distance, and is 0 only for the same days. By that count, no letter is nearer to another family's representative than to its own.
 - **Completion times.** "Half within" and "90% within" are the exact figures for the sent letters that they're given, whatever open ones are among them. The day-by-day counts show a letter as sent only after its last day, and an open one never.
@@ -49,8 +52,8 @@ Proved:
 - **Scales.** The stack's axis has room for at least 30 days of a stripe on each side of the line, and a card's has room for its whole representative.
 
 The proofs begin at the rows' values and end at those numbers. The rest is only tested:
-- Reading each cell and the holidays' file, refusing a bad row and naming its line, accepting a good log, and which of two steps at the same time comes last.
+- Reading each cell and the holidays' file, refusing a bad row and naming its line, accepting a good log, which of two steps at the same time comes last, and that an upside-down log gives the same list and chart with the other `--order`.
 - How good the families are, counting the letters that have each history, and that there are as many as there can be. The search ends when no single swap of a representative helps, which needn't be the best of all choices. Above 2,000 different histories, it only weighs 2,000 that stand for the rest.
 - That the commands pass each proved part the right letters and options, and all that they print. That includes alignment, heights in pixels, the marks, the cards and the figures in words.
 
-For that last job, test/picture.py reads the list and the SVG back, and compares them with a separate model in test/office.py. It checks to about a hundredth of a pixel that the stripes fill their bands, that each band has its family's share, that an arrowhead ends each open stripe and no other, and that a card shows its whole representative and charts all its letters. It uses the sample, and untidy logs with shuffled rows, days off, holidays, `--as-of` and stripes that are cut off. It reads coordinates and doesn't render them, so it wouldn't notice one shape hiding another, apart from the layers of a card's chart.
+For that last job, test/picture.py reads the list and the SVG back, and compares them with a separate model in test/office.py. It checks to about a hundredth of a pixel that the stripes fill their bands, that each band has its family's share, that an arrowhead ends each open stripe and no other, and that a card shows its whole representative and charts all its letters. It uses the sample, and untidy logs with shuffled rows, days off, holidays, `--as-of`, `--order` and stripes that are cut off. It reads coordinates and doesn't render them, so it wouldn't notice one shape hiding another, apart from the layers of a card's chart.

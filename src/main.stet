@@ -1,6 +1,7 @@
 // The command line. Only this module reads or writes anything.
 import cli
 import io
+import parallel
 import system
 import time { Date }
 import ./calendar { Calendar }
@@ -132,7 +133,12 @@ fn read_histories(log: cli.FileOrDash, reading: Reading, out: cli.File?) -> (Lis
     var entries = office_log.read(text)
     as_of = date_to_show(entries, reading.as_of)
     row_order.put_oldest_first(edit entries, reading.order)
-    histories = history.from_entries(entries, calendar, as_of)
+
+    // The check hashes every row. Run beside the histories, it adds little time to a large log.
+    (_, histories) = parallel.both_complete(
+      () => row_order.check(entries, reading.order),
+      () => history.from_entries(entries, calendar, as_of),
+    )
     if histories.is_empty() { fail Failure.bad_input("no letter had arrived by {as_of}") }
     (histories, as_of)
   } catch InvalidLog(e) {

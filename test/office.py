@@ -1,15 +1,16 @@
 """For picture.py: makes up untidy logs, and works out their histories by walking through the dates.
 
-The model follows NOTES.md, and shares nothing with the program.
+The model follows README.md and NOTES.md, and shares nothing with the program.
 """
 import collections
 import csv
 import datetime
 import io
+import itertools
 import random
 
 WORK = ["drafting", "legal review", "signature", "rework"]
-Row = collections.namedtuple("Row", "date time step")
+Row = collections.namedtuple("Row", "date time step line")
 Letter = collections.namedtuple("Letter", "days is_open first_days")
 
 
@@ -17,20 +18,38 @@ def plus(date, days):
     return date + datetime.timedelta(days=days)
 
 
-def read_letters(log, holidays, as_of):
-    """Returns the letters by name, and the date that they run to."""
+def read_rows(log):
+    """Returns each letter's rows, from the top."""
     rows = collections.defaultdict(list)
-    for row in csv.DictReader(io.StringIO(log)):
-        date, _, time = row["date"].partition(" ")
-        rows[row["letter"]].append(Row(datetime.date.fromisoformat(date), time, row["step"]))
+    for line, row in enumerate(csv.DictReader(io.StringIO(log)), 2):
+        day, _, time = row["date"].partition(" ")
+        date = datetime.date.fromisoformat(day)
+        rows[row["letter"]].append(Row(date, time or "00:00", row["step"], line))
+    return rows
+
+
+def needs_order(log):
+    letters = read_rows(log).values()
+    moves = [(a.date, b.date) for own in letters for a, b in zip(own, own[1:])]
+    return sum(b < a for a, b in moves) > sum(b > a for a, b in moves) and any(
+        (a.date, a.time) == (b.date, b.time) and a.step != b.step and {a.step, b.step} <= set(WORK)
+        for own in letters
+        for a, b in itertools.combinations(own, 2)
+    )
+
+
+def read_letters(log, holidays, as_of, order):
+    """Returns the letters by name, and the date that they run to."""
+    rows = read_rows(log)
     as_of = as_of or max(row.date for own in rows.values() for row in own)
 
     known = {name: [row for row in own if row.date <= as_of] for name, own in rows.items()}
-    return {name: walk(own, holidays, as_of) for name, own in known.items() if own}, as_of
+    return {name: walk(own, holidays, as_of, order) for name, own in known.items() if own}, as_of
 
 
-def walk(rows, holidays, as_of):
-    waiting = sorted(rows, key=lambda row: (row.date, row.step != "arrival", row.time or "00:00"))
+def walk(rows, holidays, as_of, order):
+    down = -1 if order == "newest-first" else 1
+    waiting = sorted(rows, key=lambda row: (row.date, row.step != "arrival", row.time, row.line * down))
     is_open = all(row.step != "sent" for row in rows)
     date, days, first_days = waiting[0].date, [], {"arrival": 0}
     while waiting or (is_open and date <= as_of):

@@ -346,14 +346,16 @@ def check_ribbon(ribbon, backdrop, frame):
     assert near(outline[6], frame.left) and frame.top <= outline[7] < outline[8] <= frame.bottom
 
 
-def check_log(log, steps, thinnings, count=6, holidays=(), as_of=None):
+def check_log(log, steps, thinnings, count=6, holidays=(), as_of=None, order=None):
     """Returns the pictures."""
-    letters, last_date = office.read_letters(log, holidays, as_of)
+    order = order or ("oldest-first" if office.needs_order(log) else None)
+    letters, last_date = office.read_letters(log, holidays, as_of, order)
     pathlib.Path("log.csv").write_text(log)
     pathlib.Path("holidays").write_text("".join(f"{date}\n" for date in holidays))
     reading = ["log.csv", "--families", str(count)]
     reading += ["--holidays", "holidays"] if holidays else []
     reading += ["--as-of", str(as_of)] if as_of else []
+    reading += ["--order", order] if order else []
 
     families = check_listing(run("list", *reading), letters)
     assert len(families) == min(count, len({tuple(letter.days) for letter in letters.values()}))
@@ -379,6 +381,8 @@ def main():
     for seed, as_of in enumerate([None, "2023-12-15", "2023-12-17", "2023-12-26", "2024-03-01"]):
         as_of = as_of and datetime.date.fromisoformat(as_of)
         check_log(office.untidy_log(seed, 150), steps, [1000, 20], 4, holidays, as_of)
+
+    check_log(office.untidy_log(5, 150), steps, [1000, 20], 4, holidays, order="newest-first")
 
     # Tiny logs have families of one, and families with nothing sent.
     for letters in (1, 2, 5):
