@@ -56,4 +56,4 @@ The proofs begin at the rows' values and end at those numbers. The rest is only 
 - How good the families are, counting the letters that have each history, and that there are as many as there can be. The search ends when no single swap of a representative helps, which needn't be the best of all choices. Above 2,000 different histories, it only weighs 2,000 that stand for the rest.
 - That the commands pass each proved part the right letters and options, and all that they print. That includes alignment, heights in pixels, the marks, the cards and the figures in words.
 
-For that last job, test/picture.py reads the list and the SVG back, and compares them with a separate model in test/office.py. It checks to about a hundredth of a pixel that the stripes fill their bands, that each band has its family's share, that an arrowhead ends each open stripe and no other, and that a card shows its whole representative and charts all its letters. It uses the sample, and untidy logs with shuffled rows, days off, holidays, `--as-of`, `--order` and stripes that are cut off. It reads coordinates and doesn't render them, so it wouldn't notice one shape hiding another, apart from the layers of a card's chart.
+For that last job, test/picture.py reads the list and the SVG back, and compares them with a separate model in test/office.py. It checks to about a hundredth of a pixel that the stripes fill their bands, that each band has its family's share, that an arrowhead ends each open stripe and no other, and that a card shows its whole representative and charts all its letters. It uses the sample, and untidy logs with shuffled rows, days off, holidays, `--as-of`, `--order` and stripes that are cut off. It also checks which of 200 small, doubtful logs are refused. It reads coordinates and doesn't render them, so it wouldn't notice one shape hiding another, apart from the layers of a card's chart.

@@ -17,6 +17,14 @@ grep -qF '200,001 letters in 6 families' chart.svg
 [ "$(wc -l < list.csv)" -eq 200002 ]
 grep -q '^forgotten,.*,legal review 2609$' list.csv
 
+# Upside down it has no tie, so it needs no --order. With one, far from its partner, it does.
+{ head -n 1 log.csv; tail -n +2 log.csv | tac; } > backward.csv
+"$PROGRAM" list backward.csv | cmp - list.csv
+echo 'forgotten,2014-07-01,drafting' >> backward.csv
+"$PROGRAM" list backward.csv 2>&1 | grep -qF 'at line 2, and the log runs backward'
+"$PROGRAM" chart backward.csv --align signature --order newest-first > backward.svg
+cmp backward.svg chart.svg
+
 # Long representatives add little to the time that 200,000 other letters take. These 108 last over
 # 1,000 years between them, so counting every letter's edits to each would pass the limit above.
 {

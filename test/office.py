@@ -38,6 +38,28 @@ def needs_order(log):
     )
 
 
+def is_refused(log, as_of, order):
+    known = [[row for row in own if row.date <= as_of] for own in read_rows(log).values()]
+    return (
+        (not order and needs_order(log))
+        or not any(known)
+        or any(is_senseless(own, as_of) for own in known if own)
+    )
+
+
+def is_senseless(rows, as_of):
+    def dates(*steps):
+        return [row.date for row in rows if row.step in steps]
+
+    end, began = min(dates("sent"), default=as_of), min(dates(*WORK), default=as_of)
+    return (
+        not dates("arrival", *WORK)
+        or any(row.date > end for row in rows)
+        or (end - min(row.date for row in rows)).days > 3650
+        or any(date > began for date in dates("arrival"))
+    )
+
+
 def read_letters(log, holidays, as_of, order):
     """Returns the letters by name, and the date that they run to."""
     rows = read_rows(log)
@@ -101,6 +123,15 @@ def two_speed_log(seed, slow_days):
             date = plus(date, rng.randint(slow_days // 2, slow_days) if is_slow else rng.randrange(4))
         rows.append(f"T-{number},{date},signature\nT-{number},{date},sent\n")
     return "letter,date,step\n" + "".join(rows)
+
+
+def doubtful_log(seed):
+    """Returns a few rows and a date to show, all within days of each other or of the longest gap."""
+    rng, start = random.Random(seed), datetime.date(2014, 3, 4)
+    dates = [plus(start, days) for days in (0, 1, 3650, 3651, 3652)]
+    steps = rng.choices(["arrival", "sent", *WORK], k=rng.randint(2, 7))
+    rows = [f"{rng.choice('aab')},{rng.choice(dates)},{step}\n" for step in steps]
+    return "letter,date,step\n" + "".join(rows), rng.choice(dates)
 
 
 # Rows to add to such a log, for stripes that run off one end of the axis or both.

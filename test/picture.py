@@ -369,7 +369,27 @@ def check_log(log, steps, thinnings, count=6, holidays=(), as_of=None, order=Non
     return pictures
 
 
+def check_refusal(log, as_of, order):
+    """The log is refused if the model says so, and otherwise every letter is listed in full."""
+    pathlib.Path("log.csv").write_text(log)
+    reading = ["log.csv", "--as-of", str(as_of), *(["--order", order] if order else [])]
+    if office.is_refused(log, as_of, order):
+        for command in ("list", "chart"):
+            outcome = subprocess.run([os.environ["PROGRAM"], command, *reading], capture_output=True)
+            assert (outcome.returncode, outcome.stdout) == (1, b""), (log, reading)
+        return
+
+    letters, _ = office.read_letters(log, (), as_of, order)
+    rows = csv.DictReader(io.StringIO(run("list", *reading)))
+    assert sorted((row["letter"], row["history"]) for row in rows) == sorted(
+        (name, route(letter.days, ">")) for name, letter in letters.items()
+    ), (log, reading)
+
+
 def main():
+    for seed, order in itertools.product(range(200), [None, "oldest-first", "newest-first"]):
+        check_refusal(*office.doubtful_log(seed), order)
+
     check_log(run("sample"), ["arrival", "legal review", "sent"], [1000, 130, 1])
 
     # The holidays are out of order, with a repeat and a Saturday.
