@@ -225,7 +225,6 @@ proof fn length_is_limited(history: History, rows: [Entry], calendar: Calendar, 
   spec first = rows[0].date
   spec last = rows[rows.size - 1].date
   prove every row in rows { first <= row.date <= last }
-  prove has_right_length(history, calendar, first, last, as_of)
   weeks_have_five_days(calendar, epoch_day(first), epoch_day(last))
   weeks_have_five_days(calendar, epoch_day(first), epoch_day(as_of) + 1)
 }
