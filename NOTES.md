@@ -1,7 +1,7 @@
 # Notes
 
 ## Open questions
-There are none.
+- In `backlog`, names go "in the order that `list` uses". That's taken to mean the order of the names alone (by their bytes, so `O10` is before `O2`), whichever families they're in. Should it be by family first, as `list`'s rows are?
 
 ## Rules that must always hold
 1. Every letter is in one family, and only one.
@@ -9,10 +9,13 @@ There are none.
 3. A letter that's still open ends in a mark that no sent letter has, and never counts in a completion time.
 4. However far the stripes are thinned, a family's share of the height is its share of the letters.
 5. A history has one stage for each working day that the letter was in the office, and none for a weekend or a holiday.
-6. No letter is fewer edits from another family's representative than from its own.
+6. No letter is fewer edits from another family's representative than from its own, by the count that applies to it.
 7. A row that can't be understood stops the run and is named. It's never skipped.
 8. A letter is refused just when a stated rule says so, and none is dropped or shortened instead.
 9. A log turned upside down below its header, with `--order newest-first`, gives the same list and chart as the original with `--order oldest-first`.
+10. Once any letter is sent, adding or removing open letters never changes a representative, a sent letter's family, a limit or a completion time.
+11. `backlog` has each open letter once, and no other.
+12. In each family, the stripes marked stuck stand for just as many letters as `backlog` calls stuck, however they're thinned.
 
 ## Other rules
 - Working days are Monday to Friday. A step on a day off counts as taken on the next working day. The letter's history has that day, even if it's after the log's last date or `--as-of`. That goes for sending too, so a letter that arrives on Friday and is sent on Saturday takes two days.
@@ -26,13 +29,18 @@ There are none.
 - A letter whose only step is `sent` is refused, as is a log with no letters.
 - A date in the future is refused unless `--as-of` is given, and that may only be in the future if the log goes as far. Rows after `--as-of` are left out, and so are letters that hadn't arrived.
 - An edit adds a day, removes one or changes its stage, and each costs the same.
-- An open letter is compared by its days so far, so one that has only just arrived joins the quickest family, and may move as the log grows.
-- Letters with the same days share a family, so there may be fewer families than were asked for.
-- Families are numbered from the shortest representative to the longest, and a tie for a letter goes to the lower number. Alignment and thinning never change them.
+- Representatives are chosen from the sent letters alone, as if the open ones weren't there. Sent letters with the same days share a family, so there may be fewer families than were asked for.
+- An open letter's edits to a representative are the fewest to any beginning of it, from none of its days to all, and `list` shows that count. The letter joins the nearest family, and may move as the log grows.
+- Families are numbered from the shortest representative to the longest. A tie for a sent letter goes to the lower number. One for an open letter goes to the family with the most sent letters, and then to the lower number. Alignment and thinning never change families.
+- If no letter has been sent, the open ones are grouped as sent ones would be, by their whole histories. Only then is a representative an open letter.
 - Above 2,000 different histories, representatives are chosen from 2,000 that stand for the rest. A history that one letter in 2,000 has is always among them. Rarer ones may be passed over, however odd they are.
-- A representative is an open letter only if no sent letter had the same days.
+- A *stay* is an unbroken run of days in one stage of a history. A stage's *limit* is the fewest days that at least 90% of the sent letters' stays in it don't exceed, across all families. With fewer than five such stays, it has none. An open letter is *stuck* if its last stay is longer than that stage's limit.
+- `--limits` replaces the limits of just the stages that it names. It takes only `waiting`, `drafting`, `legal-review`, `signature` and `rework`, spelled so and once each, with a whole number of at least 1 in plain digits. Anything else exits with 2, as does a number too large for any option (over 2^63 - 1).
+- For a letter that's N days into a stay, the forecast takes every sent letter's stay in that stage that had an Nth day, and counts the days of its history after that day. Counts of 0 are left out. It gives the fewest days that at least 50%, and 90%, of the counts don't exceed. With fewer than five counts there's no forecast.
+- In `backlog`, stuck letters come first. Within each part, more `days_in_stage` comes first, and then they go by name.
 - A letter that never took the step that the stripes are aligned on stays in its family, is drawn pale, and ends at the line.
-- Within a family, sent letters come before open ones, and pale ones last. Each of those four kinds is thinned apart and keeps at least one stripe, so there may be a few more stripes than were asked for.
+- Within a family, sent letters come first, then open ones that aren't stuck, then stuck ones, and then the pale ones in the same order. Each of those six kinds is thinned apart and keeps at least one stripe, so there may be a few more stripes than were asked for.
+- A stuck letter's arrowhead is easy to tell from the other open letters', even on thin stripes, and hovering over its stripe says that it's stuck. Where any are stuck, the key explains the mark, the heading says how many, and so does the card of each family that has any.
 - Heights are never rounded up, so in a very large log a tiny family's band may be under a pixel. It still has its card.
 - A stripe that reaches over 30 days from the line, and over three times as far as 95% of them, is cut off with a dotted mark. It keeps at least 30 days on each side. So a small, slow family doesn't stretch the stack, though its card shows more.
 - A card's chart counts from arrival, whatever the stripes are aligned on, and covers all the family's letters, however they're thinned.
