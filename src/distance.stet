@@ -21,6 +21,13 @@ pub spec fn fewest_edits(a: [Stage], b: [Stage]) -> Int {
   cell(a, b, a.size, b.size)
 }
 
+// Whether `count` is the fewest edits between `a` and any beginning of `b`, from none of its days
+// to all.
+pub spec fn is_fewest_to_beginning(count: Int, a: [Stage], b: [Stage]) -> Bool {
+  (every end in 0..=b.size { count <= fewest_edits(a, b[..end]) })
+    and any end in 0..=b.size { count == fewest_edits(a, b[..end]) }
+}
+
 // The fewest edits that turn the first `row` days of `a` into the first `column` days of `b`.
 pub spec fn cell(a: [Stage], b: [Stage], row: Int, column: Int) -> Int {
   decreases row + column
@@ -39,25 +46,43 @@ pub fn edits(a: [Stage], b: [Stage]) -> Size {
   (long, short) = without_shared_ends(a, b)
   if short.is_empty() { return long.size }
 
-  // How much each cell exceeds the one on its left, in the last row that's been worked out.
-  var deltas = List.filled(short.size, i8(1)), top: Size = 0
-  while top < long.size {
-    bottom = min(top + block_rows, long.size)
-    advance(long, top, bottom, short, edit deltas)
-    top = bottom
-  }
-
+  deltas = last_row_deltas(long, short)
   proof row_adds_up(deltas, long, short, short.size)
   long.size + deltas.sum(delta => Int(delta))
+}
+
+// Returns the fewest edits between `a` and any beginning of `b`.
+pub fn edits_to_beginning(a: [Stage], b: [Stage]) -> Size {
+  claim is_fewest_to_beginning(result, a, b)
+
+  // A beginning that's over twice as long as `a` takes more edits than an empty one.
+  end = min(b.size, 2 * a.size)
+  start = shared_start(a, b[..end])
+  (rows, columns) = (a[start..], b[start..end])
+
+  // The table's last row has the edits to each beginning.
+  var count: Int = rows.size, fewest: Int = rows.size
+  for delta in last_row_deltas(rows, columns) {
+    count += delta
+    fewest = min(fewest, count)
+  }
+
+  fewest
+}
+
+// Counts the days that both begin with.
+fn shared_start(a: [Stage], b: [Stage]) -> Size {
+  var start = 0
+  while start < a.size and start < b.size and a[start] == b[start] { start += 1 }
+  start
 }
 
 // Days that both begin or end with need no edit. Returns the longer remainder first.
 fn without_shared_ends(a: [Stage], b: [Stage]) -> ([Stage], [Stage]) {
   claim fewest_edits(result.0, result.1) == fewest_edits(a, b)
 
-  var start = 0, a_end = a.size, b_end = b.size
-  while start < a_end and start < b_end and a[start] == b[start] { start += 1 }
-
+  start = shared_start(a, b)
+  var a_end = a.size, b_end = b.size
   while start < a_end and start < b_end and a[a_end - 1] == b[b_end - 1] {
     invariant cell(a, b, a_end, b_end) == fewest_edits(a, b)
 
@@ -73,6 +98,20 @@ fn without_shared_ends(a: [Stage], b: [Stage]) -> ([Stage], [Stage]) {
   } else {
     (b[start..b_end], a[start..a_end])
   }
+}
+
+// Returns how much each cell of the table's last row exceeds the one on its left.
+fn last_row_deltas(rows: [Stage], columns: [Stage]) -> List<i8> {
+  claim is_row(result, rows, columns, rows.size)
+
+  var deltas = List.filled(columns.size, i8(1)), top: Size = 0
+  while top < rows.size {
+    bottom = min(top + block_rows, rows.size)
+    advance(rows, top, bottom, columns, edit deltas)
+    top = bottom
+  }
+
+  deltas
 }
 
 // Moves `deltas` down from row `top` to row `bottom`.

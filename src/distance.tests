@@ -1,7 +1,7 @@
 import random
 
 // The textbook's table, a row at a time.
-fn plain_edits(a: [Stage], b: [Stage]) -> Int {
+fn plain_last_row(a: [Stage], b: [Stage]) -> List<Int> {
   var above = List.filled_by(b.size + 1, column => column)
   for row, from in a {
     var cells: List<Int> = [row + 1]
@@ -13,8 +13,10 @@ fn plain_edits(a: [Stage], b: [Stage]) -> Int {
     above = cells
   }
 
-  above[b.size]
+  above
 }
+
+fn plain_edits(a: [Stage], b: [Stage]) -> Int { plain_last_row(a, b)[b.size] }
 
 test "adding, removing or changing a day is one edit" {
   expect edits([:drafting, :signature], [:drafting, :signature]) == 0
@@ -27,6 +29,21 @@ test "adding, removing or changing a day is one edit" {
 
 test "it agrees with the plain table" (a: List<Stage>, b: List<Stage>) {
   expect edits(a, b) == plain_edits(a, b)
+}
+
+test "the nearest beginning may have none of the days, some or all" {
+  route: List<Stage> = [:drafting, :legal_review, :signature, :rework, :signature]
+  expect edits_to_beginning(route[..each(0..=5)], route) == 0
+  expect edits_to_beginning([:waiting], []) == 1
+  expect edits_to_beginning([:waiting, :waiting], route) == 2
+  expect edits_to_beginning([:legal_review, :signature, :rework], route) == 1
+  expect edits_to_beginning(route + [:rework, :rework], route) == 2
+}
+
+test "it agrees with trying every beginning" (shared: List<Stage>, a: List<Stage>, b: List<Stage>) {
+  (days, route) = (shared.first_items(5) + a.first_items(20), shared.first_items(5) + b)
+  counts = List.filled_by(route.size + 1, end => edits(days, route[..end]))
+  expect edits_to_beginning(days, route) == counts.min()
 }
 
 test "it agrees on long histories, at the edges of the blocks" {
@@ -44,6 +61,10 @@ test "it agrees on long histories, at the edges of the blocks" {
   }
 
   for a in histories {
-    for b in histories { expect edits(a, b) == plain_edits(a, b) }
+    for b in histories {
+      plain = plain_last_row(a, b)
+      expect edits(a, b) == plain[b.size]
+      expect edits_to_beginning(a, b) == plain.min()
+    }
   }
 }
