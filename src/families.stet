@@ -1,6 +1,6 @@
 // Sorts the letters into families, each around a real letter that represents it.
 import parallel
-import ./distance { edits, fewest_edits }
+import ./distance { edits, edits_to_beginning, fewest_edits, is_fewest_to_beginning }
 import ./history { History }
 import ./medoids { Point, are_different_positions }
 
@@ -14,8 +14,8 @@ data Candidate { letter: Int, weight: Int } where weight >= 1
 // the memory that it takes.
 const default_pool_size = 2000
 
-// Returns `count` families, or one for each different history if there are fewer of those. The
-// family with the shortest representative comes first.
+// Returns `count` families, or fewer if there aren't so many different histories to represent them.
+// The family with the shortest representative comes first.
 pub fn group(histories: [History], count: Int, pool_size: Int = default_pool_size) -> List<Family> {
   require count >= 1, not histories.is_empty()
   claim is_partition(histories.size, result)
@@ -23,7 +23,37 @@ pub fn group(histories: [History], count: Int, pool_size: Int = default_pool_siz
   claim are_nearest(histories, result)
   claim 1 <= result.size <= count
 
+  // Once any letter is sent, no open one is a representative.
+  claim if histories.any(history => not history.is_open) {
+    every family in result { not histories[family.representative].is_open }
+  }
+
   gather(histories, choose_representatives(histories, count, pool_size))
+}
+
+// An open letter may yet go the rest of a sent one's way, so the days ahead of it take no edits.
+pub fn edits_between(letter: History, representative: History) -> Size {
+  claim if letter.is_open and not representative.is_open {
+    is_fewest_to_beginning(result, letter.days, representative.days)
+  } else {
+    result == fewest_edits(letter.days, representative.days)
+  }
+
+  if is_underway(letter, representative) {
+    edits_to_beginning(letter.days, representative.days)
+  } else {
+    edits(letter.days, representative.days)
+  }
+}
+
+fn is_underway(letter: History, representative: History) -> Bool {
+  letter.is_open and not representative.is_open
+}
+
+// Returns how many edits the two lengths alone call for.
+fn edits_for_length(letter: History, representative: History) -> Int {
+  extra = letter.days.size - representative.days.size
+  if is_underway(letter, representative) { max(extra, 0) } else { extra.abs() }
 }
 
 // Each letter is in exactly one family, once, and the families hold nothing else.
@@ -47,8 +77,8 @@ spec fn are_nearest(histories: [History], families: [Family]) -> Bool {
   every own in families {
     every member in own.members {
       every other in families {
-        fewest_edits(histories[member].days, histories[own.representative].days)
-          <= fewest_edits(histories[member].days, histories[other.representative].days)
+        edits_between(histories[member], histories[own.representative])
+          <= edits_between(histories[member], histories[other.representative])
       }
     }
   }
@@ -61,7 +91,25 @@ fn gather(histories: [History], representatives: [Int]) -> List<Family> {
   claim every family in result { family.members.has(family.representative) }
   claim are_nearest(histories, result)
 
-  homes = parallel.filled_by(histories.size, letter => nearest(histories, representatives, letter))
+  // The sent letters go first, with no family favored, since their numbers settle the others' ties.
+  unfavored = List.filled(representatives.size, 0)
+  sent_homes = parallel.filled_by(histories.size, letter => {
+    if histories[letter].is_open {
+      none
+    } else {
+      some(nearest(histories, representatives, unfavored, letter))
+    }
+  })
+
+  var sent_counts = List.filled(representatives.size, 0)
+  for home in sent_homes {
+    if home is some(at) { sent_counts[at] += 1 }
+  }
+
+  homes = parallel.filled_by(histories.size, letter => {
+    sent_homes[letter] else nearest(histories, representatives, sent_counts, letter)
+  })
+
   List.filled_by(representatives.size, home => Family {
     representative: representatives[home],
     members: residents(homes, home),
@@ -82,35 +130,38 @@ fn residents(homes: [Int], home: Int) -> List<Int> {
   found
 }
 
-// Returns a position in `representatives`. The first wins a tie.
-fn nearest(histories: [History], representatives: [Int], letter: Int) -> Int {
+// Returns a position in `representatives`. A tie goes to the highest priority, and then to the
+// first.
+fn nearest(histories: [History], representatives: [Int], priorities: [Int], letter: Int) -> Int {
   require 0 <= letter < histories.size, not representatives.is_empty()
   require every other in representatives { 0 <= other < histories.size }
+  require priorities.size == representatives.size
   claim 0 <= result < representatives.size
   claim if representatives.has(letter) { representatives[result] == letter }
   claim every other in representatives {
-    fewest_edits(histories[letter].days, histories[representatives[result]].days)
-      <= fewest_edits(histories[letter].days, histories[other].days)
+    edits_between(histories[letter], histories[representatives[result]])
+      <= edits_between(histories[letter], histories[other])
   }
 
   if representatives.find(letter) is some(own) { return own }
 
-  days = histories[letter].days
-  var best = 0, fewest: Int = edits(days, histories[representatives[0]].days)
+  history = histories[letter]
+  var best = 0, fewest: Int = edits_between(history, histories[representatives[0]])
   for at in 1..representatives.size {
-    invariant fewest == fewest_edits(days, histories[representatives[best]].days)
+    invariant fewest == edits_between(history, histories[representatives[best]])
 
     // None so far is nearer, even of those that were ruled out by their length.
     invariant every done in 0..at {
-      fewest <= fewest_edits(days, histories[representatives[done]].days)
+      fewest <= edits_between(history, histories[representatives[done]])
     }
 
-    // Each extra day takes an edit. The shortest come first, so a very long one is ruled out
-    // without counting.
-    other = histories[representatives[at]].days
-    if (other.size - days.size).abs() >= fewest { continue }
-    count = edits(days, other)
-    if count < fewest {
+    most_to_win = if priorities[at] > priorities[best] { fewest } else { fewest - 1 }
+
+    // The shortest come first, so a very long one is usually ruled out without counting.
+    other = histories[representatives[at]]
+    if edits_for_length(history, other) > most_to_win { continue }
+    count = edits_between(history, other)
+    if count <= most_to_win {
       best = at
       fewest = count
     }
@@ -123,11 +174,18 @@ fn choose_representatives(histories: [History], count: Int, pool_size: Int) -> L
   proved require count >= 1, not histories.is_empty()
   claim 1 <= result.size <= count and are_different_positions(result, histories.size)
 
-  pool = condense(distinct_histories(histories), max(pool_size, count))
+  pool = condense(distinct_histories(histories, eligible(histories)), max(pool_size, count))
   chosen = if pool.size <= count { pool } else { most_central(histories, pool, count) }
   chosen
     .map(candidate => candidate.letter)
     .sorted_by(letter => (histories[letter].days.size, histories[letter].spelling()))
+}
+
+// Returns the letters that representatives are chosen from: the sent ones, or all if none is sent.
+fn eligible(histories: [History]) -> List<Int> {
+  all = List.filled_by(histories.size, letter => letter)
+  sent = all.filter(letter => not histories[letter].is_open)
+  if sent.is_empty() { all } else { sent }
 }
 
 spec fn are_different_letters(candidates: [Candidate], letters: Int) -> Bool {
@@ -149,15 +207,14 @@ fn most_central(histories: [History], pool: [Candidate], count: Int) -> List<Can
   medoids.choose(points, count).map(at => pool[at])
 }
 
-// Returns a candidate for each different sequence of days, in dictionary order. It's a sent letter
-// if one had those days, as that shows a whole route.
-fn distinct_histories(histories: [History]) -> List<Candidate> {
+// Returns a candidate for each different sequence of days that `letters` have, in dictionary order.
+fn distinct_histories(histories: [History], take letters: List<Int>) -> List<Candidate> {
+  proved require are_different_positions(letters, histories.size)
   claim are_different_letters(result, histories.size)
-  claim result.is_empty() == histories.is_empty()
+  claim result.is_empty() == (old letters).is_empty()
 
   spellings = histories.map(history => history.spelling())
-  var letters = List.filled_by(histories.size, letter => letter)
-  letters.sort_by(letter => (spellings[letter][..], histories[letter].is_open))
+  letters.sort_by(letter => spellings[letter][..])
   prove are_different_positions(letters, histories.size)
   runs = letters.chunks_by(letter => spellings[letter][..])
   proof runs_begin_differently(letters, histories.size, runs)

@@ -19,6 +19,29 @@ test "identical histories are never split, and a sent letter represents them" {
   expect grouped("ds+ ds ds", 6) == ["ds: ds+ ds ds"]
 }
 
+test "open letters represent no family, however many or odd they are" {
+  expect grouped("ds rrrrr+ rrrrr+ rrrrr+ dlls", 6) == ["ds: ds rrrrr+ rrrrr+ rrrrr+", "dlls: dlls"]
+}
+
+test "an open letter joins the family that it's on the way to" {
+  expect grouped("ds ds dlllllls dl+", 2) == ["ds: ds ds", "dlllllls: dlllllls dl+"]
+}
+
+test "an open letter's tie goes to the most sent letters, and then to the lower number" {
+  expect grouped("ds dls dls d+", 2) == ["ds: ds", "dls: dls dls d+"]
+  expect grouped("ds dls d+", 2) == ["ds: ds d+", "dls: dls"]
+  expect grouped("ds dls dl+ dl+ d+", 2) == ["ds: ds d+", "dls: dls dl+ dl+"]
+}
+
+test "a sent letter's tie goes to the lower number, whichever family is larger" {
+  expect grouped("d d d dd ddd ddd ddd ddd", 2) == ["d: d d d dd", "ddd: ddd ddd ddd ddd"]
+}
+
+test "until a letter is sent, whole histories are compared" {
+  expect grouped("ds+ ds+ dlllls+ dlllls+ dl+", 2)
+    == ["ds+: ds+ ds+ dl+", "dlllls+: dlllls+ dlllls+"]
+}
+
 test "a common history outweighs several rare ones" {
   expect grouped("d d d d ddd dddd ddddd", 1) == ["d: d d d d ddd dddd ddddd"]
 }
@@ -41,17 +64,46 @@ test "each letter is in one family, that of a nearest representative" (
   histories = histories_from(first, rest)
   count = each(1, 3)
   found = group(histories, count, pool_size: each(2, 100))
-  expect found.size == min(count, Set.of(histories.map(history => history.days)).size)
+  sent = histories.filter(history => not history.is_open)
+  routes = Set.of((if sent.is_empty() { histories } else { sent }).map(history => history.days))
+  expect found.size == min(count, routes.size)
   expect found.flat_map(family => family.members).sorted() == List.filled_by(histories.size, i => i)
 
-  for family in found {
+  for number, family in found {
     expect family.members.has(family.representative)
     for member in family.members {
       days = histories[member].days
-      own = edits(days, histories[family.representative].days)
-      expect found.all(other => own <= edits(days, histories[other.representative].days))
+      best = found.find_min_by(other => {
+        route = histories[other.representative].days
+        if sent.is_empty() or not histories[member].is_open { return (Int(edits(days, route)), 0) }
+        counts = List.filled_by(route.size + 1, end => Int(edits(days, route[..end])))
+        (counts.sorted()[0], -other.members.count(letter => not histories[letter].is_open))
+      })
+
+      expect best == number
     }
   }
+}
+
+// Names each family's representative and its sent letters.
+fn sent_families(histories: [History], count: Int, pool_size: Int) -> List<(Text, List<Text>)> {
+  group(histories, count, pool_size).map(family => {
+    sent = family.members.filter(letter => not histories[letter].is_open)
+    (
+      copy histories[family.representative].letter,
+      sent.map(letter => copy histories[letter].letter),
+    )
+  })
+}
+
+test "open letters change no representative, and no sent letter's family" (
+  first: Drawn,
+  rest: List<Drawn>,
+) {
+  histories = histories_from(Drawn { ..first, is_open: false }, rest).reversed()
+  sent = histories.filter(history => not history.is_open)
+  (count, pool_size) = (each(1, 3), each(2, 4, 100))
+  expect sent_families(histories, count, pool_size) == sent_families(sent, count, pool_size)
 }
 
 type Scale = Int where 0 <= it <= 10
@@ -74,12 +126,24 @@ test "a letter of any length adds little to the time that each of the others tak
   histories = histories_of("wddddlllllllls wddsssssssssrs ".repeat(15_000)) + [forgotten]
   count = each(2, 3)
   found = tasks.isolated(limits: tasks.Limits { cpu: :total(1s) }, () => group(histories, count))
-  expect found[count - 1].members == [30_000]
+  if forgotten.is_open {
+    expect found.size == 2 and found.all(family => family.representative != 30_000)
+  } else {
+    expect found[count - 1].members == [30_000]
+  }
 }
 
 test "so do a hundred of the longest that a log may have, each with its own family" {
-  longest = List.filled_by(100, at => history_of("{"l".repeat(at)}{"r".repeat(2609 - at)}+"))
-  histories = histories_of("wddddlllllllls wddsssssssssrs ".repeat(15_000)) + longest
+  end = each("", "+")
+  longest = List.filled_by(100, at => history_of("{"l".repeat(at)}{"r".repeat(2609 - at)}{end}"))
+  histories = histories_of("wddddlllllllls{end} wddsssssssssrs{end} ".repeat(15_000)) + longest
   found = tasks.isolated(limits: tasks.Limits { cpu: :total(1s) }, () => group(histories, 102))
   expect found[2..].all(family => family.members.size == 1)
+}
+
+test "a young open letter is only compared with the beginning of a very long representative" {
+  longest = history_of("l".repeat(250_000))
+  histories = histories_of("wddddlllllllls+ wddsssssssssrs ".repeat(15_000)) + [longest]
+  found = tasks.isolated(limits: tasks.Limits { cpu: :total(1s) }, () => group(histories, 2))
+  expect found[1].members.size == 15_001
 }

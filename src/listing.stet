@@ -1,7 +1,6 @@
 // Lists the letters as CSV, for a spreadsheet.
 import csv
-import ./distance { edits }
-import ./families { Family }
+import ./families { Family, edits_between }
 import ./history { History }
 
 pub fn write(histories: [History], families: [Family]) -> Text {
@@ -17,7 +16,7 @@ pub fn write(histories: [History], families: [Family]) -> Text {
         history.letter,
         "{index + 1}",
         representative.letter,
-        "{edits(history.days, representative.days)}",
+        "{edits_between(history, representative)}",
         if history.is_open { "open" } else { "sent" },
         if history.is_open { "" } else { "{history.days.size}" },
         history.route(),

@@ -22,8 +22,8 @@ fn refusal(exit_code: Int, message: Str) -> CommandResult {
 test "list prints or saves each letter's history" with scenarios {
   expected = """
     letter,family,representative,edits,status,days_to_send,history
-    b,1,b,0,open,,drafting 2 > legal review 1
-    a,2,a,0,sent,3,drafting 1 > signature 2
+    a,1,a,0,sent,3,drafting 1 > signature 2
+    b,1,a,2,open,,drafting 2 > legal review 1
 
     """
   with_tool(() => {
@@ -35,8 +35,9 @@ test "list prints or saves each letter's history" with scenarios {
 }
 
 test "--families sets how many there are" with scenarios {
+  input = "{log}\nb,2019-03-05,sent"
   with_tool(() => {
-    expect run_command("list log --families 1").stdout.contains("\na,1,b,2,sent,")
+    expect run_command("list - --families 1", input: input).stdout.contains("\na,1,b,2,sent,")
     expect run_command("list log --families 0").exit_code == 2
   })
 }
@@ -210,9 +211,9 @@ test "a letter may be old, or last 3,650 days" with scenarios {
   ])
   with_tool(() => {
     expect run_command("list -", input: input) == listing_of([
+      "new,1,old,1,open,,drafting 2 > signature 1",
       "old,1,old,0,sent,2,drafting 2",
-      "new,2,new,0,open,,drafting 2 > signature 1",
-      "long,3,long,0,sent,2609,legal review 2609",
+      "long,2,long,0,sent,2609,legal review 2609",
     ])
   })
 }
@@ -362,5 +363,78 @@ test "a log needs --order just if it runs backward and has a tie" (rows: DrawnRo
     if runs_backward(rows) {
       expect outcome.stdout == run_command("{command} --order newest-first", input: input).stdout
     }
+  })
+}
+
+test "an open letter is listed with the family that it's heading for" with scenarios {
+  input = log_of([
+    "Q1,2024-03-04,drafting",
+    "Q1,2024-03-06,signature",
+    "Q1,2024-03-06,sent",
+    "R1,2024-03-04,drafting",
+    "R1,2024-03-06,legal review",
+    "R1,2024-03-12,signature",
+    "R1,2024-03-12,sent",
+    "R2,2024-03-04,drafting",
+    "R2,2024-03-06,legal review",
+    "R2,2024-03-12,signature",
+    "R2,2024-03-12,sent",
+    "a,2024-03-11,drafting",
+    "b,2024-03-08,drafting",
+    "b,2024-03-12,legal review",
+    "c,2024-03-07,drafting",
+    "c,2024-03-11,signature",
+    "d,2024-03-06,drafting",
+    "d,2024-03-11,legal review",
+  ])
+  with_tool(() => {
+    expect run_command("list -", input: input) == listing_of([
+      "Q1,1,Q1,0,sent,3,drafting 2 > signature 1",
+      "c,1,Q1,1,open,,drafting 2 > signature 2",
+      "R1,2,R1,0,sent,7,drafting 2 > legal review 4 > signature 1",
+      "R2,2,R1,0,sent,7,drafting 2 > legal review 4 > signature 1",
+      "a,2,R1,0,open,,drafting 2",
+      "b,2,R1,0,open,,drafting 2 > legal review 1",
+      "d,2,R1,1,open,,drafting 3 > legal review 2",
+    ])
+  })
+}
+
+test "forgotten letters take no family" with scenarios {
+  input = log_of([
+    "Q1,2024-03-04,drafting",
+    "Q1,2024-03-06,signature",
+    "Q1,2024-03-06,sent",
+    "R1,2024-03-04,drafting",
+    "R1,2024-03-06,legal review",
+    "R1,2024-03-12,signature",
+    "R1,2024-03-12,sent",
+    "lost,2024-01-17,rework",
+    "slow,2024-01-31,legal review",
+  ])
+  with_tool(() => {
+    expect run_command("list - --families 2", input: input) == listing_of([
+      "Q1,1,Q1,0,sent,3,drafting 2 > signature 1",
+      "lost,1,Q1,40,open,,rework 40",
+      "R1,2,R1,0,sent,7,drafting 2 > legal review 4 > signature 1",
+      "slow,2,R1,26,open,,legal review 30",
+    ])
+  })
+}
+
+test "until a letter is sent, edits are to the whole representative" with scenarios {
+  input = log_of([
+    "a,2024-03-12,drafting",
+    "b,2024-03-07,drafting",
+    "b,2024-03-11,signature",
+    "c,2024-03-07,drafting",
+    "c,2024-03-11,signature",
+  ])
+  with_tool(() => {
+    expect run_command("list - --families 1", input: input) == listing_of([
+      "a,1,b,3,open,,drafting 1",
+      "b,1,b,0,open,,drafting 2 > signature 2",
+      "c,1,b,0,open,,drafting 2 > signature 2",
+    ])
   })
 }

@@ -34,6 +34,7 @@ cmp backward.svg chart.svg
     for month in $(seq -w 12); do
       echo "long-$year-$month,2014-07-01,legal review"
       echo "long-$year-$month,$year-$month-01,rework"
+      echo "long-$year-$month,2024-06-28,sent"
     done
   done
 } > long.csv
@@ -41,15 +42,20 @@ cmp backward.svg chart.svg
 grep -qF '200,108 letters in 109 families' long.svg
 [ "$(wc -c < long.svg)" -lt 1000000 ]
 "$PROGRAM" list long.csv --families 109 --out long-list.csv
-[ "$(grep -c '^\(long-[0-9-]*\),[0-9]*,\1,0,open,' long-list.csv)" -eq 108 ]
+[ "$(grep -c '^\(long-[0-9-]*\),[0-9]*,\1,0,sent,' long-list.csv)" -eq 108 ]
+
+# The same goes if the 200,000 are open, though they're compared with each long one's beginning.
+grep -v '^[0-9]*,2024-06-28,sent$' long.csv > young.csv
+"$PROGRAM" list young.csv --families 109 --out young-list.csv
+[ "$(grep -c '^[0-9]*,1,long-[0-9-]*,25,open,' young-list.csv)" -eq 200000 ]
 
 # Letters with a mistyped year are refused before any time is spent on them.
 seq 1000 | sed 's/.*/typo-&,0024-03-01,rework/' >> log.csv
 "$PROGRAM" list log.csv 2>&1 | grep -qF '"typo-1" lasts from 0024-03-01 to 2024-06-28'
 
-# Asking for more families than there are histories gives each history its own.
+# Asking for more families than there are histories gives each sent one its own.
 "$PROGRAM" sample --letters 10000 | "$PROGRAM" list - --families 1000000 > own.csv
-[ "$(tail -n +2 own.csv | cut -d, -f4 | sort -u)" = 0 ]
+[ "$(grep ',sent,' own.csv | cut -d, -f4 | sort -u)" = 0 ]
 
 # Two common routes begin alike, among thousands of different histories. Each has its own family.
 "$PROGRAM" sample --letters 30000 > common.csv

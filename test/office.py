@@ -88,14 +88,15 @@ def walk(rows, holidays, as_of, order):
     return Letter(days, is_open, first_days)
 
 
-def edits(a, b):
+def edits_to_beginnings(a, b):
+    """Returns the edits from `a` to each beginning of `b`, from none of its days to all."""
     above = list(range(len(b) + 1))
     for row, stage in enumerate(a, 1):
         cells = [row]
         for column, other in enumerate(b):
             cells.append(min(above[column] + (stage != other), above[column + 1] + 1, cells[-1] + 1))
         above = cells
-    return above[-1]
+    return above
 
 
 def untidy_log(seed, letters):

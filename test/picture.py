@@ -297,18 +297,21 @@ def check_listing(listing, letters):
 
     models = [letters[family.representative].days for family in families.values()]
     assert list(map(len, models)) == sorted(map(len, models))
-    for letter in (letters[family.representative] for family in families.values()):
-        twins = [other for other in letters.values() if other.days == letter.days]
-        assert letter.is_open == all(twin.is_open for twin in twins), letter
+    sent = [sum(not letters[name].is_open for name in family.members) for family in families.values()]
+    assert all(letters[family.representative].is_open != any(sent) for family in families.values())
 
     for row in rows:
         days, is_open, _ = letters[row["letter"]]
         assert row["history"] == route(days, ">"), row
         ending = ("open", "") if is_open else ("sent", str(len(days)))
         assert (row["status"], row["days_to_send"]) == ending, row
-        counts = [office.edits(days, model) for model in models]
-        assert int(row["edits"]) == min(counts), row
-        assert int(row["family"]) == counts.index(min(counts)) + 1, row
+        tables = [office.edits_to_beginnings(days, model) for model in models]
+        if is_open and any(sent):
+            ranks = [(min(counts), -size) for counts, size in zip(tables, sent)]
+        else:
+            ranks = [(counts[-1], 0) for counts in tables]
+        assert int(row["edits"]) == min(ranks)[0], row
+        assert int(row["family"]) == ranks.index(min(ranks)) + 1, row
     return list(families.values())
 
 
@@ -358,7 +361,8 @@ def check_log(log, steps, thinnings, count=6, holidays=(), as_of=None, order=Non
     reading += ["--order", order] if order else []
 
     families = check_listing(run("list", *reading), letters)
-    assert len(families) == min(count, len({tuple(letter.days) for letter in letters.values()}))
+    sent = [letter for letter in letters.values() if not letter.is_open]
+    assert len(families) == min(count, len({tuple(letter.days) for letter in sent or letters.values()}))
 
     pictures = []
     for step, stripes in itertools.product(steps, thinnings):
@@ -404,15 +408,20 @@ def main():
 
     check_log(office.untidy_log(5, 150), steps, [1000, 20], 4, holidays, order="newest-first")
 
-    # Tiny logs have families of one, and families with nothing sent.
+    # Tiny logs have families of one.
     for letters in (1, 2, 5):
         check_log(office.untidy_log(letters, letters), steps, [1000, 1], 3, holidays)
+
+    # Nothing has been sent, so open letters represent the families.
+    rows = office.untidy_log(6, 40).splitlines(keepends=True)
+    unsent = "".join(row for row in rows if not row.startswith("sent,"))
+    check_log(unsent, steps, [1000, 5], 3, holidays)
 
     # A few letters are far slower than the rest, with none in between.
     for seed, slow_days in enumerate([30, 60, 400]):
         check_log(office.two_speed_log(seed, slow_days), steps, [1000], 3)
 
-    # Stripes are cut off. With this many families they're representatives too, whole on their cards.
+    # Stripes are cut off. With this many families the sent one is a representative, whole on its card.
     log = office.untidy_log(9, 100) + office.FORGOTTEN
     for svg in check_log(log, ["arrival", "legal review", "sent"], [1000], 8, holidays):
         assert svg.find("{*}g[@class='band']/{*}path[@class='cut']") is not None
