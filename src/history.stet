@@ -261,6 +261,21 @@ pub fn History.spells(self) -> List<Spell> {
   spells
 }
 
+pub fn History.last_spell(self) -> Spell {
+  claim 0 <= result.start < @days.size and result.start + result.length == @days.size
+  claim every day in result.start..@days.size { @days[day] == result.stage }
+  claim result.start == 0 or @days[result.start - 1] != result.stage
+
+  stage = @days[@days.size - 1]
+  start = if @days.find_last_where(other => other != stage) is some(before) {
+    before + 1
+  } else {
+    0
+  }
+
+  Spell { stage, start, length: @days.size - start }
+}
+
 // Describes the days in words, as in "drafting 3 > signature 1".
 pub fn History.route(self) -> Text {
   @spells().map(spell => "{spell.stage.label} {spell.length}").join(" > ")

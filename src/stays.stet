@@ -1,0 +1,86 @@
+// Learns from the sent letters how long each stage takes, to tell which open ones are stuck.
+import ./history { History }
+import ./steps { Stage }
+import ./summary { Percent }
+
+// Fewer figures than this say too little to go by.
+const min_figures = 5
+
+// A sent letter's unbroken run of days in one stage.
+pub data Stay { length: Int }
+
+// The most days that a letter may stay in a stage without being stuck. A stage may have no limit.
+pub data Limits { days: Map<Stage, Int> = Map() }
+
+pub type Status = sent | open | stuck
+
+// Returns the sent letters' stays, in a list for each of `Stage.all`.
+pub fn of_sent(histories: [History]) -> List<List<Stay>> {
+  var stays = List.filled(Stage.all.size, List<Stay>())
+  for history in histories {
+    if history.is_open { continue }
+    for spell in history.spells() { stays[Int(spell.stage)].push(Stay { length: spell.length }) }
+  }
+
+  stays
+}
+
+// `stays` are as `of_sent` returns them. The office's `own` limits replace those that they suggest.
+pub fn limits(stays: [List<Stay>], own: Limits) -> Limits {
+  require stays.size == Stage.all.size
+  claim every stage: Stage {
+    if own.days.has(stage) {
+      result.days.get(stage) == own.days.get(stage)
+    } else {
+      is_limit(result.days.get(stage), stays[Int(stage)])
+    }
+  }
+
+  var found = Limits {}
+  for stage in Stage.all {
+    limit = own.days.get(stage) else usual_limit(stays[Int(stage)])
+    if limit is some(days) { found.days[stage] = days }
+  }
+
+  found
+}
+
+// The limit is the fewest days that at least 90% of the stays don't exceed, if there are five.
+spec fn is_limit(limit: Int?, stays: [Stay]) -> Bool {
+  days = limit else return stays.size < 5
+  stays.size >= 5
+    and stays.count(stay => stay.length < days) * 100 < 90 * stays.size
+    and stays.count(stay => stay.length <= days) * 100 >= 90 * stays.size
+}
+
+fn usual_limit(stays: [Stay]) -> Int? {
+  claim is_limit(result, stays)
+
+  if stays.size < min_figures { return none }
+  var lengths = stays.map(stay => stay.length)
+  lengths.sort_by_int(length => length)
+  percentile(lengths, 90)
+}
+
+// Returns the least figure that at least `percent` of them don't exceed.
+fn percentile(sorted: [Int], percent: Percent) -> Int {
+  require not sorted.is_empty()
+
+  sorted[(sorted.size * percent).ceil_div(100) - 1]
+}
+
+pub fn Limits.status(self, history: History) -> Status {
+  claim (result == :sent) == not history.is_open
+
+  // A letter is stuck just if its latest days, more of them than the limit, are all in one stage.
+  spec last = history.days.size - 1
+  claim (result == :stuck)
+    == (history.is_open
+      and @days.get(history.days[last]) is some(limit)
+      and limit <= last
+      and every day in last - limit..last { history.days[day] == history.days[last] })
+
+  if not history.is_open { return :sent }
+  stay = history.last_spell()
+  if @days.get(stay.stage) is some(limit) and stay.length > limit { :stuck } else { :open }
+}
