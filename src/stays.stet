@@ -1,4 +1,5 @@
-// Learns from the sent letters how long each stage takes, to tell which open ones are stuck.
+// Learns from the sent letters how long each stage takes, to tell which open ones are stuck and
+// when the rest may go out.
 import ./history { History }
 import ./steps { Stage }
 import ./summary { Percent }
@@ -6,20 +7,27 @@ import ./summary { Percent }
 // Fewer figures than this say too little to go by.
 const min_figures = 5
 
-// A sent letter's unbroken run of days in one stage.
-pub data Stay { length: Int }
+// A sent letter's unbroken run of days in one stage. `days_to_end` counts from its first day
+// through the history's last.
+pub data Stay { length: Int, days_to_end: Int }
 
 // The most days that a letter may stay in a stage without being stuck. A stage may have no limit.
 pub data Limits { days: Map<Stage, Int> = Map() }
 
 pub type Status = sent | open | stuck
 
+// How many more working days half of such letters took, and 90% of them.
+pub data Forecast { half_within: Int, ninety_within: Int }
+
 // Returns the sent letters' stays, in a list for each of `Stage.all`.
 pub fn of_sent(histories: [History]) -> List<List<Stay>> {
   var stays = List.filled(Stage.all.size, List<Stay>())
   for history in histories {
     if history.is_open { continue }
-    for spell in history.spells() { stays[Int(spell.stage)].push(Stay { length: spell.length }) }
+    for spell in history.spells() {
+      days_to_end = history.days.size - spell.start
+      stays[Int(spell.stage)].push(Stay { length: spell.length, days_to_end })
+    }
   }
 
   stays
@@ -60,6 +68,47 @@ fn usual_limit(stays: [Stay]) -> Int? {
   var lengths = stays.map(stay => stay.length)
   lengths.sort_by_int(length => length)
   percentile(lengths, 90)
+}
+
+// `stays` are all in one stage. Returns a forecast for a letter's first day in it, one for its
+// second and so on, for as long as there are enough stays to go by.
+pub fn forecasts(stays: [Stay]) -> List<Forecast> {
+  claim every at, forecast in result { is_forecast(forecast, stays, at + 1) }
+  claim every day: Int {
+    if day > result.size { going_on(stays, day) < 5 }
+  }
+
+  // Each day only looks at the stays that lasted so long, so a few very long ones add little time.
+  var found = List<Forecast>(), alike = copy stays
+  alike.sort_by_int(stay => stay.days_to_end)
+  loop {
+    day = found.size + 1
+    alike.retain(stay => stay.length >= day and stay.days_to_end > day)
+    if alike.size < min_figures { return found }
+    counts = alike.map(stay => stay.days_to_end - day)
+    found.push(Forecast {
+      half_within: percentile(counts, 50),
+      ninety_within: percentile(counts, 90),
+    })
+  }
+}
+
+spec fn is_forecast(forecast: Forecast, stays: [Stay], day: Int) -> Bool {
+  total = going_on(stays, day)
+  total >= 5
+    and ending_within(stays, day, forecast.half_within - 1) * 100 < 50 * total
+    and ending_within(stays, day, forecast.half_within) * 100 >= 50 * total
+    and ending_within(stays, day, forecast.ninety_within - 1) * 100 < 90 * total
+    and ending_within(stays, day, forecast.ninety_within) * 100 >= 90 * total
+}
+
+// Counts the stays that had this day, and whose histories have more days after it.
+spec fn going_on(stays: [Stay], day: Int) -> Int {
+  stays.count(stay => stay.length >= day and stay.days_to_end - day > 0)
+}
+
+spec fn ending_within(stays: [Stay], day: Int, more: Int) -> Int {
+  stays.count(stay => stay.length >= day and 0 < stay.days_to_end - day <= more)
 }
 
 // Returns the least figure that at least `percent` of them don't exceed.
