@@ -4,6 +4,7 @@ import io
 import parallel
 import system
 import time { Date }
+import ./backlog
 import ./calendar { Calendar }
 import ./chart
 import ./families
@@ -12,6 +13,7 @@ import ./listing
 import ./office_log { Entry, InvalidLog }
 import ./row_order { Order }
 import ./sample
+import ./stays { Limits }
 import ./steps { Step }
 
 // Sorts an office's letters into families by the routes that they took.
@@ -23,6 +25,7 @@ data Options {
 type Command =
   | chart(log: cli.FileOrDash, Reading, Drawing)  // draw the families, as SVG
   | list(log: cli.FileOrDash, Reading)            // list each letter's family and history, as CSV
+  | backlog(log: cli.FileOrDash, Reading)         // list the open letters, stuck ones first, as CSV
   | sample(Sample)                                // make up a log to try
 
 data Reading {
@@ -156,6 +159,10 @@ fn run(options: Options) {
     :list(log, reading) => {
       (histories, _) = read_histories(log, reading, options.out)
       listing.write(histories, families.group(histories, reading.families))
+    }
+    :backlog(log, reading) => {
+      (histories, _) = read_histories(log, reading, options.out)
+      backlog.write(histories, families.group(histories, reading.families), Limits {})
     }
     :sample(wanted) => sample.write_log(wanted.letters, wanted.seed)
   }

@@ -121,7 +121,7 @@ test "a file that can't be used exits with 2, and lost output with 3" with scena
 
 test "no run changes an input, however it's given, and other files can be replaced" with scenarios {
   holidays = "2019-03-04\n"
-  command = "{each("list", "chart")} {each("log", "./log", "-")} --holidays closed"
+  command = "{each("list", "chart", "backlog")} {each("log", "./log", "-")} --holidays closed"
   out = each("log", "./log", "closed", "./closed", "other")
   with_tool(() => {
     write_file("closed", holidays)
@@ -178,7 +178,8 @@ test "a letter with a mistyped year is refused, and nothing is saved" with scena
   ])
   message = "line 4: \"L-2\" lasts from 0024-03-01 to 2024-03-06, which is over 3,650 days"
   with_tool(() => {
-    expect run_command("{each("list", "chart")} - -o saved", input: input) == refusal(1, message)
+    expect run_command("{each("list", "chart", "backlog")} - -o saved", input: input)
+      == refusal(1, message)
     expect read_file("saved") is none
   })
 }
@@ -221,7 +222,7 @@ test "a letter may be old, or last 3,650 days" with scenarios {
 test "an arrival after work began is refused" with scenarios {
   input = log_of(["A,2024-03-01,drafting", "A,2024-03-05,arrival", "A,2024-03-08,sent"])
   message = "line 3: \"A\" arrives on 2024-03-05, but work on it began on 2024-03-01"
-  command = each("list", "chart")
+  command = each("list", "chart", "backlog")
   with_tool(() => {
     expect run_command("{command} -", input: input) == refusal(1, message)
     expect run_command("{command} - --as-of 2024-03-04", input: input).exit_code == 0
@@ -252,7 +253,7 @@ const newest_first = """
   """
 
 test "a log that runs backward and has a tie is refused, whatever date is shown" with scenarios {
-  command = "{each("list", "chart")} -{each("", " --as-of 2024-03-01")}"
+  command = "{each("list", "chart", "backlog")} -{each("", " --as-of 2024-03-01")}"
   message = "line 5: \"A\" has another step at the same time, at line 4, and the log runs backward."
     + " Choose --order newest-first or --order oldest-first"
   with_tool(() => {
@@ -272,7 +273,7 @@ test "--order says which row of a tie is the later step" with scenarios {
 test "--order takes no other value" with scenarios {
   value = each("", "newest", "newest_first", "oldest_first", "Oldest-First", "1")
   with_tool(() => {
-    outcome = run_command("{each("list", "chart")} log --order={value}")
+    outcome = run_command("{each("list", "chart", "backlog")} log --order={value}")
     expect outcome.exit_code == 2 and outcome.stdout == ""
   })
 }
@@ -336,7 +337,8 @@ fn runs_backward(rows: [DrawnRow]) -> Bool {
 
 test "a log that's upside down gives the same result with the other order" (rows: DrawnRows)
     with scenarios {
-  command = "{each("list", "chart")} - {each("--as-of 2024-03-05", "--as-of 2024-03-08")}"
+  command =
+    "{each("list", "chart", "backlog")} - {each("--as-of 2024-03-05", "--as-of 2024-03-08")}"
   with_tool(() => {
     upright = run_command("{command} --order oldest-first", input: drawn_log(rows))
     turned = run_command("{command} --order newest-first", input: drawn_log(rows.reversed()))
@@ -435,6 +437,96 @@ test "until a letter is sent, edits are to the whole representative" with scenar
       "a,1,b,3,open,,drafting 1",
       "b,1,b,0,open,,drafting 2 > signature 2",
       "c,1,b,0,open,,drafting 2 > signature 2",
+    ])
+  })
+}
+
+fn backlog_of(rows: [Str]) -> CommandResult {
+  header = "letter,family,age,stage,days_in_stage,limit,stuck,half_within,ninety_within\n"
+  CommandResult { stdout: header + rows.map(row => "{row}\n").join("") }
+}
+
+const busy_office = """
+  letter,date,step
+  S1,2024-03-04,drafting
+  S1,2024-03-06,signature
+  S1,2024-03-07,sent
+  S2,2024-03-04,drafting
+  S2,2024-03-06,signature
+  S2,2024-03-07,sent
+  S3,2024-03-04,drafting
+  S3,2024-03-06,signature
+  S3,2024-03-07,sent
+  S4,2024-03-04,drafting
+  S4,2024-03-06,signature
+  S4,2024-03-07,sent
+  S5,2024-03-04,drafting
+  S5,2024-03-07,legal review
+  S5,2024-03-12,signature
+  S5,2024-03-12,sent
+  S6,2024-03-04,drafting
+  S6,2024-03-07,legal review
+  S6,2024-03-12,signature
+  S6,2024-03-12,sent
+  S7,2024-03-04,drafting
+  S7,2024-03-07,legal review
+  S7,2024-03-12,signature
+  S7,2024-03-12,sent
+  S8,2024-03-04,drafting
+  S8,2024-03-07,legal review
+  S8,2024-03-11,rework
+  S8,2024-03-12,legal review
+  S8,2024-03-18,signature
+  S8,2024-03-18,sent
+  S9,2024-03-04,drafting
+  S9,2024-03-08,signature
+  S9,2024-03-08,sent
+  S10,2024-03-04,drafting
+  S10,2024-03-15,signature
+  S10,2024-03-15,sent
+  O1,2024-03-14,drafting
+  O2,2024-03-13,drafting
+  O3,2024-03-12,drafting
+  O4,2024-03-07,drafting
+  O4,2024-03-12,legal review
+  O4,2024-03-14,rework
+  O4,2024-03-15,legal review
+  O5,2024-03-14,drafting
+  O5,2024-03-18,signature
+  O6,2024-03-01,drafting
+  O6,2024-03-06,legal review
+  O6,2024-03-08,rework
+  O10,2024-03-14,drafting
+  """
+
+test "backlog gives each open letter's limit and forecast, stuck ones first" with scenarios {
+  with_tool(() => {
+    expect run_command("backlog -", input: busy_office) == backlog_of([
+      "O3,4,5,drafting,5,4,yes,,",
+      "O6,5,12,rework,7,,no,,",
+      "O2,2,4,drafting,4,4,no,,",
+      "O1,3,3,drafting,3,4,no,4,8",
+      "O10,3,3,drafting,3,4,no,4,8",
+      "O4,5,8,legal review,2,4,no,2,6",
+      "O5,1,3,signature,1,2,no,,",
+    ])
+  })
+}
+
+test "backlog is only a header if no letter is open" with scenarios {
+  input = log_of(["Q1,2024-03-04,drafting", "Q1,2024-03-06,signature", "Q1,2024-03-06,sent"])
+  with_tool(() => {
+    expect run_command("backlog -", input: input) == backlog_of([])
+  })
+}
+
+test "backlog goes by name across families, and writes names as list does" with scenarios {
+  input = log_of(["b,2024-03-04,drafting", "=a,2024-03-04,rework", "B,2024-03-04,rework"])
+  with_tool(() => {
+    expect run_command("backlog -", input: input) == backlog_of([
+      `"'=a","2","1","rework","1","","no","",""`,
+      "B,2,1,rework,1,,no,,",
+      "b,1,1,drafting,1,,no,,",
     ])
   })
 }

@@ -17,6 +17,11 @@ grep -qF '200,001 letters in 6 families' chart.svg
 [ "$(wc -l < list.csv)" -eq 200002 ]
 grep -q '^forgotten,.*,legal review 2609$' list.csv
 
+"$PROGRAM" backlog log.csv --out backlog.csv
+grep ',open,' list.csv | cut -d, -f1,2 | sort > open.csv
+tail -n +2 backlog.csv | cut -d, -f1,2 | sort | cmp - open.csv
+sed -n 2p backlog.csv | grep -q '^forgotten,[1-6],2609,legal review,2609,[0-9]*,yes,,$'
+
 # Upside down it has no tie, so it needs no --order. With one, far from its partner, it does.
 { head -n 1 log.csv; tail -n +2 log.csv | tac; } > backward.csv
 "$PROGRAM" list backward.csv | cmp - list.csv

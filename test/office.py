@@ -12,6 +12,8 @@ import random
 WORK = ["drafting", "legal review", "signature", "rework"]
 Row = collections.namedtuple("Row", "date time step line")
 Letter = collections.namedtuple("Letter", "days is_open first_days")
+Stay = collections.namedtuple("Stay", "stage start length")
+Outlook = collections.namedtuple("Outlook", "stage days_in_stage limit is_stuck half_within ninety_within")
 
 
 def plus(date, days):
@@ -97,6 +99,41 @@ def edits_to_beginnings(a, b):
             cells.append(min(above[column] + (stage != other), above[column + 1] + 1, cells[-1] + 1))
         above = cells
     return above
+
+
+def within(figures, percent):
+    """The fewest days that `percent` of the figures don't exceed, or None if there are under five."""
+    if len(figures) < 5:
+        return None
+    for days in itertools.count():
+        if 100 * sum(figure <= days for figure in figures) >= percent * len(figures):
+            return days
+
+
+def stays_of(letter):
+    stays, start = [], 0
+    for stage, run in itertools.groupby(letter.days):
+        stays.append(Stay("waiting" if stage == "arrival" else stage, start, len(list(run))))
+        start += stays[-1].length
+    return stays
+
+
+def outlooks(letters):
+    """Returns the open letters' outlooks by name."""
+    sent = [(stay, own) for own in letters.values() if not own.is_open for stay in stays_of(own)]
+    found = {}
+    for name, letter in letters.items():
+        if not letter.is_open:
+            continue
+        last = stays_of(letter)[-1]
+        alike = [(stay, other) for stay, other in sent if stay.stage == last.stage]
+        limit = within([stay.length for stay, _ in alike], 90)
+        as_long = [(stay, other) for stay, other in alike if stay.length >= last.length]
+        counts = [len(other.days[stay.start + last.length :]) for stay, other in as_long]
+        forecast = [within([count for count in counts if count], percent) for percent in (50, 90)]
+        is_stuck = limit is not None and last.length > limit
+        found[name] = Outlook(last.stage, last.length, limit, is_stuck, *forecast)
+    return found
 
 
 def untidy_log(seed, letters):

@@ -315,6 +315,17 @@ def check_listing(listing, letters):
     return list(families.values())
 
 
+def check_backlog(backlog, letters, families, outlooks):
+    number_of = {name: at + 1 for at, family in enumerate(families) for name in family.members}
+    expected = ["letter,family,age,stage,days_in_stage,limit,stuck,half_within,ninety_within"]
+    by_name = sorted(outlooks.items())
+    for name, own in sorted(by_name, key=lambda pair: (not pair[1].is_stuck, -pair[1].days_in_stage)):
+        cells = [name, number_of[name], len(letters[name].days), own.stage, own.days_in_stage, own.limit]
+        cells += ["yes" if own.is_stuck else "no", own.half_within, own.ninety_within]
+        expected.append(",".join("" if cell is None else str(cell) for cell in cells))
+    assert backlog.splitlines() == expected, (backlog, expected)
+
+
 def check_picture(svg, letters, families, step, stripes, as_of):
     bands, cards = svg.findall("{*}g[@class='band']"), svg.findall("{*}g[@class='card']")
     # The key has a swatch of the bands' color too.
@@ -364,6 +375,9 @@ def check_log(log, steps, thinnings, count=6, holidays=(), as_of=None, order=Non
     sent = [letter for letter in letters.values() if not letter.is_open]
     assert len(families) == min(count, len({tuple(letter.days) for letter in sent or letters.values()}))
 
+    outlooks = office.outlooks(letters)
+    check_backlog(run("backlog", *reading), letters, families, outlooks)
+
     pictures = []
     for step, stripes in itertools.product(steps, thinnings):
         print("checking", len(letters), "letters:", *reading, step, stripes)
@@ -378,7 +392,7 @@ def check_refusal(log, as_of, order):
     pathlib.Path("log.csv").write_text(log)
     reading = ["log.csv", "--as-of", str(as_of), *(["--order", order] if order else [])]
     if office.is_refused(log, as_of, order):
-        for command in ("list", "chart"):
+        for command in ("list", "chart", "backlog"):
             outcome = subprocess.run([os.environ["PROGRAM"], command, *reading], capture_output=True)
             assert (outcome.returncode, outcome.stdout) == (1, b""), (log, reading)
         return
