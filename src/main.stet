@@ -23,16 +23,20 @@ data Options {
 }
 
 type Command =
-  | chart(log: cli.FileOrDash, Reading, Drawing)  // draw the families, as SVG
-  | list(log: cli.FileOrDash, Reading)            // list each letter's family and history, as CSV
-  | backlog(log: cli.FileOrDash, Reading)         // list the open letters, stuck ones first, as CSV
-  | sample(Sample)                                // make up a log to try
+  | chart(log: cli.FileOrDash, Reading, Drawing)    // draw the families, as SVG
+  | list(log: cli.FileOrDash, Reading)              // list each letter's family and history, as CSV
+  | backlog(log: cli.FileOrDash, Reading, Chasing)  // list the open letters, stuck first, as CSV
+  | sample(Sample)                                  // make up a log to try
 
 data Reading {
   families: Count = 6,  // how many families to find
   holidays: cli.File?,  // a file of dates on which the office is closed, one on each line
   as_of: Date?,         // show the office on this date, and not on the log's last
   order: Order?,        // oldest-first or newest-first, for a letter's steps at the same time
+}
+
+data Chasing {
+  limits: List<Text>,  // the most days that a stage should take, as in drafting=5,legal-review=10
 }
 
 data Drawing {
@@ -56,6 +60,8 @@ Reading is cli.Cli {
   as_of as "--as-of DATE",
   order as "--order ORDER"
 }
+
+Chasing is cli.Cli { limits as "--limits LIMITS" }
 
 Drawing is cli.Cli {
   align as "--align", stripes as "--stripes N", title as "--title TEXT"
@@ -105,6 +111,10 @@ fn read_calendar(holidays: cli.File?, out: cli.File?) -> Calendar {
   file = holidays else return Calendar()
   text = read_text(file.path(), file.text(), out)
   Calendar.parse(text) catch e { fail Failure.bad_input("{file.text()}: {e}") }
+}
+
+fn read_limits(chasing: Chasing) -> Limits {
+  Limits.parse(chasing.limits) catch e { fail Failure.bad_option("--limits: {e.problem}") }
 }
 
 // Refuses a date in the future, since one mistyped year would add years to every open letter. It's
@@ -160,9 +170,10 @@ fn run(options: Options) {
       (histories, _) = read_histories(log, reading, options.out)
       listing.write(histories, families.group(histories, reading.families))
     }
-    :backlog(log, reading) => {
+    :backlog(log, reading, chasing) => {
+      own_limits = read_limits(chasing)
       (histories, _) = read_histories(log, reading, options.out)
-      backlog.write(histories, families.group(histories, reading.families), Limits {})
+      backlog.write(histories, families.group(histories, reading.families), own_limits)
     }
     :sample(wanted) => sample.write_log(wanted.letters, wanted.seed)
   }

@@ -530,3 +530,61 @@ test "backlog goes by name across families, and writes names as list does" with 
     ])
   })
 }
+
+test "--limits sets the limits of the stages that it names" with scenarios {
+  with_tool(() => {
+    expect run_command("backlog - --limits rework=6,drafting=5,legal-review=1", input: busy_office)
+      == backlog_of([
+        "O6,5,12,rework,7,6,yes,,",
+        "O4,5,8,legal review,2,1,yes,2,6",
+        "O3,4,5,drafting,5,5,no,,",
+        "O2,2,4,drafting,4,5,no,,",
+        "O1,3,3,drafting,3,5,no,4,8",
+        "O10,3,3,drafting,3,5,no,4,8",
+        "O5,1,3,signature,1,2,no,,",
+      ])
+  })
+}
+
+test "--limits counts working days up to the date shown, though nothing is sent" with scenarios {
+  input = log_of([
+    "A,2024-03-28,arrival",
+    "A,2024-04-04,drafting",
+    "A,2024-04-05,sent",
+    "B,2024-03-26,drafting",
+    "B,2024-03-28,signature",
+    "B,2024-03-30,drafting",
+    "C,2024-04-04,drafting",
+  ])
+  command = "backlog - --as-of 2024-04-03 --holidays off --limits waiting=2,drafting=2"
+  with_tool(() => {
+    write_file("off", "2024-03-29\n2024-04-01\n")
+    expect run_command(command, input: input)
+      == backlog_of(["A,1,3,waiting,3,2,yes,,", "B,2,5,drafting,2,2,no,,"])
+  })
+}
+
+test "--limits takes each stage once, with a whole number of at least 1" with scenarios {
+  stages: List<Text> = [
+    "sent=5", "arrival=5", "legal_review=5", "Drafting=5", "=5", "drafting=5,drafting=6",
+  ]
+  numbers = ["", "0", "-1", "+1", "1.5", "1e2", "five", "5=6"].map(number => "rework={number}")
+  lists: List<Text> = ["", "rework", "rework=5,", ",rework=5", "drafting=5 --limits drafting=6"]
+  with_tool(() => {
+    for limits in stages + numbers + lists {
+      outcome = run_command("backlog log --limits={limits}")
+      expect outcome.exit_code == 2 and outcome.stdout == "" and outcome.stderr.contains("--limits")
+    }
+
+    expect run_command("list log --limits drafting=5").exit_code == 2
+  })
+}
+
+test "a second --limits adds to the first" with scenarios {
+  with_tool(() => {
+    expect run_command("backlog - --limits rework=6 --limits drafting=5", input: busy_office)
+      == run_command("backlog - --limits rework=6,drafting=5", input: busy_office)
+    expect run_command("backlog missing --limits drafting=5,drafting=6")
+      == refusal(2, "--limits: drafting is named twice")
+  })
+}

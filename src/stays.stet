@@ -14,10 +14,43 @@ pub data Stay { length: Int, days_to_end: Int }
 // The most days that a letter may stay in a stage without being stuck. A stage may have no limit.
 pub data Limits { days: Map<Stage, Int> = Map() }
 
+pub data InvalidLimits { problem: Text }
+
 pub type Status = sent | open | stuck
 
 // How many more working days half of such letters took, and 90% of them.
 pub data Forecast { half_within: Int, ninety_within: Int }
+
+// Reads lists such as `drafting=5,legal-review=10`, which may name a stage once between them.
+pub fn Limits.parse(lists: [Text]) -> Limits {
+  var own = Limits {}
+  for list in lists {
+    for item in list.split(',') {
+      (stage, days) = parse_limit(item)
+      if own.days.has(stage) {
+        fail InvalidLimits { problem: "{stage.option_name()} is named twice" }
+      }
+
+      own.days[stage] = days
+    }
+  }
+
+  own
+}
+
+fn parse_limit(item: Str) -> (Stage, Int) {
+  (name, digits) = item.cut('=')
+  stage = Stage.all.first_where(stage => stage.option_name() == name) else {
+    known = Stage.all.map(stage => stage.option_name()).join(", ")
+    fail InvalidLimits { problem: "\"{name}\" isn't one of the stages: {known}" }
+  }
+
+  if digits?.parse_digits(10) is some(number) and Int.of(number) is some(days) and days >= 1 {
+    return (stage, days)
+  }
+
+  fail InvalidLimits { problem: "{name} needs a whole number of at least 1, as in {name}=5" }
+}
 
 // Returns the sent letters' stays, in a list for each of `Stage.all`.
 pub fn of_sent(histories: [History]) -> List<List<Stay>> {

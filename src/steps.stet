@@ -9,6 +9,9 @@ pub table Stage | label: Str     | color: Str {
   rework        | "rework"       | "#e2574c"
 }
 
+// The stage's name in an option, as in `legal-review`.
+pub fn Stage.option_name(self) -> Text { @label.replace(" ", "-") }
+
 pub table Step | label: Str     | stage: Stage? {
   arrival      | "arrival"      | :waiting
   drafting     | "drafting"     | :drafting

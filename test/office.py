@@ -118,7 +118,7 @@ def stays_of(letter):
     return stays
 
 
-def outlooks(letters):
+def outlooks(letters, own_limits):
     """Returns the open letters' outlooks by name."""
     sent = [(stay, own) for own in letters.values() if not own.is_open for stay in stays_of(own)]
     found = {}
@@ -127,7 +127,7 @@ def outlooks(letters):
             continue
         last = stays_of(letter)[-1]
         alike = [(stay, other) for stay, other in sent if stay.stage == last.stage]
-        limit = within([stay.length for stay, _ in alike], 90)
+        limit = own_limits.get(last.stage) or within([stay.length for stay, _ in alike], 90)
         as_long = [(stay, other) for stay, other in alike if stay.length >= last.length]
         counts = [len(other.days[stay.start + last.length :]) for stay, other in as_long]
         forecast = [within([count for count in counts if count], percent) for percent in (50, 90)]

@@ -360,7 +360,7 @@ def check_ribbon(ribbon, backdrop, frame):
     assert near(outline[6], frame.left) and frame.top <= outline[7] < outline[8] <= frame.bottom
 
 
-def check_log(log, steps, thinnings, count=6, holidays=(), as_of=None, order=None):
+def check_log(log, steps, thinnings, count=6, holidays=(), as_of=None, order=None, limits=None):
     """Returns the pictures."""
     order = order or ("oldest-first" if office.needs_order(log) else None)
     letters, last_date = office.read_letters(log, holidays, as_of, order)
@@ -375,7 +375,10 @@ def check_log(log, steps, thinnings, count=6, holidays=(), as_of=None, order=Non
     sent = [letter for letter in letters.values() if not letter.is_open]
     assert len(families) == min(count, len({tuple(letter.days) for letter in sent or letters.values()}))
 
-    outlooks = office.outlooks(letters)
+    if limits:
+        named = [f"{stage.replace(' ', '-')}={days}" for stage, days in limits.items()]
+        reading += ["--limits", ",".join(named)]
+    outlooks = office.outlooks(letters, limits or {})
     check_backlog(run("backlog", *reading), letters, families, outlooks)
 
     pictures = []
