@@ -4,6 +4,7 @@ import unicode
 import ./drawing { box, label, px }
 import ./history { History }
 import ./layout { Axis, Row, card_height }
+import ./stays { Limits }
 import ./steps { Stage }
 import ./summary { Whereabouts }
 
@@ -26,6 +27,7 @@ pub data Card {
   letters: List<History>,
   representative: History,
   total_letters: Int,  // In all the families.
+  limits: Limits,
 }
 
 // The cards share this axis where they can, so that they can be compared.
@@ -55,7 +57,7 @@ pub fn Card.draw(self, shared_axis: Axis, top: F64) -> Html {
     label(x, top + 43.0, :note, @completion()),
     label(x, top + 66.0, :body, @caption()),
     drawing.in_days(axis, top + 73.0, 13.0, [drawing.spells(@representative, 0, axis, 0, 1)]),
-    drawing.end_marks(@representative, 0, axis, top + 79.5, 6.0),
+    drawing.end_marks(@representative, @limits.status(@representative), 0, axis, top + 79.5, 6.0),
     day_by_day(@letters, axis, top + 95.0),
   ]
   if axis != shared_axis {
@@ -73,7 +75,9 @@ fn Card.count(self) -> Text {
 
 fn Card.completion(self) -> Text {
   open = @letters.count(letter => letter.is_open)
-  still_open = "{open.with_commas()} still open"
+  stuck = @limits.count_stuck(@letters)
+  of_those = if stuck > 0 { ", {stuck.with_commas()} stuck" } else { "" }
+  still_open = "{open.with_commas()} still open{of_those}"
   (some(half), some(most)) = (
     summary.days_to_send(@letters, 50),
     summary.days_to_send(@letters, 90),

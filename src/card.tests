@@ -1,8 +1,8 @@
-import ./examples { histories_of }
+import ./examples { histories_of, one_limit }
 
 fn card_of(codes: Str, total_letters: Int = 8) -> Card {
   letters = histories_of(codes)
-  Card { number: 1, letters, representative: letters[0], total_letters }
+  Card { number: 1, letters, representative: letters[0], total_letters, limits: Limits {} }
 }
 
 test "a card counts every letter, but times only the sent ones" {
@@ -17,6 +17,13 @@ test "a family may have no sent letter, and a tiny share" {
   expect card.count() == "1 letter · under 0.1%"
   expect card.completion() == "None sent yet · 1 still open"
   expect card.draw(axis(card.letters), 0.0).text().count("class='open'") == 1
+}
+
+test "a card says how many are stuck, and marks a representative that is" {
+  card = Card { ..card_of("ddd+ dd+ d+"), limits: one_limit(:drafting, 1) }
+  expect card.completion() == "None sent yet · 3 still open, 2 stuck"
+  svg = card.draw(axis(card.letters), 0.0).into_text()
+  expect svg.count("class='stuck'") == 1 and not svg.contains("class='open'")
 }
 
 test "the layers of the day-by-day chart have each place's share" {

@@ -8,10 +8,11 @@ import ./families { Family }
 import ./history { History }
 import ./layout { Axis, Body, Row }
 import ./stack
+import ./stays { Limits, Status }
 import ./steps { Stage, Step }
 import ./thinning { Ratio, Stripe }
 
-pub data Choices { title: Text, as_of: Date, align: Step, stripes: Int }
+pub data Choices { title: Text, as_of: Date, align: Step, stripes: Int, own_limits: Limits }
 
 const page_width = 1440.0
 const margin = 48.0
@@ -21,10 +22,18 @@ const body_top = 186.0
 const pale_opacity = "0.35"
 
 pub fn draw(histories: [History], families: [Family], choices: Choices) -> Text {
+  // With no letter open, the time to work out the limits would be wasted.
+  limits = if histories.any(history => history.is_open) {
+    stays.limits(stays.of_sent(histories), choices.own_limits)
+  } else {
+    Limits {}
+  }
+
+  stuck = limits.count_stuck(histories)
   ratio = Ratio { stripes: min(choices.stripes, histories.size), letters: histories.size }
   bands = families.map(family => {
     members = stack.in_order(histories, family, choices.align)
-    thinning.stripes(histories, members, choices.align, ratio)
+    thinning.stripes(histories, members, choices.align, limits, ratio)
   })
 
   axis = stack_axis(histories, choices.align)
@@ -34,13 +43,13 @@ pub fn draw(histories: [History], families: [Family], choices: Choices) -> Text 
   var parts: List<Html> = [
     card.patterns,
     box(0.0, 0.0, page_width, height, drawing.paper),
-    heading(histories, bands, choices),
-    key(histories, axis, choices.align),
-    cards(histories, families, body),
+    heading(histories, bands, stuck, choices),
+    key(histories, stuck, axis, choices.align),
+    cards(histories, families, limits, body),
     grid(axis, body, choices.align),
   ]
   for index, row in body.rows {
-    parts.push(band(histories, bands[index], choices.align, axis, row, body.letter_height))
+    parts.push(band(histories, bands[index], limits, choices.align, axis, row, body.letter_height))
   }
 
   if choices.align != :arrival {
@@ -58,7 +67,7 @@ pub fn draw(histories: [History], families: [Family], choices: Choices) -> Text 
   page.xml()
 }
 
-fn cards(histories: [History], families: [Family], body: Body) -> Html {
+fn cards(histories: [History], families: [Family], limits: Limits, body: Body) -> Html {
   axis = card.axis(histories)
   caption = "Each family's representative, and all its letters by working day since arrival"
   var parts: List<Html> = [label(card.left, body.top - 34.0, :note, caption)], x = card.left
@@ -78,6 +87,7 @@ fn cards(histories: [History], families: [Family], body: Body) -> Html {
       letters: family.members.map(letter => histories[letter]),
       representative: histories[family.representative],
       total_letters: histories.size,
+      limits: copy limits,
     }
 
     row = body.rows[index]
@@ -99,9 +109,10 @@ fn stack_axis(histories: [History], align: Step) -> Axis {
   Axis { first: -before, last: after, left: margin, width: stack_width }
 }
 
-fn heading(histories: [History], bands: [List<Stripe>], choices: Choices) -> Html {
+fn heading(histories: [History], bands: [List<Stripe>], stuck: Int, choices: Choices) -> Html {
   letters = histories.size.with_noun("letter", "letters")
   open = histories.count(history => history.is_open).with_commas()
+  of_those = if stuck > 0 { ", {stuck.with_commas()} of them stuck" } else { "" }
   stripes = bands.sum(stripes => stripes.size)
   scale = if stripes == histories.size {
     "Each stripe is one letter."
@@ -116,13 +127,13 @@ fn heading(histories: [History], bands: [List<Stripe>], choices: Choices) -> Htm
       margin,
       84.0,
       :note,
-      "{letters} in {in_families}, with {open} still open on {choices.as_of}. {scale}",
+      "{letters} in {in_families}, with {open} still open on {choices.as_of}{of_those}. {scale}",
     ),
   ])
 }
 
 // Explains the colors, and the marks that this picture has.
-fn key(histories: [History], axis: Axis, align: Step) -> Html {
+fn key(histories: [History], stuck: Int, axis: Axis, align: Step) -> Html {
   y = 104.0
   var entries = List<Html>(), x = margin
   for stage in Stage.all {
@@ -130,6 +141,11 @@ fn key(histories: [History], axis: Axis, align: Step) -> Html {
   }
 
   add_to_key(edit entries, edit x, y, drawing.open_mark(x + 6.0, y + 6.0, 5.0), "still open")
+  if stuck > 0 {
+    mark = drawing.stuck_mark(x + 4.0, y + 6.0, 5.0)
+    add_to_key(edit entries, edit x, y, mark, "stuck: over its stage's limit")
+  }
+
   if histories.any(history => runs_off(history, axis, align)) {
     add_to_key(edit entries, edit x, y, drawing.cut_mark(x + 2.0, y + 6.0), "runs off the chart")
   }
@@ -178,6 +194,7 @@ fn grid(axis: Axis, body: Body, align: Step) -> Html {
 fn band(
   histories: [History],
   stripes: [Stripe],
+  limits: Limits,
   align: Step,
   axis: Axis,
   row: Row,
@@ -186,25 +203,32 @@ fn band(
   var shapes = List<Html>(), marks = List<Html>(), top = 0
   for stripe in stripes {
     history = histories[stripe.letter]
+    status = limits.status(history)
     start = stack.start_of(history, align)
     opacity = if history.first_days.has(align) { "1" } else { pale_opacity }
     spells = drawing.spells(history, start, axis, top, stripe.height)
     shapes.push(
-      "<g fill-opacity='{opacity}'><title>{tooltip(history, stripe)}</title>{spells}</g>\n"
+      "<g fill-opacity='{opacity}'><title>{tooltip(history, status, stripe)}</title>{spells}</g>\n"
     )
 
     // A mark has to be seen on the thinnest stripe, without swamping the thickest.
     thickness = F64(stripe.height) * letter_height
     y = row.band_top + F64(top) * letter_height + thickness / 2.0
-    marks.push(drawing.end_marks(history, start, axis, y, (thickness / 2.0).clamp(2.5, 6.0)))
+    size = (thickness / 2.0).clamp(2.5, 6.0)
+    marks.push(drawing.end_marks(history, status, start, axis, y, size))
     top += stripe.height
   }
 
   "<g class='band'>{drawing.in_days(axis, row.band_top, letter_height, shapes)}{marks}</g>\n"
 }
 
-fn tooltip(history: History, stripe: Stripe) -> Text {
-  status = if history.is_open { "still open" } else { "sent" }
+table in_words(status: Status) -> Str {
+  :sent  => "sent"
+  :open  => "still open"
+  :stuck => "still open and stuck"
+}
+
+fn tooltip(history: History, status: Status, stripe: Stripe) -> Text {
   others = if stripe.height > 1 { " (stands for {stripe.height} letters)" } else { "" }
-  "{history.letter}: {history.route()}, {status}{others}"
+  "{history.letter}: {history.route()}, {in_words(status)}{others}"
 }

@@ -1,7 +1,8 @@
 import ./examples { histories_of, history_of }
 
 fn drawn(histories: [History], align: Step = :arrival, stripes: Int = 1000) -> Text {
-  choices = Choices { title: "T", as_of: Date { year: 2024, month: 3, day: 1 }, align, stripes }
+  as_of = Date { year: 2024, month: 3, day: 1 }
+  choices = Choices { title: "T", as_of, align, stripes, own_limits: Limits {} }
   draw(histories, families.group(histories, 1), choices)
 }
 
@@ -23,6 +24,18 @@ test "only open letters end in the mark" {
   align = each(Step.all)
   expect band_of(drawn(histories_of("ds d+ dls dl+ dd"), align)).count("class='open'") == 2
   expect band_of(drawn(histories_of("ds dls"), align)).count("class='open'") == 0
+}
+
+test "a stuck letter has its own mark, and is counted and explained" {
+  svg = drawn(histories_of("{"dds ".repeat(5)} dd+ ddd+ dddd+"), each(Step.all), each(1, 1000))
+  expect band_of(svg).count("class='open'") == 1 and band_of(svg).contains("class='stuck'")
+  expect svg.contains("dddd+: drafting 4, still open and stuck")
+  expect svg.contains("3 still open on 2024-03-01, 2 of them stuck.")
+  expect svg.contains("3 still open, 2 stuck<") and svg.contains(">stuck: over its stage")
+}
+
+test "a picture with no stuck letter doesn't mention them" {
+  expect not drawn(histories_of("{"dds ".repeat(5)} dd+ llllll+")).contains("stuck")
 }
 
 test "a letter without the step is pale, and the key says so" {

@@ -2,9 +2,11 @@
 import markup
 import ./history { History }
 import ./layout { Axis }
+import ./stays { Status }
 
 pub const ink = "#22272e"
 pub const faint_ink = "#667080"
+pub const stuck_color = "#b5179e"
 pub const paper = "#fbfaf7"
 pub const band_color = "#efede6"
 pub const rule_color = "#dcd8ce"
@@ -56,7 +58,14 @@ pub fn in_days(axis: Axis, top: F64, letter_height: F64, content: [Html]) -> Htm
 
 // Marks where a history runs off the axis, and ends an open one in an arrowhead. `y` is the middle
 // of its stripe.
-pub fn end_marks(history: History, start: Int, axis: Axis, y: F64, size: F64) -> Html {
+pub fn end_marks(
+  history: History,
+  status: Status,
+  start: Int,
+  axis: Axis,
+  y: F64,
+  size: F64,
+) -> Html {
   end = start + history.days.size
   var marks = List<Html>(), x = axis.x(min(end, axis.last))
   if start < axis.first { marks.push(cut_mark(axis.left - cut_mark_width, y)) }
@@ -65,13 +74,27 @@ pub fn end_marks(history: History, start: Int, axis: Axis, y: F64, size: F64) ->
     x += cut_mark_width
   }
 
-  if history.is_open { marks.push(open_mark(x, y, size)) }
+  match status {
+    :sent => {}
+    :open => marks.push(open_mark(x, y, size))
+    :stuck => marks.push(stuck_mark(x, y, size))
+  }
+
   Html.join(marks)
 }
 
 pub fn open_mark(x: F64, y: F64, size: F64) -> Html {
   outline = "M{px(x)} {px(y - size)}l{px(size * 1.8)} {px(size)}l{px(-size * 1.8)} {px(size)}z"
   "<path class='open' d='{outline}' fill='{ink}'/>\n"
+}
+
+// A double arrowhead, in a color that nothing else has. It stays large on a thin stripe, so that
+// its shape tells it apart too.
+pub fn stuck_mark(x: F64, y: F64, stripe_size: F64) -> Html {
+  size = max(stripe_size, 5.0)
+  head = "l{px(size * 1.1)} {px(size)}l{px(-size * 1.1)} {px(size)}z"
+  outline = "M{px(x)} {px(y - size)}{head}m{px(size * 1.1)} 0{head}"
+  "<path class='stuck' d='{outline}' fill='{stuck_color}'/>\n"
 }
 
 const cut_mark_width = 14.0

@@ -1,5 +1,6 @@
 // Builds histories for the other tests.
 import ./history { History }
+import ./stays { Limits }
 import ./steps { Stage, Step }
 
 // Takes a stage's initial for each day, as in "ddls". A final + means that the letter is open.
@@ -13,6 +14,10 @@ pub fn history_of(code: Str, letter: Str = "a") -> History {
 
 pub fn histories_of(codes: Str) -> List<History> {
   codes.words().map(code => history_of(code, letter: code))
+}
+
+pub fn one_limit(stage: Stage, days: Int) -> Limits {
+  Limits { days: Map.of_pairs([(stage, days)]) }
 }
 
 // A letter for a generated test.

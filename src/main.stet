@@ -23,10 +23,14 @@ data Options {
 }
 
 type Command =
-  | chart(log: cli.FileOrDash, Reading, Drawing)    // draw the families, as SVG
-  | list(log: cli.FileOrDash, Reading)              // list each letter's family and history, as CSV
-  | backlog(log: cli.FileOrDash, Reading, Chasing)  // list the open letters, stuck first, as CSV
-  | sample(Sample)                                  // make up a log to try
+  // draw the families, as SVG
+  | chart(log: cli.FileOrDash, Reading, Chasing, Drawing)
+  // list each letter's family and history, as CSV
+  | list(log: cli.FileOrDash, Reading)
+  // list the open letters, stuck ones first, as CSV
+  | backlog(log: cli.FileOrDash, Reading, Chasing)
+  // make up a log to try
+  | sample(Sample)
 
 data Reading {
   families: Count = 6,  // how many families to find
@@ -161,9 +165,10 @@ fn read_histories(log: cli.FileOrDash, reading: Reading, out: cli.File?) -> (Lis
 
 fn run(options: Options) {
   output = match options.command {
-    :chart(log, reading, Drawing { align, stripes, title }) => {
+    :chart(log, reading, chasing, Drawing { align, stripes, title }) => {
+      own_limits = read_limits(chasing)
       (histories, as_of) = read_histories(log, reading, options.out)
-      choices = chart.Choices { title, as_of, align, stripes }
+      choices = chart.Choices { title, as_of, align, stripes, own_limits }
       chart.draw(histories, families.group(histories, reading.families), choices)
     }
     :list(log, reading) => {

@@ -568,11 +568,12 @@ test "--limits takes each stage once, with a whole number of at least 1" with sc
   stages: List<Text> = [
     "sent=5", "arrival=5", "legal_review=5", "Drafting=5", "=5", "drafting=5,drafting=6",
   ]
+  command = each("chart", "backlog")
   numbers = ["", "0", "-1", "+1", "1.5", "1e2", "five", "5=6"].map(number => "rework={number}")
   lists: List<Text> = ["", "rework", "rework=5,", ",rework=5", "drafting=5 --limits drafting=6"]
   with_tool(() => {
     for limits in stages + numbers + lists {
-      outcome = run_command("backlog log --limits={limits}")
+      outcome = run_command("{command} log --limits={limits}")
       expect outcome.exit_code == 2 and outcome.stdout == "" and outcome.stderr.contains("--limits")
     }
 
@@ -586,5 +587,13 @@ test "a second --limits adds to the first" with scenarios {
       == run_command("backlog - --limits rework=6,drafting=5", input: busy_office)
     expect run_command("backlog missing --limits drafting=5,drafting=6")
       == refusal(2, "--limits: drafting is named twice")
+  })
+}
+
+test "chart takes --limits too" with scenarios {
+  with_tool(() => {
+    expect run_command("chart -", input: busy_office).stdout.contains(", 1 of them stuck.")
+    expect run_command("chart - --limits rework=6,drafting=2", input: busy_office).stdout
+      .contains(", 5 of them stuck.")
   })
 }

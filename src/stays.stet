@@ -151,6 +151,10 @@ fn percentile(sorted: [Int], percent: Percent) -> Int {
   sorted[(sorted.size * percent).ceil_div(100) - 1]
 }
 
+pub fn Limits.count_stuck(self, histories: [History]) -> Int {
+  histories.count(history => @status(history) == :stuck)
+}
+
 pub fn Limits.status(self, history: History) -> Status {
   claim (result == :sent) == not history.is_open
 

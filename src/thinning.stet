@@ -1,6 +1,7 @@
 // Turns a family's letters into stripes. Where there are too many to draw, one letter stands for
 // its neighbors and takes their height too, so thinning never changes how tall anything is.
 import ./history { History }
+import ./stays { Limits, Status }
 import ./steps { Step }
 
 // `height` is the number of letters that the stripe stands for.
@@ -10,15 +11,23 @@ pub data Stripe { letter: Int, height: Int }
 pub data Ratio { stripes: Int, letters: Int } where 1 <= stripes <= letters
 
 // A stripe only stands for letters that would be marked as it is, so these are thinned apart.
-table Section  | has_step: Bool | is_open: Bool {
-  sent         | true           | false
-  open         | true           | true
-  sent_without | false          | false
-  open_without | false          | true
+table Section   | has_step: Bool | status: Status {
+  sent          | true           | :sent
+  open          | true           | :open
+  stuck         | true           | :stuck
+  sent_without  | false          | :sent
+  open_without  | false          | :open
+  stuck_without | false          | :stuck
 }
 
 // `members` are in the order in which they're stacked, and are aligned on `step`.
-pub fn stripes(histories: [History], members: [Int], step: Step, ratio: Ratio) -> List<Stripe> {
+pub fn stripes(
+  histories: [History],
+  members: [Int],
+  step: Step,
+  limits: Limits,
+  ratio: Ratio,
+) -> List<Stripe> {
   require every letter in members { 0 <= letter < histories.size }
   claim result.sum(stripe => stripe.height) == members.size
   claim every stripe in result { stripe.height >= 1 and members.has(stripe.letter) }
@@ -26,10 +35,16 @@ pub fn stripes(histories: [History], members: [Int], step: Step, ratio: Ratio) -
   // Thinning never makes open letters look sent, or sent ones open.
   claim open_height(histories, result) == members.count(letter => is_open(histories, letter))
 
-  thin_section(histories, members, step, :sent, ratio)
-    + thin_section(histories, members, step, :open, ratio)
-    + thin_section(histories, members, step, :sent_without, ratio)
-    + thin_section(histories, members, step, :open_without, ratio)
+  // The same goes for stuck letters, so a family that has any shows at least one.
+  claim stuck_height(histories, limits, result)
+    == members.count(letter => is_stuck(histories, limits, letter))
+
+  thin_section(histories, members, step, limits, :sent, ratio)
+    + thin_section(histories, members, step, limits, :open, ratio)
+    + thin_section(histories, members, step, limits, :stuck, ratio)
+    + thin_section(histories, members, step, limits, :sent_without, ratio)
+    + thin_section(histories, members, step, limits, :open_without, ratio)
+    + thin_section(histories, members, step, limits, :stuck_without, ratio)
 }
 
 spec fn open_height(histories: [History], kept: [Stripe]) -> Int {
@@ -40,23 +55,40 @@ spec fn is_open(histories: [History], letter: Int) -> Bool {
   0 <= letter < histories.size and histories[letter].is_open
 }
 
+spec fn stuck_height(histories: [History], limits: Limits, kept: [Stripe]) -> Int {
+  kept.sum(stripe => if is_stuck(histories, limits, stripe.letter) { stripe.height } else { 0 })
+}
+
+spec fn is_stuck(histories: [History], limits: Limits, letter: Int) -> Bool {
+  0 <= letter < histories.size and limits.status(histories[letter]) == :stuck
+}
+
 fn thin_section(
   histories: [History],
   members: [Int],
   step: Step,
+  limits: Limits,
   section: Section,
   ratio: Ratio,
 ) -> List<Stripe> {
   claim open_height(histories, result)
-    == if section.is_open { result.sum(stripe => stripe.height) } else { 0 }
+    == if section.status != :sent { result.sum(stripe => stripe.height) } else { 0 }
+  claim stuck_height(histories, limits, result)
+    == if section.status == :stuck { result.sum(stripe => stripe.height) } else { 0 }
 
-  thin(in_section(histories, members, step, section), ratio)
+  thin(in_section(histories, members, step, limits, section), ratio)
 }
 
-fn in_section(histories: [History], members: [Int], step: Step, section: Section) -> List<Int> {
+fn in_section(
+  histories: [History],
+  members: [Int],
+  step: Step,
+  limits: Limits,
+  section: Section,
+) -> List<Int> {
   members.filter(letter => {
-    histories[letter].first_days.has(step) == section.has_step
-      and histories[letter].is_open == section.is_open
+    limits.status(histories[letter]) == section.status
+      and histories[letter].first_days.has(step) == section.has_step
   })
 }
 

@@ -22,6 +22,10 @@ grep ',open,' list.csv | cut -d, -f1,2 | sort > open.csv
 tail -n +2 backlog.csv | cut -d, -f1,2 | sort | cmp - open.csv
 sed -n 2p backlog.csv | grep -q '^forgotten,[1-6],2609,legal review,2609,[0-9]*,yes,,$'
 
+# However they're thinned, the stuck stripes stand for the backlog's stuck letters.
+marked=$(grep -o 'and stuck[^<]*' chart.svg | awk '{ total += NF > 2 ? $5 : 1 } END { print total }')
+[ "$marked" -eq "$(grep -c ',yes,' backlog.csv)" ]
+
 # Upside down it has no tie, so it needs no --order. With one, far from its partner, it does.
 { head -n 1 log.csv; tail -n +2 log.csv | tac; } > backward.csv
 "$PROGRAM" list backward.csv | cmp - list.csv

@@ -23,6 +23,7 @@ STAGES = {
     "#e2574c": "rework",
 }
 INK = "#22272e"
+STUCK = "#b5179e"
 BAND = "#efede6"
 CUT_WIDTH = 14
 PLACES = {**STAGES, "#efede6": "sent", "url(#unknown)": "not yet known"}
@@ -124,6 +125,17 @@ def check_open_marks(group, ends):
         assert mark.get("fill") == INK
 
 
+def check_stuck_marks(group, ends):
+    """There has to be a large, double arrowhead at each of `ends`, and no other."""
+    marks = group.findall("{*}path[@class='stuck']")
+    assert len(marks) == len(ends)
+    for mark, (x, y) in zip(marks, ends):
+        left, top, out, down, *rest = numbers(mark.get("d"))
+        assert near(left, x) and near(top + down, y), (mark.get("d"), x, y)
+        assert rest == [-out, down, out, 0, out, down, -out, down] and min(out, down) >= 5
+        assert 2 * out <= CUT_WIDTH and mark.get("fill") == STUCK
+
+
 def check_ticks(parent, scale):
     """The labels on the axis have to stand where the stripes put those days."""
     ticks = parent.findall("{*}text[@font-size='11'][@text-anchor='middle']")
@@ -132,19 +144,19 @@ def check_ticks(parent, scale):
         assert near(float(tick.get("x")), scale.x(int(tick.text))), tick.text
 
 
-def check_band(band, backdrop, members, letters, step, axis):
+def check_band(band, backdrop, members, letters, stuck, step, axis):
     """`backdrop` is the box that was laid out for the band."""
     scale = Scaled(band[0])
     assert near(scale.x(axis.first), backdrop.left)
     assert 2 * CUT_WIDTH - 0.01 <= backdrop.right - scale.x(axis.last) <= 3 * CUT_WIDTH
 
-    top, all_cuts, all_ends, kinds = 0, [], [], []
+    top, all_cuts, open_ends, stuck_ends, kinds = 0, [], [], [], []
     for stripe in band[0]:
         name, words = stripe[0].text.split(": ")
         letter = letters[name]
         height = int(re.search(r"stands for (\d+)|$", words)[1] or 1)
         others = f" (stands for {height} letters)" if height > 1 else ""
-        status = "still open" if letter.is_open else "sent"
+        status = "still open and stuck" if name in stuck else "still open" if letter.is_open else "sent"
         assert name in members and words == f"{route(letter.days, '>')}, {status}{others}", name
         assert stripe.get("fill-opacity") == ("1" if step in letter.first_days else "0.35"), name
 
@@ -152,19 +164,20 @@ def check_band(band, backdrop, members, letters, step, axis):
         assert all((box.top, box.bottom) == (top, top + height) for box in boxes), name
         cuts, ends = check_stripe(stripe, letter, step, axis, scale, scale.y(top + height / 2))
         all_cuts += cuts
-        all_ends += ends
-        kinds += [kind_of(letter, step)] * height
+        (stuck_ends if name in stuck else open_ends).extend(ends)
+        kinds += [kind_of(letter, name in stuck, step)] * height
         top += height
 
-    assert kinds == sorted(kind_of(letters[name], step) for name in members)
+    assert kinds == sorted(kind_of(letters[name], name in stuck, step) for name in members)
     assert near(scale.y(0), backdrop.top) and near(scale.y(top), backdrop.bottom)
     check_cut_marks(band, all_cuts)
-    check_open_marks(band, all_ends)
+    check_open_marks(band, open_ends)
+    check_stuck_marks(band, stuck_ends)
 
 
-def kind_of(letter, step):
-    """Sent letters come before open ones, and pale ones last."""
-    return step not in letter.first_days, letter.is_open
+def kind_of(letter, is_stuck, step):
+    """Sent letters come before open ones, those before stuck ones, and pale ones last."""
+    return step not in letter.first_days, letter.is_open, is_stuck
 
 
 def check_shares(backdrops, families, page_height):
@@ -231,9 +244,9 @@ def check_count(text, size, total):
         assert abs(Fraction(share[:-1]) - Fraction(100 * size, total)) <= Fraction(1, 20), text
 
 
-def completion_of(family):
+def completion_of(family, stuck):
     times = sorted(len(letter.days) for letter in family if not letter.is_open)
-    still_open = f"{len(family) - len(times):,} still open"
+    still_open = f"{len(family) - len(times):,} still open" + (f", {stuck:,} stuck" if stuck else "")
     if not times:
         return f"None sent yet · {still_open}"
     half, most = (times[math.ceil(len(times) * percent / 100) - 1] for percent in (50, 90))
@@ -241,12 +254,12 @@ def completion_of(family):
     return f"{len(times):,} sent: {within} · {still_open}"
 
 
-def check_card(card, number, listed, letters):
+def check_card(card, number, listed, letters, stuck):
     family = [letters[name] for name in listed.members]
     title, count, completion, caption = [text.text for text in card.findall("{*}text")[:4]]
     assert title == f"Family {number}"
     check_count(count, len(family), len(letters))
-    assert completion == completion_of(family), completion
+    assert completion == completion_of(family, len(stuck.intersection(listed.members))), completion
 
     representative = letters[listed.representative]
     whole = f"{listed.representative}: {route(representative.days, '›')}"
@@ -264,22 +277,24 @@ def check_card(card, number, listed, letters):
     assert scale.x(len(representative.days)) < box_of(card.find("{*}rect")).right
     cuts, ends = check_stripe(stripe, representative, "arrival", axis, scale, scale.y(0.5))
     check_cut_marks(card, cuts)
-    check_open_marks(card, ends)
+    check_open_marks(card, [] if listed.representative in stuck else ends)
+    check_stuck_marks(card, ends if listed.representative in stuck else [])
     check_ticks(card, scale)
     check_day_by_day(card, scale, family, axis.last)
 
 
-def check_heading(svg, letters, families, stripes, as_of):
+def check_heading(svg, letters, stuck, families, stripes, as_of):
     still_open = sum(letter.is_open for letter in letters.values())
     if stripes == len(letters):
         scale = "Each stripe is one letter."
     else:
         scale = f"They're thinned to {counted(stripes, 'stripe', 'stripes')},"
         scale += " and each family keeps its share of the height."
+    of_those = f", {len(stuck):,} of them stuck" if stuck else ""
     heading = svg.findall("{*}text")[1].text
     assert heading == (
         f"{counted(len(letters), 'letter', 'letters')} in {counted(families, 'family', 'families')},"
-        f" with {still_open:,} still open on {as_of}. {scale}"
+        f" with {still_open:,} still open on {as_of}{of_those}. {scale}"
     ), heading
 
 
@@ -326,7 +341,7 @@ def check_backlog(backlog, letters, families, outlooks):
     assert backlog.splitlines() == expected, (backlog, expected)
 
 
-def check_picture(svg, letters, families, step, stripes, as_of):
+def check_picture(svg, letters, stuck, families, step, stripes, as_of):
     bands, cards = svg.findall("{*}g[@class='band']"), svg.findall("{*}g[@class='card']")
     # The key has a swatch of the bands' color too.
     boxes = map(box_of, svg.findall(f"{{*}}rect[@fill='{BAND}']"))
@@ -336,8 +351,13 @@ def check_picture(svg, letters, families, step, stripes, as_of):
     assert len({Scaled(band[0]).letter_height for band in bands}) == 1
 
     drawn = sum(len(band[0]) for band in bands)
-    assert min(stripes, len(letters)) <= drawn <= min(stripes + 4 * len(families), len(letters))
-    check_heading(svg, letters, len(families), drawn, as_of)
+    spare = sum(6 if stuck.intersection(family.members) else 4 for family in families)
+    assert min(stripes, len(letters)) <= drawn <= min(stripes + spare, len(letters))
+    check_heading(svg, letters, stuck, len(families), drawn, as_of)
+
+    # The key explains the mark just if it's used.
+    explained = [text for text in svg.findall("{*}text") if text.text.startswith("stuck: ")]
+    assert len(explained) == len(svg.findall("{*}path[@class='stuck']")) == bool(stuck)
 
     # The line that the stripes are aligned on is at day 0. Arrival needs none.
     lines = [box_of(rect) for rect in svg.findall(f"{{*}}rect[@fill='{INK}']")]
@@ -347,9 +367,9 @@ def check_picture(svg, letters, families, step, stripes, as_of):
     axis, ribbons = axis_of(letters, step), svg.findall(f"{{*}}path[@fill='{BAND}']")
     for at, family in enumerate(families):
         check_ticks(svg, Scaled(bands[at][0]))
-        check_band(bands[at], backdrops[at], family.members, letters, step, axis)
+        check_band(bands[at], backdrops[at], family.members, letters, stuck, step, axis)
         check_ribbon(ribbons[at], backdrops[at], box_of(cards[at].find("{*}rect")))
-        check_card(cards[at], at + 1, family, letters)
+        check_card(cards[at], at + 1, family, letters, stuck)
 
 
 def check_ribbon(ribbon, backdrop, frame):
@@ -380,13 +400,14 @@ def check_log(log, steps, thinnings, count=6, holidays=(), as_of=None, order=Non
         reading += ["--limits", ",".join(named)]
     outlooks = office.outlooks(letters, limits or {})
     check_backlog(run("backlog", *reading), letters, families, outlooks)
+    stuck = {name for name, outlook in outlooks.items() if outlook.is_stuck}
 
     pictures = []
     for step, stripes in itertools.product(steps, thinnings):
         print("checking", len(letters), "letters:", *reading, step, stripes)
         options = ["--align", step.replace(" ", "-"), "--stripes", str(stripes)]
         pictures.append(xml.fromstring(run("chart", *reading, *options)))
-        check_picture(pictures[-1], letters, families, step, stripes, last_date)
+        check_picture(pictures[-1], letters, stuck, families, step, stripes, last_date)
     return pictures
 
 
@@ -425,6 +446,10 @@ def main():
 
     check_log(office.untidy_log(5, 150), steps, [1000, 20], 4, holidays, order="newest-first")
 
+    # The office's own limits are below the usual ones, and above.
+    limits = {"waiting": 1, "legal review": 2, "rework": 40}
+    check_log(office.untidy_log(7, 150), steps, [1000, 20], 4, holidays, limits=limits)
+
     # Tiny logs have families of one.
     for letters in (1, 2, 5):
         check_log(office.untidy_log(letters, letters), steps, [1000, 1], 3, holidays)
@@ -433,6 +458,7 @@ def main():
     rows = office.untidy_log(6, 40).splitlines(keepends=True)
     unsent = "".join(row for row in rows if not row.startswith("sent,"))
     check_log(unsent, steps, [1000, 5], 3, holidays)
+    check_log(unsent, steps, [1000, 5], 3, holidays, limits=dict.fromkeys(office.WORK, 20))
 
     # A few letters are far slower than the rest, with none in between.
     for seed, slow_days in enumerate([30, 60, 400]):
