@@ -2,6 +2,7 @@
 import csv
 import ./families { Family }
 import ./history { History }
+import ./medoids { are_different_positions }
 import ./stays { Limits }
 
 pub fn write(histories: [History], families: [Family], own_limits: Limits) -> Text {
@@ -43,18 +44,21 @@ pub fn write(histories: [History], families: [Family], own_limits: Limits) -> Te
 // which is by name.
 fn open_letters(histories: [History], limits: Limits) -> List<Int> {
   // Each open letter is there once, and no other.
-  claim every letter in result { 0 <= letter < histories.size }
-  claim every letter, history in histories { result.count_of(letter) == Int(history.is_open) }
+  claim are_different_positions(result, histories.size)
+  claim every letter, history in histories { result.has(letter) == history.is_open }
 
   open =
     List.filled_by(histories.size, letter => letter).filter(letter => histories[letter].is_open)
-  var keyed = open.map(letter => {
-    history = histories[letter]
-    (limits.status(history) != :stuck, -history.last_spell().length, letter)
-  })
-
+  var keyed = open.map(letter => (urgency(histories[letter], limits), letter))
   keyed.sort()
-  keyed.map(((_, _, letter)) => letter)
+  ordered = keyed.map(((_, letter)) => letter)
+  prove is_permutation(ordered, open)
+  ordered
+}
+
+// The most urgent sorts first.
+fn urgency(history: History, limits: Limits) -> (Bool, Int) {
+  (limits.status(history) != :stuck, -history.last_spell().length)
 }
 
 fn cell(days: Int?) -> Text {

@@ -21,11 +21,15 @@ pub spec fn fewest_edits(a: [Stage], b: [Stage]) -> Int {
   cell(a, b, a.size, b.size)
 }
 
-// Whether `count` is the fewest edits between `a` and any beginning of `b`, from none of its days
-// to all.
-pub spec fn is_fewest_to_beginning(count: Int, a: [Stage], b: [Stage]) -> Bool {
-  (every end in 0..=b.size { count <= fewest_edits(a, b[..end]) })
-    and any end in 0..=b.size { count == fewest_edits(a, b[..end]) }
+// The fewest edits that turn `a` into a beginning of `b`, which has from none to `most` of its
+// days.
+pub spec fn fewest_to_beginning(a: [Stage], b: [Stage], most: Int) -> Int {
+  claim max(a.size - max(most, 0), 0) <= result <= a.size
+  decreases most
+
+  if most <= 0 { return a.size }
+  proof length_takes_edits(a, b, a.size, most)
+  min(cell(a, b, a.size, most), fewest_to_beginning(a, b, most - 1))
 }
 
 // The fewest edits that turn the first `row` days of `a` into the first `column` days of `b`.
@@ -53,7 +57,7 @@ pub fn edits(a: [Stage], b: [Stage]) -> Size {
 
 // Returns the fewest edits between `a` and any beginning of `b`.
 pub fn edits_to_beginning(a: [Stage], b: [Stage]) -> Size {
-  claim is_fewest_to_beginning(result, a, b)
+  claim result == fewest_to_beginning(a, b, b.size)
 
   // A beginning that's over twice as long as `a` takes more edits than an empty one.
   end = min(b.size, 2 * a.size)
@@ -62,16 +66,23 @@ pub fn edits_to_beginning(a: [Stage], b: [Stage]) -> Size {
 
   // The table's last row has the edits to each beginning.
   var count: Int = rows.size, fewest: Int = rows.size
-  for delta in last_row_deltas(rows, columns) {
+  for column, delta in last_row_deltas(rows, columns) {
+    invariant count == cell(rows, columns, rows.size, column)
+    invariant fewest == fewest_to_beginning(rows, columns, column)
+
     count += delta
     fewest = min(fewest, count)
   }
 
+  proof beginnings_skip_shared_start(a, b, start, end, end - start)
+  proof long_beginnings_are_no_nearer(a, b, end, b.size)
   fewest
 }
 
 // Counts the days that both begin with.
 fn shared_start(a: [Stage], b: [Stage]) -> Size {
+  claim result <= min(a.size, b.size) and every at in 0..result { a[at] == b[at] }
+
   var start = 0
   while start < a.size and start < b.size and a[start] == b[start] { start += 1 }
   start

@@ -1,6 +1,6 @@
 // Sorts the letters into families, each around a real letter that represents it.
 import parallel
-import ./distance { edits, edits_to_beginning, fewest_edits, is_fewest_to_beginning }
+import ./distance { edits, edits_to_beginning, fewest_edits, fewest_to_beginning }
 import ./history { History }
 import ./medoids { Point, are_different_positions }
 
@@ -33,16 +33,20 @@ pub fn group(histories: [History], count: Int, pool_size: Int = default_pool_siz
 
 // An open letter may yet go the rest of a sent one's way, so the days ahead of it take no edits.
 pub fn edits_between(letter: History, representative: History) -> Size {
-  claim if letter.is_open and not representative.is_open {
-    is_fewest_to_beginning(result, letter.days, representative.days)
-  } else {
-    result == fewest_edits(letter.days, representative.days)
-  }
+  claim result == fewest_between(letter, representative)
 
   if is_underway(letter, representative) {
     edits_to_beginning(letter.days, representative.days)
   } else {
     edits(letter.days, representative.days)
+  }
+}
+
+spec fn fewest_between(letter: History, representative: History) -> Int {
+  if letter.is_open and not representative.is_open {
+    fewest_to_beginning(letter.days, representative.days, representative.days.size)
+  } else {
+    fewest_edits(letter.days, representative.days)
   }
 }
 
@@ -77,8 +81,8 @@ spec fn are_nearest(histories: [History], families: [Family]) -> Bool {
   every own in families {
     every member in own.members {
       every other in families {
-        edits_between(histories[member], histories[own.representative])
-          <= edits_between(histories[member], histories[other.representative])
+        fewest_between(histories[member], histories[own.representative])
+          <= fewest_between(histories[member], histories[other.representative])
       }
     }
   }
@@ -87,6 +91,7 @@ spec fn are_nearest(histories: [History], families: [Family]) -> Bool {
 fn gather(histories: [History], representatives: [Int]) -> List<Family> {
   proved require are_different_positions(representatives, histories.size)
   claim result.size == representatives.size
+  claim every family in result { representatives.has(family.representative) }
   claim is_partition(histories.size, result)
   claim every family in result { family.members.has(family.representative) }
   claim are_nearest(histories, result)
@@ -139,8 +144,8 @@ fn nearest(histories: [History], representatives: [Int], priorities: [Int], lett
   claim 0 <= result < representatives.size
   claim if representatives.has(letter) { representatives[result] == letter }
   claim every other in representatives {
-    edits_between(histories[letter], histories[representatives[result]])
-      <= edits_between(histories[letter], histories[other])
+    fewest_between(histories[letter], histories[representatives[result]])
+      <= fewest_between(histories[letter], histories[other])
   }
 
   if representatives.find(letter) is some(own) { return own }
@@ -148,11 +153,11 @@ fn nearest(histories: [History], representatives: [Int], priorities: [Int], lett
   history = histories[letter]
   var best = 0, fewest: Int = edits_between(history, histories[representatives[0]])
   for at in 1..representatives.size {
-    invariant fewest == edits_between(history, histories[representatives[best]])
+    invariant fewest == fewest_between(history, histories[representatives[best]])
 
     // None so far is nearer, even of those that were ruled out by their length.
     invariant every done in 0..at {
-      fewest <= edits_between(history, histories[representatives[done]])
+      fewest <= fewest_between(history, histories[representatives[done]])
     }
 
     most_to_win = if priorities[at] > priorities[best] { fewest } else { fewest - 1 }
@@ -173,6 +178,7 @@ fn nearest(histories: [History], representatives: [Int], priorities: [Int], lett
 fn choose_representatives(histories: [History], count: Int, pool_size: Int) -> List<Int> {
   proved require count >= 1, not histories.is_empty()
   claim 1 <= result.size <= count and are_different_positions(result, histories.size)
+  claim every letter in result { is_eligible(histories, letter) }
 
   pool = condense(distinct_histories(histories, eligible(histories)), max(pool_size, count))
   chosen = if pool.size <= count { pool } else { most_central(histories, pool, count) }
@@ -183,9 +189,18 @@ fn choose_representatives(histories: [History], count: Int, pool_size: Int) -> L
 
 // Returns the letters that representatives are chosen from: the sent ones, or all if none is sent.
 fn eligible(histories: [History]) -> List<Int> {
+  claim are_different_positions(result, histories.size)
+    and result.is_empty() == histories.is_empty()
+  claim every letter in result { is_eligible(histories, letter) }
+
   all = List.filled_by(histories.size, letter => letter)
   sent = all.filter(letter => not histories[letter].is_open)
   if sent.is_empty() { all } else { sent }
+}
+
+spec fn is_eligible(histories: [History], letter: Int) -> Bool {
+  0 <= letter < histories.size
+    and (not histories[letter].is_open or histories.all(history => history.is_open))
 }
 
 spec fn are_different_letters(candidates: [Candidate], letters: Int) -> Bool {
@@ -198,6 +213,7 @@ spec fn are_different_letters(candidates: [Candidate], letters: Int) -> Bool {
 fn most_central(histories: [History], pool: [Candidate], count: Int) -> List<Candidate> {
   proved require are_different_letters(pool, histories.size)
   claim result.size == count and are_different_letters(result, histories.size)
+  claim every candidate in result { pool.has(candidate) }
 
   points = parallel.map(pool, from => Point {
     weight: from.weight,
@@ -212,6 +228,7 @@ fn distinct_histories(histories: [History], take letters: List<Int>) -> List<Can
   proved require are_different_positions(letters, histories.size)
   claim are_different_letters(result, histories.size)
   claim result.is_empty() == (old letters).is_empty()
+  claim every candidate in result { (old letters).has(candidate.letter) }
 
   spellings = histories.map(history => history.spelling())
   letters.sort_by(letter => spellings[letter][..])
@@ -244,6 +261,7 @@ spec fn total_weight(candidates: [Candidate]) -> Int {
 fn condense(candidates: [Candidate], limit: Int) -> List<Candidate> {
   proved require limit >= 1
   claim result.size == min(limit, candidates.size)
+  claim every kept in result { candidates.any(candidate => candidate.letter == kept.letter) }
   claim every letters: Size {
     if are_different_letters(candidates, letters) { are_different_letters(result, letters) }
   }

@@ -115,15 +115,62 @@ pub fn forecasts(stays: [Stay]) -> List<Forecast> {
   var found = List<Forecast>(), alike = copy stays
   alike.sort_by_int(stay => stay.days_to_end)
   loop {
+    invariant every at, forecast in found { is_forecast(forecast, stays, at + 1) }
+    invariant is_soonest_first(alike) and count_alike_after(alike, stays, found.size)
+
     day = found.size + 1
-    alike.retain(stay => stay.length >= day and stay.days_to_end > day)
+    drop_ended(edit alike, day)
     if alike.size < min_figures { return found }
-    counts = alike.map(stay => stay.days_to_end - day)
-    found.push(Forecast {
-      half_within: percentile(counts, 50),
-      ninety_within: percentile(counts, 90),
-    })
+    found.push(forecast_of(alike, day))
   }
+}
+
+// Drops the stays that didn't have this day, or whose histories have none after it.
+fn drop_ended(edit stays: List<Stay>, day: Int) {
+  proved require is_soonest_first(stays)
+  claim is_soonest_first(stays) and count_alike_after(stays, old stays, day - 1)
+  claim every stay in stays { stay.length >= day and stay.days_to_end > day }
+  claim stays.size == going_on(stays, day)
+
+  stays.retain(stay => stay.length >= day and stay.days_to_end > day)
+}
+
+fn forecast_of(stays: [Stay], day: Int) -> Forecast {
+  proved require stays.size >= min_figures and is_soonest_first(stays)
+  proved require every stay in stays { stay.length >= day and stay.days_to_end > day }
+  claim is_forecast(result, stays, day)
+
+  counts = stays.map(stay => stay.days_to_end - day)
+  (half_within, ninety_within) = (percentile(counts, 50), percentile(counts, 90))
+  proof counts_end_within(stays, day, half_within)
+  proof counts_end_within(stays, day, ninety_within)
+  Forecast { half_within, ninety_within }
+}
+
+proof fn counts_end_within(stays: [Stay], day: Int, more: Int) {
+  require every stay in stays { stay.length >= day and stay.days_to_end > day }
+
+  spec counts = stays.map(stay => stay.days_to_end - day)
+  claim counts.count(figure => figure <= more) == ending_within(stays, day, more)
+  claim counts.count(figure => figure < more) == ending_within(stays, day, more - 1)
+}
+
+spec fn is_soonest_first(stays: [Stay]) -> Bool {
+  every later in 0..stays.size {
+    every earlier in 0..later { stays[earlier].days_to_end <= stays[later].days_to_end }
+  }
+}
+
+// For every day after `past`, the two lists give the same counts.
+spec fn count_alike_after(a: [Stay], b: [Stay], past: Int) -> Bool {
+  (every day: Int {
+    if day > past { going_on(a, day) == going_on(b, day) }
+  })
+    and every day: Int {
+      every more: Int {
+        if day > past { ending_within(a, day, more) == ending_within(b, day, more) }
+      }
+    }
 }
 
 spec fn is_forecast(forecast: Forecast, stays: [Stay], day: Int) -> Bool {
@@ -147,8 +194,29 @@ spec fn ending_within(stays: [Stay], day: Int, more: Int) -> Int {
 // Returns the least figure that at least `percent` of them don't exceed.
 fn percentile(sorted: [Int], percent: Percent) -> Int {
   require not sorted.is_empty()
+  proved require sorted.is_sorted()
+  claim sorted.count(figure => figure < result) * 100 < percent * sorted.size
+  claim sorted.count(figure => figure <= result) * 100 >= percent * sorted.size
 
-  sorted[(sorted.size * percent).ceil_div(100) - 1]
+  at = (sorted.size * percent).ceil_div(100) - 1
+  proof position_bounds_counts(sorted, at)
+  sorted[at]
+}
+
+proof fn position_bounds_counts(sorted: [Int], at: Int) {
+  require sorted.is_sorted(), 0 <= at < sorted.size
+  claim sorted.count(figure => figure < sorted[at]) <= at
+  claim sorted.count(figure => figure <= sorted[at]) > at
+
+  prove sorted[at..].count(figure => figure < sorted[at]) == 0
+  prove sorted[..at + 1].count(figure => figure <= sorted[at]) == at + 1
+}
+
+// The latest days, more of them than their stage's limit, are all in that stage.
+pub spec fn Limits.is_exceeded_by(self, days: [Stage]) -> Bool {
+  stage = days.last() else return false
+  limit = @days.get(stage) else return false
+  limit < days.size and every day in days.size - 1 - limit..days.size { days[day] == stage }
 }
 
 pub fn Limits.count_stuck(self, histories: [History]) -> Int {
@@ -157,14 +225,7 @@ pub fn Limits.count_stuck(self, histories: [History]) -> Int {
 
 pub fn Limits.status(self, history: History) -> Status {
   claim (result == :sent) == not history.is_open
-
-  // A letter is stuck just if its latest days, more of them than the limit, are all in one stage.
-  spec last = history.days.size - 1
-  claim (result == :stuck)
-    == (history.is_open
-      and @days.get(history.days[last]) is some(limit)
-      and limit <= last
-      and every day in last - limit..last { history.days[day] == history.days[last] })
+  claim (result == :stuck) == (history.is_open and @is_exceeded_by(history.days))
 
   if not history.is_open { return :sent }
   stay = history.last_spell()

@@ -39,12 +39,24 @@ pub fn stripes(
   claim stuck_height(histories, limits, result)
     == members.count(letter => is_stuck(histories, limits, letter))
 
-  thin_section(histories, members, step, limits, :sent, ratio)
+  solid = thin_section(histories, members, step, limits, :sent, ratio)
     + thin_section(histories, members, step, limits, :open, ratio)
     + thin_section(histories, members, step, limits, :stuck, ratio)
-    + thin_section(histories, members, step, limits, :sent_without, ratio)
+  pale = thin_section(histories, members, step, limits, :sent_without, ratio)
     + thin_section(histories, members, step, limits, :open_without, ratio)
     + thin_section(histories, members, step, limits, :stuck_without, ratio)
+  prove open_height(histories, solid)
+    == section_size(histories, members, step, limits, :open)
+      + section_size(histories, members, step, limits, :stuck)
+  prove open_height(histories, pale)
+    == section_size(histories, members, step, limits, :open_without)
+      + section_size(histories, members, step, limits, :stuck_without)
+  prove stuck_height(histories, limits, solid)
+    == section_size(histories, members, step, limits, :stuck)
+  prove stuck_height(histories, limits, pale)
+    == section_size(histories, members, step, limits, :stuck_without)
+  proof sections_add_up(histories, members, step, limits)
+  solid + pale
 }
 
 spec fn open_height(histories: [History], kept: [Stripe]) -> Int {
@@ -60,7 +72,41 @@ spec fn stuck_height(histories: [History], limits: Limits, kept: [Stripe]) -> In
 }
 
 spec fn is_stuck(histories: [History], limits: Limits, letter: Int) -> Bool {
-  0 <= letter < histories.size and limits.status(histories[letter]) == :stuck
+  is_open(histories, letter) and limits.is_exceeded_by(histories[letter].days)
+}
+
+spec fn belongs(
+  histories: [History],
+  letter: Int,
+  step: Step,
+  limits: Limits,
+  section: Section,
+) -> Bool {
+  0 <= letter < histories.size
+    and histories[letter].first_days.has(step) == section.has_step
+    and is_open(histories, letter) == (section.status != :sent)
+    and is_stuck(histories, limits, letter) == (section.status == :stuck)
+}
+
+spec fn section_size(
+  histories: [History],
+  members: [Int],
+  step: Step,
+  limits: Limits,
+  section: Section,
+) -> Int {
+  members.count(letter => belongs(histories, letter, step, limits, section))
+}
+
+proof fn sections_add_up(histories: [History], members: [Int], step: Step, limits: Limits) {
+  spec open = section_size(histories, members, step, limits, :open)
+    + section_size(histories, members, step, limits, :open_without)
+  spec stuck = section_size(histories, members, step, limits, :stuck)
+    + section_size(histories, members, step, limits, :stuck_without)
+  claim open + stuck == members.count(letter => is_open(histories, letter))
+  claim stuck == members.count(letter => is_stuck(histories, limits, letter))
+
+  if members.size > 0 { sections_add_up(histories, members[1..], step, limits) }
 }
 
 fn thin_section(
@@ -71,10 +117,10 @@ fn thin_section(
   section: Section,
   ratio: Ratio,
 ) -> List<Stripe> {
-  claim open_height(histories, result)
-    == if section.status != :sent { result.sum(stripe => stripe.height) } else { 0 }
-  claim stuck_height(histories, limits, result)
-    == if section.status == :stuck { result.sum(stripe => stripe.height) } else { 0 }
+  spec size = section_size(histories, members, step, limits, section)
+  claim result.sum(stripe => stripe.height) == size
+  claim open_height(histories, result) == if section.status != :sent { size } else { 0 }
+  claim stuck_height(histories, limits, result) == if section.status == :stuck { size } else { 0 }
 
   thin(in_section(histories, members, step, limits, section), ratio)
 }
@@ -86,6 +132,8 @@ fn in_section(
   limits: Limits,
   section: Section,
 ) -> List<Int> {
+  claim result == members.filter(letter => belongs(histories, letter, step, limits, section))
+
   members.filter(letter => {
     limits.status(histories[letter]) == section.status
       and histories[letter].first_days.has(step) == section.has_step

@@ -162,3 +162,24 @@ proof fn diagonal_is_zero(a: [Stage], b: [Stage], days: Int) {
   diagonal_is_zero(a, b, days - 1)
   length_takes_edits(a, b, days - 1, days - 1)
 }
+
+proof fn beginnings_skip_shared_start(a: [Stage], b: [Stage], start: Int, end: Int, most: Int) {
+  require 0 <= start <= a.size, most >= 0, start + most <= end <= b.size
+  require every at in 0..start { a[at] == b[at] }
+  claim fewest_to_beginning(a[start..], b[start..end], most)
+    == fewest_to_beginning(a, b, start + most)
+  decreases most
+
+  shared_start_is_free(a, b, start, a.size, end, a.size - start, most)
+  if most > 0 { beginnings_skip_shared_start(a, b, start, end, most - 1) }
+}
+
+proof fn long_beginnings_are_no_nearer(a: [Stage], b: [Stage], end: Int, most: Int) {
+  require min(2 * a.size, most) <= end <= most, end >= 0
+  claim fewest_to_beginning(a, b, most) == fewest_to_beginning(a, b, end)
+  decreases most
+
+  if most == end { return }
+  length_takes_edits(a, b, a.size, most)
+  long_beginnings_are_no_nearer(a, b, end, most - 1)
+}
