@@ -198,18 +198,7 @@ fn percentile(sorted: [Int], percent: Percent) -> Int {
   claim sorted.count(figure => figure < result) * 100 < percent * sorted.size
   claim sorted.count(figure => figure <= result) * 100 >= percent * sorted.size
 
-  at = (sorted.size * percent).ceil_div(100) - 1
-  proof position_bounds_counts(sorted, at)
-  sorted[at]
-}
-
-proof fn position_bounds_counts(sorted: [Int], at: Int) {
-  require sorted.is_sorted(), 0 <= at < sorted.size
-  claim sorted.count(figure => figure < sorted[at]) <= at
-  claim sorted.count(figure => figure <= sorted[at]) > at
-
-  prove sorted[at..].count(figure => figure < sorted[at]) == 0
-  prove sorted[..at + 1].count(figure => figure <= sorted[at]) == at + 1
+  sorted[(sorted.size * percent).ceil_div(100) - 1]
 }
 
 // The latest days, more of them than their stage's limit, are all in that stage.
