@@ -33,7 +33,7 @@
 - An open letter's edits to a representative are the fewest to any beginning of it, from none of its days to all, and `list` shows that count. The letter joins the nearest family, and may move as the log grows.
 - Families are numbered from the shortest representative to the longest. A tie for a sent letter goes to the lower number. One for an open letter goes to the family with the most sent letters, and then to the lower number. Alignment and thinning never change families.
 - If no letter has been sent, the open ones are grouped as sent ones would be, by their whole histories. Only then is a representative an open letter.
-- Above 2,000 different histories, representatives are chosen from 2,000 that stand for the rest. A history that one letter in 2,000 has is always among them. Rarer ones may be passed over, however odd they are.
+- Above 2,000 different histories to choose from, representatives are chosen from 2,000 that stand for the rest. A history that one in 2,000 of those letters has is always among them. Rarer ones may be passed over, however odd they are.
 - A *stay* is an unbroken run of days in one stage of a history. A stage's *limit* is the fewest days that at least 90% of the sent letters' stays in it don't exceed, across all families. With fewer than five such stays, it has none. An open letter is *stuck* if its last stay is longer than that stage's limit.
 - `--limits` replaces the limits of just the stages that it names. It takes only `waiting`, `drafting`, `legal-review`, `signature` and `rework`, spelled so and once each, with a whole number of at least 1 in plain digits. Anything else exits with 2, as does a number too large for any option (over 2^63 - 1). A second `--limits` adds to the first, and may not name a stage again.
 - For a letter that's N days into a stay, the forecast takes every sent letter's stay in that stage that had an Nth day, and counts the days of its history after that day. Counts of 0 are left out. It gives the fewest days that at least 50%, and 90%, of the counts don't exceed. With fewer than five counts there's no forecast.

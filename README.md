@@ -1,6 +1,6 @@
 # Paths of a Thousand Letters
 
-Draws a correspondence office's log as an SVG, with a thin stripe for each letter and a color for each stage. Letters whose working days are few edits apart are stacked together as a family. Each family has a card with its count, its completion times, a real letter that represents it, and a chart of its stages day by day. An open letter ends in an arrowhead. In a browser, hover over a stripe to see its letter.
+Draws a correspondence office's log as an SVG, with a thin stripe for each letter and a color for each stage. Letters whose working days are few edits apart are stacked together as a family. Each family has a card with its count, its completion times, a real letter that represents it, and a chart of its stages day by day. Families are formed from the sent letters, and an open one joins the family that it seems to be heading for. It ends in an arrowhead, which is double and magenta if the letter is stuck. In a browser, hover over a stripe to see its letter.
 
 ## Running it
 
@@ -9,6 +9,7 @@ Draws a correspondence office's log as an SVG, with a thin stripe for each lette
     ./letters chart log.csv --out chart.svg
     ./letters chart log.csv --align legal-review --families 4 --stripes 300 --out review.svg
     ./letters list log.csv --as-of 2024-03-29     # each letter's family and history, as CSV
+    ./letters backlog log.csv --limits rework=5   # which open letters to chase, as CSV
 
 The log is a CSV file, or `-` for standard input, with a row for each step that a letter takes:
 
@@ -30,11 +31,26 @@ Rows may be in any order, but that leaves a *tie* open: two rows of one letter w
 | `--as-of DATE` | Shows the office on that date, which can't be after both today and the log's last. The default is the log's last. |
 | `--holidays FILE` | Leaves out these dates, one on each line, as well as weekends. |
 | `--order ORDER` | Says which row of a tie is the later step: the lower with `oldest-first`, or the higher with `newest-first`. |
+| `--limits LIMITS` | Sets the office's own limits, in working days, for the stages that it names, as in `drafting=5,legal-review=10`. It's for `chart` and `backlog`. |
 | `--align STEP` | Lines the stripes up where that step first begins. The default is `arrival`. |
 | `--stripes N` | Thins the stripes to about N. The default is 1,000. |
 | `--title TEXT` | Sets the heading. |
 
 The last three are for `chart` alone. The exit code is 1 for a mistake in an input, 2 for a wrong option or a file that can't be read, and 3 if the output can't be written. A million made-up letters take about 5 seconds and 1.2 GB.
+
+## Stuck letters and the backlog
+
+An open letter is *stuck* if it has now been in one stage for longer than that stage's limit. Unless `--limits` sets it, the limit is the number of days that covers 90% of the sent letters' stays in that stage. `backlog` has a row for each open letter, with the stuck ones first:
+
+| Column | What it says |
+|-|-|
+| `letter`, `family` | Are as in `list`. |
+| `age` | Counts the working days in its history. |
+| `stage`, `days_in_stage` | Say where it is now, and for how many working days in a row. |
+| `limit`, `stuck` | Give that stage's limit, and `yes` or `no`. |
+| `half_within`, `ninety_within` | Say how many more working days it took half, and 90%, of the sent letters that had been that long in that stage. |
+
+A limit or a forecast is empty if there are fewer than five figures to go by. **The forecast uses only sent letters, so it may be hopeful:** the slowest letters are the likeliest to be still open, and they don't count. NOTES.md has the exact rules.
 
 ## What's proved, and what's tested
 
@@ -45,15 +61,19 @@ Proved:
 - **Histories.** Each letter that had arrived by the chosen date has one history, whatever the order of its rows. It's open just if it has no `sent` row by then. The history has a day for each weekday that isn't a holiday, from arrival through sending, or through the chosen date for an open letter. A step on a day off counts on the next working day. Each day shows the stage of the latest step by then. No history has more than 2,609 days, or goes back to waiting once work has begun.
 - **Refusals.** A letter is refused just if, by the chosen date, it has a step on a later date than `sent`, has no step but `sent`, lasts more than 3,650 calendar days, or arrives on a later date than work began.
 - **Order.** A log is refused for its order just if it runs backward, has a tie and was given no `--order`. With `newest-first` its rows are exactly reversed, and otherwise they're left as they are.
-- **Families.** Every letter is in exactly one family. Each representative is a real letter of its own family, and there are never more families than were asked for. Narrowing a log's histories to 2,000 candidates keeps every one that at least one letter in 2,000 has.
-- **Edits.** The count of edits is the textbook's (Levenshtein) distance, and is 0 only for the same days. By that count, no letter is nearer to another family's representative than to its own.
+- **Families.** Every letter is in exactly one family. Each representative is a real letter of its own family, and there are never more families than were asked for. Once any letter is sent, every representative is a sent letter. Narrowing the histories that they're chosen from to 2,000 candidates keeps every one that at least one in 2,000 of those letters has.
+- **Edits.** The count of edits is the textbook's (Levenshtein) distance, and is 0 only for the same days. From an open letter to a sent representative, the count is instead the least such distance to any beginning of it. By the count that applies to it, no letter is nearer to another family's representative than to its own.
 - **Completion times.** "Half within" and "90% within" are the exact figures for the sent letters that they're given, whatever open ones are among them. The day-by-day counts show a letter as sent only after its last day, and an open one never.
-- **Thinning.** Sorting a family loses and repeats no letter. However it's thinned, its stripes are its own letters, their heights add up to its count, and the open ones' heights add up to its count of open letters. These heights are in letters, not pixels.
+- **Limits and forecasts.** They're the exact figures for the stays that they're given, and are missing just if there are fewer than five. The office's own limits replace those of just the stages that they name. A letter is stuck just if it's open and its last stay is longer than that stage's limit. Finding the sent letters' stays is only tested.
+- **Backlog.** The letters that it goes through are the open ones, once each.
+- **Thinning.** Sorting a family loses and repeats no letter. However it's thinned, its stripes are its own letters, their heights add up to its count, the open ones' heights add up to its count of open letters, and the stuck ones' to its count of stuck letters. These heights are in letters, not pixels.
 - **Scales.** The stack's axis has room for at least 30 days of a stripe on each side of the line, and a card's has room for its whole representative.
 
 The proofs begin at the rows' values and end at those numbers. The rest is only tested:
 - Reading each cell and the holidays' file, refusing a bad row and naming its line, accepting a good log, which of two steps at the same time comes last, and that an upside-down log gives the same list and chart with the other `--order`.
 - How good the families are, counting the letters that have each history, and that there are as many as there can be. The search ends when no single swap of a representative helps, which needn't be the best of all choices. Above 2,000 different histories, it only weighs 2,000 that stand for the rest.
+- Which family gets a letter that's as near to two, and that open letters change no representative, sent letter's family or limit.
+- Reading `--limits`, and the order of the backlog's rows.
 - That the commands pass each proved part the right letters and options, and all that they print. That includes alignment, heights in pixels, the marks, the cards and the figures in words.
 
-For that last job, test/picture.py reads the list and the SVG back, and compares them with a separate model in test/office.py. It checks to about a hundredth of a pixel that the stripes fill their bands, that each band has its family's share, that an arrowhead ends each open stripe and no other, and that a card shows its whole representative and charts all its letters. It uses the sample, and untidy logs with shuffled rows, days off, holidays, `--as-of`, `--order` and stripes that are cut off. It also checks which of 200 small, doubtful logs are refused. It reads coordinates and doesn't render them, so it wouldn't notice one shape hiding another, apart from the layers of a card's chart.
+For that last job, test/picture.py reads the list, the backlog and the SVG back, and compares them with a separate model in test/office.py. It checks to about a hundredth of a pixel that the stripes fill their bands, that each band has its family's share, that the right arrowhead ends each open or stuck stripe and none ends any other, and that a card shows its whole representative and charts all its letters. It uses the sample, and untidy logs with shuffled rows, days off, holidays, `--as-of`, `--order`, `--limits` and stripes that are cut off. It also checks which of 200 small, doubtful logs are refused. It reads coordinates and doesn't render them, so it wouldn't notice one shape hiding another, apart from the layers of a card's chart.
