@@ -1,7 +1,7 @@
 # Notes
 
 ## Open questions
-- In `backlog`, names go "in the order that `list` uses". That's taken to mean the order of the names alone (by their bytes, so `O10` is before `O2`), whichever families they're in. Should it be by family first, as `list`'s rows are?
+- Should open letters count toward `--min-size`? The ticket says "fewer than N letters", but if they counted, one more open letter could save a family, and so change representatives and sent letters' families, against rule 10. So only sent letters count, once there are any. A family of 1 sent letter and 40 open ones is dissolved by `--min-size 2`, though its card would say 41 letters. To count them all, rule 10 would need an exception.
 
 ## Rules that must always hold
 1. Every letter is in one family, and only one.
@@ -16,6 +16,7 @@
 10. Once any letter is sent, adding or removing open letters never changes a representative, a sent letter's family, a limit or a completion time.
 11. `backlog` has each open letter once, and no other.
 12. In each family, the stripes marked stuck stand for just as many letters as `backlog` calls stuck, however they're thinned.
+13. With `--min-size N`, no family has fewer than N letters, unless it's the only one.
 
 ## Other rules
 - Working days are Monday to Friday. A step on a day off counts as taken on the next working day. The letter's history has that day, even if it's after the log's last date or `--as-of`. That goes for sending too, so a letter that arrives on Friday and is sent on Saturday takes two days.
@@ -33,11 +34,13 @@
 - An open letter's edits to a representative are the fewest to any beginning of it, from none of its days to all, and `list` shows that count. The letter joins the nearest family, and may move as the log grows.
 - Families are numbered from the shortest representative to the longest. A tie for a sent letter goes to the lower number. One for an open letter goes to the family with the most sent letters, and then to the lower number. Alignment and thinning never change families.
 - If no letter has been sent, the open ones are grouped as sent ones would be, by their whole histories. Only then is a representative an open letter.
+- `--min-size N` acts after the families are found. While the smallest has fewer than N sent letters, and isn't the only one, it's dissolved. Of two that are equally small, the higher number goes. If no letter has been sent, the open ones are counted instead.
+- After each family is dissolved, the letters are placed again among the representatives that are left, by the usual edits and ties, so a small family may grow enough to stay. No new representative is chosen. The families that are left keep their order, and are numbered from 1 without gaps.
 - Above 2,000 different histories to choose from, representatives are chosen from 2,000 that stand for the rest. A history that one in 2,000 of those letters has is always among them. Rarer ones may be passed over, however odd they are.
 - A *stay* is an unbroken run of days in one stage of a history. A stage's *limit* is the fewest days that at least 90% of the sent letters' stays in it don't exceed, across all families. With fewer than five such stays, it has none. An open letter is *stuck* if its last stay is longer than that stage's limit.
 - `--limits` replaces the limits of just the stages that it names. It takes only `waiting`, `drafting`, `legal-review`, `signature` and `rework`, spelled so and once each, with a whole number of at least 1 in plain digits. Anything else exits with 2, as does a number too large for any option (over 2^63 - 1). A second `--limits` adds to the first, and may not name a stage again.
 - For a letter that's N days into a stay, the forecast takes every sent letter's stay in that stage that had an Nth day, and counts the days of its history after that day. Counts of 0 are left out. It gives the fewest days that at least 50%, and 90%, of the counts don't exceed. With fewer than five counts there's no forecast.
-- In `backlog`, stuck letters come first. Within each part, more `days_in_stage` comes first, and then they go by name.
+- In `backlog`, stuck letters come first. Within each part, more `days_in_stage` comes first, and then they go by name alone, whichever families they're in. Names are compared by their bytes, so `O10` is before `O2`.
 - A letter that never took the step that the stripes are aligned on stays in its family, is drawn pale, and ends at the line.
 - Within a family, sent letters come first, then open ones that aren't stuck, then stuck ones, and then the pale ones in the same order. Each of those six kinds is thinned apart and keeps at least one stripe, so there may be a few more stripes than were asked for.
 - A stuck letter's arrowhead is easy to tell from the other open letters', even on thin stripes, and hovering over its stripe says that it's stuck. Where any are stuck, the key explains the mark, the heading says how many, and so does the card of each family that has any.
