@@ -10,13 +10,22 @@ pub data Family { representative: Int, members: List<Int> }
 // A letter that stands for `weight` letters with the same days, or similar ones.
 data Candidate { letter: Int, weight: Int } where weight >= 1
 
+// The families as they stand before any letter that's underway joins one. A letter's home is a
+// position in `representatives`, or none if it's underway.
+data Cores { representatives: List<Int>, homes: List<Int?> }
+
 // Choosing representatives compares every pair of candidates, so their number sets the time and
 // the memory that it takes.
 const default_pool_size = 2000
 
-// Returns `count` families, or fewer if there aren't so many different histories to represent them.
-// The family with the shortest representative comes first.
-pub fn group(histories: [History], count: Int, pool_size: Int = default_pool_size) -> List<Family> {
+// Returns `count` families, or fewer if there aren't so many different histories to represent them,
+// or if some are smaller than `min_size`. The family with the shortest representative comes first.
+pub fn group(
+  histories: [History],
+  count: Int,
+  min_size: Int = 1,
+  pool_size: Int = default_pool_size,
+) -> List<Family> {
   require count >= 1, not histories.is_empty()
   claim is_partition(histories.size, result)
   claim every family in result { family.members.has(family.representative) }
@@ -28,7 +37,9 @@ pub fn group(histories: [History], count: Int, pool_size: Int = default_pool_siz
     every family in result { not histories[family.representative].is_open }
   }
 
-  gather(histories, choose_representatives(histories, count, pool_size))
+  var cores = find_cores(histories, choose_representatives(histories, count, pool_size))
+  dissolve_small(histories, edit cores, min_size)
+  gather(histories, cores)
 }
 
 // An open letter may yet go the rest of a sent one's way, so the days ahead of it take no edits.
@@ -88,35 +99,68 @@ spec fn are_nearest(histories: [History], families: [Family]) -> Bool {
   }
 }
 
-fn gather(histories: [History], representatives: [Int]) -> List<Family> {
-  proved require are_different_positions(representatives, histories.size)
-  claim result.size == representatives.size
-  claim every family in result { representatives.has(family.representative) }
-  claim is_partition(histories.size, result)
-  claim every family in result { family.members.has(family.representative) }
-  claim are_nearest(histories, result)
-
-  // The sent letters go first, with no family favored, since their numbers settle the others' ties.
+// Places the sent letters, or all of them if none is sent. No family is favored in a tie.
+fn find_cores(histories: [History], take representatives: List<Int>) -> Cores {
   unfavored = List.filled(representatives.size, 0)
-  sent_homes = parallel.filled_by(histories.size, letter => {
-    if histories[letter].is_open {
+  homes = parallel.filled_by(histories.size, letter => {
+    if is_underway(histories[letter], histories[representatives[0]]) {
       none
     } else {
       some(nearest(histories, representatives, unfavored, letter))
     }
   })
 
-  var sent_counts = List.filled(representatives.size, 0)
-  for home in sent_homes {
-    if home is some(at) { sent_counts[at] += 1 }
+  Cores { representatives, homes }
+}
+
+fn Cores.sizes(self) -> List<Int> {
+  var sizes = List.filled(@representatives.size, 0)
+  for home in @homes {
+    if home is some(at) { sizes[at] += 1 }
   }
 
+  sizes
+}
+
+// Letters that are underway don't count, or they could change a sent letter's family.
+fn dissolve_small(histories: [History], edit cores: Cores, min_size: Int) {
+  while cores.representatives.size > 1 {
+    sizes = cores.sizes()
+    fewest = sizes.min() else panic("there's a family")
+    if fewest >= min_size { return }
+    smallest = sizes.find_last_where(size => size == fewest) else panic("one is the smallest")
+    dissolve(histories, edit cores, smallest)
+  }
+}
+
+// Only the family's own letters can move, since the rest still have their nearest representative.
+fn dissolve(histories: [History], edit cores: Cores, family: Int) {
+  _ = cores.representatives.remove(family)
+  unfavored = List.filled(cores.representatives.size, 0)
+  cores.homes = parallel.filled_by(histories.size, letter => {
+    match cores.homes[letter] {
+      some(at) if at == family => some(nearest(histories, cores.representatives, unfavored, letter))
+      some(at) if at > family => some(at - 1)
+      else => cores.homes[letter]
+    }
+  })
+}
+
+// Adds the letters that are underway, whose ties go to the family with the most sent letters.
+fn gather(histories: [History], cores: Cores) -> List<Family> {
+  claim result.size == cores.representatives.size
+  claim every family in result { cores.representatives.has(family.representative) }
+  claim is_partition(histories.size, result)
+  claim every family in result { family.members.has(family.representative) }
+  claim are_nearest(histories, result)
+
+  sizes = cores.sizes()
   homes = parallel.filled_by(histories.size, letter => {
-    sent_homes[letter] else nearest(histories, representatives, sent_counts, letter)
+    cores.homes[letter] else nearest(histories, cores.representatives, sizes, letter)
   })
 
-  List.filled_by(representatives.size, home => Family {
-    representative: representatives[home],
+  List.filled_by(cores.representatives.size, home => Family {
+    representative: cores.representatives[home],
     members: residents(homes, home),
   })
 }

@@ -2,9 +2,9 @@ import tasks
 import ./examples { Drawn, histories_from, histories_of, history_of }
 
 // Writes each family as its representative and then its members.
-fn grouped(codes: Str, count: Int, pool_size: Int = 100) -> List<Text> {
+fn grouped(codes: Str, count: Int, min_size: Int = 1, pool_size: Int = 100) -> List<Text> {
   histories = histories_of(codes)
-  group(histories, count, pool_size).map(family => {
+  group(histories, count, min_size, pool_size).map(family => {
     members = family.members.map(letter => histories[letter].letter).join(" ")
     "{histories[family.representative].letter}: {members}"
   })
@@ -86,8 +86,8 @@ test "each letter is in one family, that of a nearest representative" (
 }
 
 // Names each family's representative and its sent letters.
-fn sent_families(histories: [History], count: Int, pool_size: Int) -> List<(Text, List<Text>)> {
-  group(histories, count, pool_size).map(family => {
+fn sent_families(histories: [History], families: [Family]) -> List<(Text, List<Text>)> {
+  families.map(family => {
     sent = family.members.filter(letter => not histories[letter].is_open)
     (
       copy histories[family.representative].letter,
@@ -102,8 +102,95 @@ test "open letters change no representative, and no sent letter's family" (
 ) {
   histories = histories_from(Drawn { ..first, is_open: false }, rest).reversed()
   sent = histories.filter(history => not history.is_open)
-  (count, pool_size) = (each(1, 3), each(2, 4, 100))
-  expect sent_families(histories, count, pool_size) == sent_families(sent, count, pool_size)
+  (count, min_size, pool_size) = (each(1, 3), each(1, 2, 3), each(2, 4, 100))
+  expect sent_families(histories, group(histories, count, min_size, pool_size))
+    == sent_families(sent, group(sent, count, min_size, pool_size))
+}
+
+test "a family that's too small is dissolved, and one that's just large enough stays" {
+  expect grouped("ds ds drs llllls llllls", 6, min_size: 2)
+    == ["ds: ds ds drs", "llllls: llllls llllls"]
+}
+
+test "the higher of two equally small families goes first, and may save the other" {
+  expect grouped("d d d lll llll", 6, min_size: 2) == ["d: d d d", "lll: lll llll"]
+}
+
+test "the smallest family goes first, and not the last that's too small" {
+  expect grouped("d d d lll llll llll", 6, min_size: 3) == ["d: d d d", "llll: lll llll llll"]
+}
+
+test "a dissolved family's letters may part ways" {
+  codes = "ddd ddd ddd lll lll lll drrrr lrrrr"
+  expect grouped(codes, 3)[2] == "drrrr: drrrr lrrrr"
+  expect grouped(codes, 3, min_size: 3) == ["ddd: ddd ddd ddd drrrr", "lll: lll lll lll lrrrr"]
+}
+
+test "the last family stays, however small it is" {
+  expect grouped("d ll ll rrr", 6, min_size: each(5, Int.max_value())) == ["d: d ll ll rrr"]
+}
+
+test "open letters save no family, unless none is sent" {
+  expect grouped("ds ds rrs rr+ rr+ rr+", 6, min_size: 2) == ["ds: ds ds rrs rr+ rr+ rr+"]
+  expect grouped("ds+ ds+ drs+ rrr+ rrr+", 6, min_size: 2)
+    == ["ds+: ds+ ds+ drs+", "rrr+: rrr+ rrr+"]
+}
+
+test "an open letter's tie goes by the sent letters that families end up with" {
+  codes = "ds ds dlll dlll dllll d+"
+  expect grouped(codes, 6)[0] == "ds: ds ds d+"
+  expect grouped(codes, 6, min_size: 2) == ["ds: ds ds", "dlll: dlll dlll dllll d+"]
+}
+
+// The slow model: each time that a family is dissolved, every letter is placed afresh.
+fn dissolve_slowly(
+  histories: [History],
+  take representatives: List<Int>,
+  min_size: Int,
+) -> List<Family> {
+  is_any_sent = histories.any(history => not history.is_open)
+  letters = List.filled_by(histories.size, letter => letter)
+  counted = letters.filter(letter => not (is_any_sent and histories[letter].is_open))
+  loop {
+    unfavored = representatives.map(_ => 0)
+    homes = counted.map(letter => best_place(histories, representatives, unfavored, letter))
+    sizes = List.filled_by(representatives.size, at => Int(homes.count(home => home == at)))
+    smallest = List.filled_by(sizes.size, at => (sizes[at], -at)).sorted()[0]
+    if sizes.size > 1 and smallest.0 < min_size {
+      _ = representatives.remove(-smallest.1)
+      continue
+    }
+
+    return List.filled_by(representatives.size, at => Family {
+      representative: representatives[at],
+      members: letters.filter(letter => {
+        favors = if counted.has(letter) { unfavored } else { sizes }
+        best_place(histories, representatives, favors, letter) == at
+      }),
+    })
+  }
+}
+
+fn best_place(histories: [History], representatives: [Int], favors: [Int], letter: Int) -> Int {
+  ranks = List.filled_by(representatives.size, at => {
+    (edits_between(histories[letter], histories[representatives[at]]), -favors[at], at)
+  })
+
+  ranks.sorted()[0].2
+}
+
+test "dissolving gives what placing every letter afresh would" (first: Drawn, rest: List<Drawn>) {
+  // Short histories often repeat and tie.
+  most_days = each(2, 4)
+  histories = histories_from(first, rest.map(drawn => {
+    Drawn { ..drawn, rest: drawn.rest.first_items(most_days - 1) }
+  }))
+
+  (count, min_size) = (each(3, 8), each(1, 2, 3, 5))
+  representatives = group(histories, count).map(family => family.representative)
+  found = group(histories, count, min_size)
+  expect found == dissolve_slowly(histories, representatives, min_size)
+  expect found.size == 1 or found.all(family => family.members.size >= min_size)
 }
 
 type Scale = Int where 0 <= it <= 10
