@@ -8,6 +8,7 @@ Draws a correspondence office's log as an SVG, with a thin stripe for each lette
     ./letters sample --out log.csv                # a made-up log of 1,000 letters
     ./letters chart log.csv --out chart.svg
     ./letters chart log.csv --align legal-review --families 4 --stripes 300 --out review.svg
+    ./letters chart log.csv --families 12 --min-size 50 --out routes.svg
     ./letters list log.csv --as-of 2024-03-29     # each letter's family and history, as CSV
     ./letters backlog log.csv --limits rework=5   # which open letters to chase, as CSV
 
@@ -28,6 +29,7 @@ Rows may be in any order, but that leaves a *tie* open: two rows of one letter w
 | Option | What it does |
 |-|-|
 | `--families N` | Finds N families. The default is 6. |
+| `--min-size N` | Dissolves families with fewer than N letters, smallest first, and moves their letters to the nearest that are left. Only sent letters count, unless none is sent. The last family always stays. The default is 1, which dissolves nothing. |
 | `--as-of DATE` | Shows the office on that date, which can't be after both today and the log's last. The default is the log's last. |
 | `--holidays FILE` | Leaves out these dates, one on each line, as well as weekends. |
 | `--order ORDER` | Says which row of a tie is the later step: the lower with `oldest-first`, or the higher with `newest-first`. |

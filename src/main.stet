@@ -34,6 +34,7 @@ type Command =
 
 data Reading {
   families: Count = 6,  // how many families to find
+  min_size: Count = 1,  // dissolve families that have fewer sent letters than this
   holidays: cli.File?,  // a file of dates on which the office is closed, one on each line
   as_of: Date?,         // show the office on this date, and not on the log's last
   order: Order?,        // oldest-first or newest-first, for a letter's steps at the same time
@@ -60,6 +61,7 @@ Options is cli.Cli { command as "COMMAND", out as "-o --out FILE" }
 
 Reading is cli.Cli {
   families as "-k --families N",
+  min_size as "--min-size N",
   holidays as "--holidays FILE",
   as_of as "--as-of DATE",
   order as "--order ORDER"
@@ -163,22 +165,26 @@ fn read_histories(log: cli.FileOrDash, reading: Reading, out: cli.File?) -> (Lis
   }
 }
 
+fn find_families(histories: [History], reading: Reading) -> List<families.Family> {
+  families.group(histories, reading.families, reading.min_size)
+}
+
 fn run(options: Options) {
   output = match options.command {
     :chart(log, reading, chasing, Drawing { align, stripes, title }) => {
       own_limits = read_limits(chasing)
       (histories, as_of) = read_histories(log, reading, options.out)
       choices = chart.Choices { title, as_of, align, stripes, own_limits }
-      chart.draw(histories, families.group(histories, reading.families), choices)
+      chart.draw(histories, find_families(histories, reading), choices)
     }
     :list(log, reading) => {
       (histories, _) = read_histories(log, reading, options.out)
-      listing.write(histories, families.group(histories, reading.families))
+      listing.write(histories, find_families(histories, reading))
     }
     :backlog(log, reading, chasing) => {
       own_limits = read_limits(chasing)
       (histories, _) = read_histories(log, reading, options.out)
-      backlog.write(histories, families.group(histories, reading.families), own_limits)
+      backlog.write(histories, find_families(histories, reading), own_limits)
     }
     :sample(wanted) => sample.write_log(wanted.letters, wanted.seed)
   }
