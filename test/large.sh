@@ -26,6 +26,12 @@ sed -n 2p backlog.csv | grep -q '^forgotten,[1-6],2609,legal review,2609,[0-9]*,
 marked=$(grep -o 'and stuck[^<]*' chart.svg | awk '{ total += NF > 2 ? $5 : 1 } END { print total }')
 [ "$marked" -eq "$(grep -c ',yes,' backlog.csv)" ]
 
+# Small families are dissolved, and leaving out the open letters changes no sent letter's row.
+"$PROGRAM" list log.csv --families 12 --min-size 15000 | grep ',sent,' > folded.csv
+cut -d, -f2 folded.csv | uniq -c | awk '$1 < 15000 || $2 != NR { bad = 1 } END { exit bad || NR < 2 }'
+awk -F, 'NR == FNR { sent[$1]; next } FNR == 1 || $1 in sent' folded.csv log.csv > sent.csv
+"$PROGRAM" list sent.csv --families 12 --min-size 15000 | tail -n +2 | cmp - folded.csv
+
 # Upside down it has no tie, so it needs no --order. With one, far from its partner, it does.
 { head -n 1 log.csv; tail -n +2 log.csv | tac; } > backward.csv
 "$PROGRAM" list backward.csv | cmp - list.csv
@@ -65,6 +71,10 @@ seq 1000 | sed 's/.*/typo-&,0024-03-01,rework/' >> log.csv
 # Asking for more families than there are histories gives each sent one its own.
 "$PROGRAM" sample --letters 10000 | "$PROGRAM" list - --families 1000000 > own.csv
 [ "$(grep ',sent,' own.csv | cut -d, -f4 | sort -u)" = 0 ]
+
+# Thousands of families can be dissolved, one at a time.
+"$PROGRAM" sample --letters 30000 | "$PROGRAM" chart - --families 1000000 --min-size 30000 > one.svg
+grep -qF '30,000 letters in 1 family' one.svg
 
 # Two common routes begin alike, among thousands of different histories. Each has its own family.
 "$PROGRAM" sample --letters 30000 > common.csv

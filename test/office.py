@@ -101,6 +101,20 @@ def edits_to_beginnings(a, b):
     return above
 
 
+def representatives_left(letters, representatives, min_size):
+    """Takes and returns names, in order. Every letter that counts is placed afresh each time."""
+    counted = [letter for letter in letters.values() if not letter.is_open] or letters.values()
+    left = list(representatives)
+    edits = [{name: edits_to_beginnings(own.days, letters[name].days)[-1] for name in left} for own in counted]
+    while len(left) > 1:
+        sizes = collections.Counter(min(left, key=own.get) for own in edits)
+        smallest = min(reversed(left), key=sizes.get)
+        if sizes[smallest] >= min_size:
+            break
+        left.remove(smallest)
+    return left
+
+
 def within(figures, percent):
     """The fewest days that `percent` of the figures don't exceed, or None if there are under five."""
     if len(figures) < 5:

@@ -380,7 +380,18 @@ def check_ribbon(ribbon, backdrop, frame):
     assert near(outline[6], frame.left) and frame.top <= outline[7] < outline[8] <= frame.bottom
 
 
-def check_log(log, steps, thinnings, count=6, holidays=(), as_of=None, order=None, limits=None):
+def check_dissolved(listing, letters, found, min_size):
+    """`found` are the families without --min-size. Returns those that are left."""
+    families = check_listing(listing, letters)
+    left = office.representatives_left(letters, [family.representative for family in found], min_size)
+    assert [family.representative for family in families] == left
+    assert len(families) == 1 or all(len(family.members) >= min_size for family in families)
+    return families
+
+
+def check_log(
+    log, steps, thinnings, count=6, holidays=(), as_of=None, order=None, limits=None, min_size=None
+):
     """Returns the pictures."""
     order = order or ("oldest-first" if office.needs_order(log) else None)
     letters, last_date = office.read_letters(log, holidays, as_of, order)
@@ -394,6 +405,10 @@ def check_log(log, steps, thinnings, count=6, holidays=(), as_of=None, order=Non
     families = check_listing(run("list", *reading), letters)
     sent = [letter for letter in letters.values() if not letter.is_open]
     assert len(families) == min(count, len({tuple(letter.days) for letter in sent or letters.values()}))
+
+    if min_size:
+        reading += ["--min-size", str(min_size)]
+        families = check_dissolved(run("list", *reading), letters, families, min_size)
 
     if limits:
         named = [f"{stage.replace(' ', '-')}={days}" for stage, days in limits.items()]
@@ -459,6 +474,11 @@ def main():
     unsent = "".join(row for row in rows if not row.startswith("sent,"))
     check_log(unsent, steps, [1000, 5], 3, holidays)
     check_log(unsent, steps, [1000, 5], 3, holidays, limits=dict.fromkeys(office.WORK, 20))
+
+    # Some families are dissolved, or all but one, with sent letters and without.
+    for min_size in (2, 6, 15, 1000):
+        check_log(office.untidy_log(8, 100), ["arrival"], [1000, 20], 20, holidays, min_size=min_size)
+        check_log(unsent, ["arrival"], [1000], 12, holidays, min_size=min_size)
 
     # A few letters are far slower than the rest, with none in between.
     for seed, slow_days in enumerate([30, 60, 400]):
