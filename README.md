@@ -64,6 +64,7 @@ Proved:
 - **Refusals.** A letter is refused just if, by the chosen date, it has a step on a later date than `sent`, has no step but `sent`, lasts more than 3,650 calendar days, or arrives on a later date than work began.
 - **Order.** A log is refused for its order just if it runs backward, has a tie and was given no `--order`. With `newest-first` its rows are exactly reversed, and otherwise they're left as they are.
 - **Families.** Every letter is in exactly one family. Each representative is a real letter of its own family, and there are never more families than were asked for. Once any letter is sent, every representative is a sent letter. Narrowing the histories that they're chosen from to 2,000 candidates keeps every one that at least one in 2,000 of those letters has.
+- **Small families.** With `--min-size N`, every family has at least N letters, unless it's the only one. Once any letter is sent, it has that many sent ones. A family that had that many when it was found is never dissolved, and no new representative is chosen.
 - **Edits.** The count of edits is the textbook's (Levenshtein) distance, and is 0 only for the same days. From an open letter to a sent representative, the count is instead the least such distance to any beginning of it. By the count that applies to it, no letter is nearer to another family's representative than to its own.
 - **Completion times.** "Half within" and "90% within" are the exact figures for the sent letters that they're given, whatever open ones are among them. The day-by-day counts show a letter as sent only after its last day, and an open one never.
 - **Limits and forecasts.** They're the exact figures for the stays that they're given, and are missing just if there are fewer than five. The office's own limits replace those of just the stages that they name. A letter is stuck just if it's open and its last stay is longer than that stage's limit. Finding the sent letters' stays is only tested.
@@ -73,9 +74,10 @@ Proved:
 
 The proofs begin at the rows' values and end at those numbers. The rest is only tested:
 - Reading each cell and the holidays' file, refusing a bad row and naming its line, accepting a good log, which of two steps at the same time comes last, and that an upside-down log gives the same list and chart with the other `--order`.
-- How good the families are, counting the letters that have each history, and that there are as many as there can be. The search ends when no single swap of a representative helps, which needn't be the best of all choices. Above 2,000 different histories, it only weighs 2,000 that stand for the rest.
+- How good the families are, counting the letters that have each history, and that as many are found as there can be. The search ends when no single swap of a representative helps, which needn't be the best of all choices. Above 2,000 different histories, it only weighs 2,000 that stand for the rest.
 - Which family gets a letter that's as near to two, and that open letters change no representative, sent letter's family or limit.
-- Reading `--limits`, and the order of the backlog's rows.
+- Which small family is dissolved first, that one stays if it has grown enough, and that those left keep their order. Two slow models, which place every letter afresh each time, check those.
+- Reading `--limits` and `--min-size`, and the order of the backlog's rows.
 - That the commands pass each proved part the right letters and options, and all that they print. That includes alignment, heights in pixels, the marks, the cards and the figures in words.
 
-For that last job, test/picture.py reads the list, the backlog and the SVG back, and compares them with a separate model in test/office.py. It checks to about a hundredth of a pixel that the stripes fill their bands, that each band has its family's share, that the right arrowhead ends each open or stuck stripe and none ends any other, and that a card shows its whole representative and charts all its letters. It uses the sample, and untidy logs with shuffled rows, days off, holidays, `--as-of`, `--order`, `--limits` and stripes that are cut off. It also checks which of 200 small, doubtful logs are refused. It reads coordinates and doesn't render them, so it wouldn't notice one shape hiding another, apart from the layers of a card's chart.
+For that last job, test/picture.py reads the list, the backlog and the SVG back, and compares them with a separate model in test/office.py. It checks to about a hundredth of a pixel that the stripes fill their bands, that each band has its family's share, that the right arrowhead ends each open or stuck stripe and none ends any other, and that a card shows its whole representative and charts all its letters. It uses the sample, and untidy logs with shuffled rows, days off, holidays, `--as-of`, `--order`, `--limits`, `--min-size` and stripes that are cut off. It also checks which of 200 small, doubtful logs are refused. It reads coordinates and doesn't render them, so it wouldn't notice one shape hiding another, apart from the layers of a card's chart.

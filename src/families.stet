@@ -1,4 +1,6 @@
 // Sorts the letters into families, each around a real letter that represents it.
+part proofs/families
+
 import parallel
 import ./distance { edits, edits_to_beginning, fewest_edits, fewest_to_beginning }
 import ./history { History }
@@ -10,8 +12,8 @@ pub data Family { representative: Int, members: List<Int> }
 // A letter that stands for `weight` letters with the same days, or similar ones.
 data Candidate { letter: Int, weight: Int } where weight >= 1
 
-// The families as they stand before any letter that's underway joins one. A letter's home is a
-// position in `representatives`, or none if it's underway.
+// The families with just their sent letters, or with all if none is sent. A letter's home is a
+// position in `representatives`, or none if it's underway and has yet to join one.
 data Cores { representatives: List<Int>, homes: List<Int?> }
 
 // Choosing representatives compares every pair of candidates, so their number sets the time and
@@ -36,6 +38,10 @@ pub fn group(
   claim if histories.any(history => not history.is_open) {
     every family in result { not histories[family.representative].is_open }
   }
+
+  // No family is too small unless it's the only one, even without the letters that are underway.
+  claim result.size == 1 or every family in result { family.members.size >= min_size }
+  claim result.size == 1 or every family in result { core_size(histories, family) >= min_size }
 
   var cores = find_cores(histories, choose_representatives(histories, count, pool_size))
   dissolve_small(histories, edit cores, min_size)
@@ -99,8 +105,38 @@ spec fn are_nearest(histories: [History], families: [Family]) -> Bool {
   }
 }
 
+// Counts the family's sent letters, or all of them if none is sent.
+spec fn core_size(histories: [History], family: Family) -> Int {
+  family.members.count(member => is_eligible(histories, member))
+}
+
+// The sent letters have homes, or all do if none is sent, and each home is a nearest one.
+spec fn are_placed(histories: [History], cores: Cores) -> Bool {
+  cores.representatives.size >= 1
+    and are_different_positions(cores.representatives, histories.size)
+    and (every letter in cores.representatives { is_eligible(histories, letter) })
+    and cores.homes.size == histories.size
+    and every letter, home in cores.homes {
+      (home is not none) == is_eligible(histories, letter)
+        and if home is some(at) { is_home(histories, cores.representatives, letter, at) }
+    }
+}
+
+spec fn is_home(histories: [History], representatives: [Int], letter: Int, at: Int) -> Bool {
+  0 <= at < representatives.size
+    and (if representatives.has(letter) { representatives[at] == letter })
+    and every other in representatives {
+      fewest_between(histories[letter], histories[representatives[at]])
+        <= fewest_between(histories[letter], histories[other])
+    }
+}
+
 // Places the sent letters, or all of them if none is sent. No family is favored in a tie.
 fn find_cores(histories: [History], take representatives: List<Int>) -> Cores {
+  proved require representatives.size >= 1, are_different_positions(representatives, histories.size)
+  proved require every letter in representatives { is_eligible(histories, letter) }
+  claim result.representatives == old representatives and are_placed(histories, result)
+
   unfavored = List.filled(representatives.size, 0)
   homes = parallel.filled_by(histories.size, letter => {
     if is_underway(histories[letter], histories[representatives[0]]) {
@@ -114,8 +150,13 @@ fn find_cores(histories: [History], take representatives: List<Int>) -> Cores {
 }
 
 fn Cores.sizes(self) -> List<Int> {
+  claim result.size == @representatives.size
+  claim every at, size in result { size == @homes.count_of(some(at)) }
+
   var sizes = List.filled(@representatives.size, 0)
-  for home in @homes {
+  for letter, home in @homes {
+    invariant every at, size in sizes { size == @homes[..letter].count_of(some(at)) }
+
     if home is some(at) { sizes[at] += 1 }
   }
 
@@ -124,7 +165,21 @@ fn Cores.sizes(self) -> List<Int> {
 
 // Letters that are underway don't count, or they could change a sent letter's family.
 fn dissolve_small(histories: [History], edit cores: Cores, min_size: Int) {
+  proved require are_placed(histories, cores)
+  claim are_placed(histories, cores)
+  claim cores.representatives.size <= (old cores).representatives.size
+  claim every letter in cores.representatives { (old cores).representatives.has(letter) }
+  claim cores.representatives.size == 1
+    or every at in 0..cores.representatives.size { cores.homes.count_of(some(at)) >= min_size }
+
+  // A family that's large enough to begin with is never dissolved.
+  claim keeps_large(old cores, cores, min_size)
+
   while cores.representatives.size > 1 {
+    invariant are_placed(histories, cores) and keeps_large(old cores, cores, min_size)
+    invariant cores.representatives.size <= (old cores).representatives.size
+    invariant every letter in cores.representatives { (old cores).representatives.has(letter) }
+
     sizes = cores.sizes()
     fewest = sizes.min() else panic("there's a family")
     if fewest >= min_size { return }
@@ -133,8 +188,31 @@ fn dissolve_small(histories: [History], edit cores: Cores, min_size: Int) {
   }
 }
 
+// Each family that had `min_size` letters is still there, and has at least that many.
+spec fn keeps_large(before: Cores, after: Cores, min_size: Int) -> Bool {
+  every at, letter in before.representatives {
+    if before.homes.count_of(some(at)) >= min_size {
+      any now in 0..after.representatives.size {
+        after.representatives[now] == letter and after.homes.count_of(some(now)) >= min_size
+      }
+    }
+  }
+}
+
 // Only the family's own letters can move, since the rest still have their nearest representative.
 fn dissolve(histories: [History], edit cores: Cores, family: Int) {
+  proved require are_placed(histories, cores)
+  proved require 0 <= family < cores.representatives.size, cores.representatives.size > 1
+  claim are_placed(histories, cores)
+  claim cores.representatives.size == (old cores).representatives.size - 1
+
+  // The other families keep their order, and none gets smaller.
+  claim every at, letter in cores.representatives {
+    was = if at < family { at } else { at + 1 }
+    letter == (old cores).representatives[was]
+      and cores.homes.count_of(some(at)) >= (old cores).homes.count_of(some(was))
+  }
+
   _ = cores.representatives.remove(family)
   unfavored = List.filled(cores.representatives.size, 0)
   cores.homes = parallel.filled_by(histories.size, letter => {
@@ -144,11 +222,23 @@ fn dissolve(histories: [History], edit cores: Cores, family: Int) {
       else => cores.homes[letter]
     }
   })
+
+  prove every at in 0..cores.representatives.size {
+    cores.homes.count_of(some(at))
+      >= (old cores).homes.count_of(some(if at < family { at } else { at + 1 }))
+  } by {
+    staying_keeps_size((old cores).homes, cores.homes, if at < family { at } else { at + 1 }, at)
+  }
 }
 
 // Adds the letters that are underway, whose ties go to the family with the most sent letters.
 fn gather(histories: [History], cores: Cores) -> List<Family> {
+  proved require are_placed(histories, cores)
   claim result.size == cores.representatives.size
+  claim every at, family in result {
+    core_size(histories, family) >= cores.homes.count_of(some(at))
+  }
+
   claim every family in result { cores.representatives.has(family.representative) }
   claim is_partition(histories.size, result)
   claim every family in result { family.members.has(family.representative) }
@@ -159,10 +249,18 @@ fn gather(histories: [History], cores: Cores) -> List<Family> {
     cores.homes[letter] else nearest(histories, cores.representatives, sizes, letter)
   })
 
-  List.filled_by(cores.representatives.size, home => Family {
+  families = List.filled_by(cores.representatives.size, home => Family {
     representative: cores.representatives[home],
     members: residents(homes, home),
   })
+
+  prove every at, family in families {
+    core_size(histories, family) >= cores.homes.count_of(some(at))
+  } by {
+    core_is_counted(histories, cores.homes, at, family.members, cores.homes.size)
+  }
+
+  families
 }
 
 fn residents(homes: [Int], home: Int) -> List<Int> {
