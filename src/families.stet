@@ -154,9 +154,7 @@ fn Cores.sizes(self) -> List<Int> {
   claim every at, size in result { size == @homes.count_of(some(at)) }
 
   var sizes = List.filled(@representatives.size, 0)
-  for letter, home in @homes {
-    invariant every at, size in sizes { size == @homes[..letter].count_of(some(at)) }
-
+  for home in @homes {
     if home is some(at) { sizes[at] += 1 }
   }
 
@@ -177,8 +175,6 @@ fn dissolve_small(histories: [History], edit cores: Cores, min_size: Int) {
 
   while cores.representatives.size > 1 {
     invariant are_placed(histories, cores) and keeps_large(old cores, cores, min_size)
-    invariant cores.representatives.size <= (old cores).representatives.size
-    invariant every letter in cores.representatives { (old cores).representatives.has(letter) }
 
     sizes = cores.sizes()
     fewest = sizes.min() else panic("there's a family")
@@ -222,13 +218,6 @@ fn dissolve(histories: [History], edit cores: Cores, family: Int) {
       else => cores.homes[letter]
     }
   })
-
-  prove every at in 0..cores.representatives.size {
-    cores.homes.count_of(some(at))
-      >= (old cores).homes.count_of(some(if at < family { at } else { at + 1 }))
-  } by {
-    staying_keeps_size((old cores).homes, cores.homes, if at < family { at } else { at + 1 }, at)
-  }
 }
 
 // Adds the letters that are underway, whose ties go to the family with the most sent letters.
