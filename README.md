@@ -64,7 +64,7 @@ Proved:
 - **Refusals.** A letter is refused just if, by the chosen date, it has a step on a later date than `sent`, has no step but `sent`, lasts more than 3,650 calendar days, or arrives on a later date than work began.
 - **Order.** A log is refused for its order just if it runs backward, has a tie and was given no `--order`. With `newest-first` its rows are exactly reversed, and otherwise they're left as they are.
 - **Families.** Every letter is in exactly one family. Each representative is a real letter of its own family, and there are never more families than were asked for. Once any letter is sent, every representative is a sent letter. Narrowing the histories that they're chosen from to 2,000 candidates keeps every one that at least one in 2,000 of those letters has.
-- **Small families.** With `--min-size N`, every family has at least N letters, unless it's the only one. Once any letter is sent, it has that many sent ones. A family that had that many when it was found is never dissolved, and no new representative is chosen.
+- **Small families.** With `--min-size N`, every family has at least N letters, unless it's the only one. Once any letter is sent, it has that many sent ones. The dissolving step, for the size that it's given, keeps every family that began with that many, and chooses no new representative.
 - **Edits.** The count of edits is the textbook's (Levenshtein) distance, and is 0 only for the same days. From an open letter to a sent representative, the count is instead the least such distance to any beginning of it. By the count that applies to it, no letter is nearer to another family's representative than to its own.
 - **Completion times.** "Half within" and "90% within" are the exact figures for the sent letters that they're given, whatever open ones are among them. The day-by-day counts show a letter as sent only after its last day, and an open one never.
 - **Limits and forecasts.** They're the exact figures for the stays that they're given, and are missing just if there are fewer than five. The office's own limits replace those of just the stages that they name. A letter is stuck just if it's open and its last stay is longer than that stage's limit. Finding the sent letters' stays is only tested.
