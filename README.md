@@ -56,28 +56,32 @@ A limit or a forecast is empty if there are fewer than five figures to go by. **
 
 ## What's proved, and what's tested
 
-Each proof covers every input, but only the runs that finish. That none panics or hangs is only tested.
+Each proof covers one step of the work, for every input that the step could get. **That the commands give each step the right letters and options, and print its answer correctly, is only tested.** So is that no run crashes or hangs.
 
 Proved:
-- **Rows.** If a log is accepted, as many steps were read as it has rows below its header. Blank lines aren't rows.
-- **Histories.** Each letter that had arrived by the chosen date has one history, whatever the order of its rows. It's open just if it has no `sent` row by then. The history has a day for each weekday that isn't a holiday, from arrival through sending, or through the chosen date for an open letter. A step on a day off counts on the next working day. Each day shows the stage of the latest step by then. No history has more than 2,609 days, or goes back to waiting once work has begun.
-- **Refusals.** A letter is refused just if, by the chosen date, it has a step on a later date than `sent`, has no step but `sent`, lasts more than 3,650 calendar days, or arrives on a later date than work began.
+- **Rows.** If a log is accepted, one step was read for each CSV row below its header. Blank lines aren't rows.
 - **Order.** A log is refused for its order just if it runs backward, has a tie and was given no `--order`. With `newest-first` its rows are exactly reversed, and otherwise they're left as they are.
-- **Families.** Every letter is in exactly one family. Each representative is a real letter of its own family, and there are never more families than were asked for. Once any letter is sent, every representative is a sent letter. Narrowing the histories that they're chosen from to 2,000 candidates keeps every one that at least one in 2,000 of those letters has.
-- **Small families.** With `--min-size N`, every family has at least N letters, unless it's the only one. Once any letter is sent, it has that many sent ones. The dissolving step, for the size that it's given, keeps every family that began with that many, and chooses no new representative.
-- **Edits.** The count of edits is the textbook's (Levenshtein) distance, and is 0 only for the same days. From an open letter to a sent representative, the count is instead the least such distance to any beginning of it. By the count that applies to it, no letter is nearer to another family's representative than to its own.
-- **Completion times.** "Half within" and "90% within" are the exact figures for the sent letters that they're given, whatever open ones are among them. The day-by-day counts show a letter as sent only after its last day, and an open one never.
-- **Limits and forecasts.** They're the exact figures for the stays that they're given, and are missing just if there are fewer than five. The office's own limits replace those of just the stages that they name. A letter is stuck just if it's open and its last stay is longer than that stage's limit. Finding the sent letters' stays is only tested.
-- **Backlog.** The letters that it goes through are the open ones, once each.
-- **Thinning.** Sorting a family loses and repeats no letter. However it's thinned, its stripes are its own letters, their heights add up to its count, the open ones' heights add up to its count of open letters, and the stuck ones' to its count of stuck letters. These heights are in letters, not pixels.
-- **Scales.** The stack's axis has room for at least 30 days of a stripe on each side of the line, and a card's has room for its whole representative.
+- **Refusals.** A letter is refused just if, by the date shown, it has a step on a later date than `sent`, has no step but `sent`, lasts more than 3,650 calendar days, or arrives on a later date than work began.
+- **Histories.** Each letter that had arrived by the date shown has one history, and is open just if it wasn't sent by then. The history has a day for each weekday that isn't a holiday, from arrival through sending, or through the date shown for an open letter. A step on a day off counts on the next working day. Each day shows the latest stage that the letter had entered. No history has more than 2,609 days, or goes back to waiting once work has begun.
+- **Edits.** The count of edits is the fewest days to add, remove or change to turn one history into the other. An open letter is compared with whichever beginning of a sent representative is nearest.
+- **Families.** Every letter is in exactly one family, and no other family's representative is fewer edits from it. Each representative is a real letter of its own family, and a sent one if any letter is sent. There are never more families than were asked for.
+- **Small families.** With `--min-size N`, every family has at least N sent letters, unless it's the only one. A family that began with N sent letters is never dissolved, and no new representative is chosen. If no letter has been sent, the open ones are counted instead.
+- **Completion times.** A card's "half within" and "90% within" are exact, and leave out open letters. Its day-by-day counts show a letter as sent only after its last day, and an open one never.
+- **Limits.** A stage's limit is the one in `--limits`, or else the fewest days that cover 90% of the stays in that stage. With neither that option nor five stays, it has none. A letter is stuck just if it's open and its last stay is longer than that stage's limit.
+- **Forecasts.** The forecast for each day of a stay is exact. It goes by the stays that lasted that long and whose letters took at least one more day, and is missing just if there are fewer than five of those.
+- **Backlog.** It has each open letter once, and no other.
+- **Thinning.** Sorting a family loses and repeats no letter. However it's thinned, its stripes are its own letters, and together stand for as many letters as it has. The same goes for its open letters, and for its stuck ones.
+- **Scales.** The stack's scale cuts off no stripe within 30 days of the line, and a card's has room for its whole representative.
 
-The proofs begin at the rows' values and end at those numbers. The rest is only tested:
-- Reading each cell and the holidays' file, refusing a bad row and naming its line, accepting a good log, which of two steps at the same time comes last, and that an upside-down log gives the same list and chart with the other `--order`.
-- How good the families are, counting the letters that have each history, and that as many are found as there can be. The search ends when no single swap of a representative helps, which needn't be the best of all choices. Above 2,000 different histories, it only weighs 2,000 that stand for the rest.
+Only tested:
+- Reading each cell, the options and the holidays' file, accepting a good log, and refusing a bad row and naming its line.
+- Choosing the date to show, refusing one in the future, and keeping `--out` from replacing an input.
+- Which of two steps at the same time comes last, and that an upside-down log gives the same list and chart with the other `--order`.
+- How good the families are, and that as many are found as there can be. The search ends when no single swap of a representative helps, which needn't be the best of all choices.
+- That a common history can always be a representative. Above 2,000 different histories, the search weighs only 2,000, which include any that one letter in 2,000 has. Keeping the common ones is proved, but counting their letters isn't.
 - Which family gets a letter that's as near to two, and that open letters change no representative, sent letter's family or limit.
-- Which small family is dissolved first, that one stays if it has grown enough, and that those left keep their order. Two slow models, which place every letter afresh each time, check those.
-- Reading `--limits` and `--min-size`, and the order of the backlog's rows.
-- That the commands pass each proved part the right letters and options, and all that they print. That includes alignment, heights in pixels, the marks, the cards and the figures in words.
+- Which small family is dissolved first, that one stays if it has grown enough, and that those left keep their order.
+- Finding the sent letters' stays, which limits and forecasts go by, giving each open letter the forecast for its own stage and day, and the order of the backlog's rows.
+- The picture itself: alignment, heights in pixels, the marks, the stages in a card's chart and the figures in words.
 
-For that last job, test/picture.py reads the list, the backlog and the SVG back, and compares them with a separate model in test/office.py. It checks to about a hundredth of a pixel that the stripes fill their bands, that each band has its family's share, that the right arrowhead ends each open or stuck stripe and none ends any other, and that a card shows its whole representative and charts all its letters. It uses the sample, and untidy logs with shuffled rows, days off, holidays, `--as-of`, `--order`, `--limits`, `--min-size` and stripes that are cut off. It also checks which of 200 small, doubtful logs are refused. It reads coordinates and doesn't render them, so it wouldn't notice one shape hiding another, apart from the layers of a card's chart.
+To test what's printed, test/picture.py reads the list, the backlog and the SVG back, and compares them with a separate model in test/office.py. It checks to about a hundredth of a pixel that the stripes fill their bands, that each band has its family's share, that the right arrowhead ends each open or stuck stripe and none ends any other, and that a card shows its whole representative and charts all its letters. It uses the sample, and untidy logs with shuffled rows, days off, holidays, `--as-of`, `--order`, `--limits`, `--min-size` and stripes that are cut off. It also checks which of 200 small, doubtful logs are refused. It reads coordinates and doesn't render them, so it wouldn't notice one shape hiding another, apart from the layers of a card's chart.
