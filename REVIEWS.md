@@ -50,3 +50,46 @@ Each of these follows the rules as they're written, but could hurt a user.
 - **Forgotten letters can flatten the chart.** With 8% of a five-year log never sent, the stack and every card run to 1,300 days. The sent letters are slivers about 10 pixels wide at most, no route can be made out, and no option sets the scale.
 - **Ditto marks in a column of notes swallow rows.** Take the rows `A,2024-03-05,signature,"` and `A,2024-03-06,sent,"`. As CSV they're one row, whose note has two lines. So A is in the backlog though it was sent, with no warning.
 - **A log can be overwritten through a filter.** `head -500 log.csv | letters list - --out log.csv` replaces the whole log with the list, as NOTES.md warns.
+
+## 2027-01-09, second review, at d7d3371
+
+The program is the same as above, so those findings still stand, and aren't repeated.
+
+### What was tried
+- Whether the families are good ones. On 400 small random logs, trying every swap of a representative found none that helps. The sample's six routes were found at four sizes, from 1,000 letters to a million. Logs with a planted route gave bug 1.
+- Charts in Chromium: which stripe is under each pixel, and whether any text overflows.
+- Odd holidays' files, repeated and extreme options, names that look like formulas or hold control characters, dates from year 1 to 9999, and the line numbers in messages. Nothing panicked.
+- Many families together with `--min-size`, on a million letters. `--min-size 50000` adds nothing to `--families 12`, but takes `--families 1000` from 16 s to 23 s, and `--families 10000` from 42 s to 87 s.
+
+### Bugs, worst first
+1. **In a large log, a route that a fifth of the letters take can get no family.** Here every fifth letter goes on from signature to 40 to 60 days of rework, and no other has any.
+
+       python3 -c "
+       import datetime as D, random
+       R = random.Random(1).randint
+       days = [d for i in range(999) if (d := D.date(2023,1,2) + D.timedelta(i)).weekday() < 5]
+       print('letter,date,step')
+       for i in range(100000):
+         plan = [('arrival',R(1,5)), ('drafting',R(1,10)), ('legal review',R(1,15)), ('signature',R(1,5))]
+         if i % 5 == 0: plan += [('rework',R(40,60)), ('signature',R(1,5))]
+         t = i % 500
+         for step, n in plan: print(i, days[t], step, sep=','); t += n
+         print(i, days[t-1], 'sent', sep=',')" > log.csv
+       letters chart log.csv --out chart.svg
+
+   The 20,000 reworked letters should be a family, or several, since SPEC.md says that letters taking similar routes form visible families. With just the first 50,000 letters, they are one.
+
+   With all 100,000, no representative has any rework. The reworked letters are spread over all six families, each at least 41 edits from its representative, and the quickest family's card says "half within 12 days, 90% within 57". There's no warning. Five other seeds, a million letters and `--families 2` lose the route too, and `--families 12` finds it.
+
+   NOTES.md lets a rare *history* be passed over, but this is a whole route. README.md says that the search ends when no single swap helps, yet making letter `0` family 6's representative would cut the total edits from 1,407,437 to 669,452.
+
+2. **Hovering can't reach some stuck letters' stripes, once a log has more letters than stripes.**
+
+       letters sample --letters 2000 | letters chart - --out chart.svg
+
+   Hovering over L-1733's stripe should say that it's stuck, as NOTES.md says. The stripe is 0.53 pixels tall, and in Chromium at 100% no pixel belongs to it (by `elementFromPoint`). The pixels there name other letters, L-1793 and L-1796, as just "still open", and the arrowhead has no text of its own. With `--letters 100000`, 3 of the 8 stuck stripes can't be reached, including the only ones for family 2's 34 stuck letters and family 5's 32. The arrowheads are drawn, and `backlog` names the letters.
+
+### For the owner to decide
+- **A second `--holidays` silently replaces the first,** though a second `--limits` adds to it. With a file for each year, one year's holidays count as working days. Given two files that hold 2024-03-05 and 2024-03-06, a letter drafted on 03-04 and sent on 03-08 takes 4 days, and not 3. The first file isn't safe from `--out` either.
+- **A letter that moved today can be called stuck for weeks.** Take `A,2024-03-04,signature`, `A,2024-03-22 09:00,rework` and `A,2024-03-22 15:00,signature`. With `--limits signature=5`, `backlog` says that A has been in signature for 15 days, and is stuck. That follows the rule that a day shows only its last stage.
+- **A heading can lose its end.** `--title` is cut at 80 characters, which neither README.md nor NOTES.md says. One in capitals can run off the page before that, as "WORKLOAD OF THE HOME AND COMMONWEALTH CORRESPONDENCE BUREAU, MARCH AND MAY 2024" does by 40 pixels.
