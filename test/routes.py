@@ -1,0 +1,50 @@
+#!/usr/bin/env python3
+"""Checks the families of large logs, which have too many histories for the search to weigh all."""
+import collections
+import datetime
+import os
+import random
+import subprocess
+
+DATES = [datetime.date(2023, 1, 2) + datetime.timedelta(days) for days in range(999)]
+WEEKDAYS = [str(date) for date in DATES if date.weekday() < 5]
+ORDINARY = [("arrival", 1, 5), ("drafting", 1, 10), ("legal review", 1, 15), ("signature", 1, 5)]
+REWORKED = ORDINARY + [("rework", 40, 60), ("signature", 1, 5)]
+
+
+def run(*arguments):
+    return subprocess.check_output([os.environ["PROGRAM"], *map(str, arguments)], encoding="utf-8")
+
+
+def listed(families):
+    """Yields each letter's family, edits and history."""
+    for line in run("list", "log.csv", "--families", families).splitlines()[1:]:
+        _, family, _, edits, _, _, history = line.split(",")
+        yield int(family), int(edits), history
+
+
+def write_log(letters, one_in):
+    rng = random.Random(1)
+    with open("log.csv", "w") as log:
+        log.write("letter,date,step\n")
+        for letter in range(letters):
+            day = letter % 500
+            for step, fewest, most in ORDINARY if letter % one_in else REWORKED:
+                log.write(f"{letter},{WEEKDAYS[day]},{step}\n")
+                day += rng.randint(fewest, most)
+            log.write(f"{letter},{WEEKDAYS[day - 1]},sent\n")
+
+
+def check_rework_is_apart(letters, one_in, families):
+    sizes = collections.Counter((family, "rework" in history) for family, _, history in listed(families))
+    assert len(sizes) == families, (letters, one_in, sorted(sizes.items()))
+
+
+def main():
+    for letters, one_in in [(100_000, 5), (100_000, 20), (1_000_000, 5)]:
+        write_log(letters, one_in)
+        for families in (6, 2):
+            check_rework_is_apart(letters, one_in, families)
+
+
+main()
