@@ -1,5 +1,7 @@
+import random
 import tasks
 import ./examples { Drawn, histories_from, histories_of, history_of }
+import ./steps { Stage }
 
 // Writes each family as its representative and then its members.
 fn grouped(codes: Str, count: Int, min_size: Int = 1, pool_size: Int = 100) -> List<Text> {
@@ -55,6 +57,41 @@ test "a common history isn't lost behind a commoner one that begins as it does" 
   rare = "wd wdd wddd wdddd wl wll wlll"
   found = grouped("{rare} {"ds ".repeat(9)} {"dssssssss ".repeat(8)}", 3, pool_size: 4)
   expect found.has("dssssssss:{" dssssssss".repeat(8)}")
+}
+
+// One letter in `one_in` spends 40 to 60 more days in `stage`, after that many of its usual stays.
+// If it's already in that stage, the detour is only a longer stay.
+data Detour { stage: Stage, after: Stays, one_in: Rarity }
+type Stays = Int where 0 <= it <= 4
+type Rarity = Int where 2 <= it <= 20
+type Spread = Int where 1 <= it <= 4
+
+// Each usual stay lasts up to `spread` days, so the usual histories may be few and very common.
+fn with_detour(detour: Detour, spread: Spread, seed: Int) -> List<History> {
+  var rng = random.new(seed), histories = List<History>()
+  for letter in 0..3000 {
+    var stays = List<Text>()
+    for initial in ["w", "d", "l", "s"] { stays.push(initial.repeat(rng.between(1, spread))) }
+    if letter % detour.one_in == 0 {
+      stays.insert(detour.after, detour.stage.label[..1].repeat(rng.between(40, 60)))
+    }
+
+    histories.push(history_of(stays.join("")))
+  }
+
+  histories
+}
+
+test "a common route has families of its own, though few of its letters share a history" (
+  detour: Detour,
+  spread: Spread,
+  seed: Int,
+) {
+  histories = with_detour(detour, spread, seed)
+  for family in group(histories, each(2, 6), pool_size: 60) {
+    on_detour = family.members.count(letter => letter % detour.one_in == 0)
+    expect on_detour == 0 or on_detour == family.members.size
+  }
 }
 
 test "each letter is in one family, that of a nearest representative" (
