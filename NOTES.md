@@ -17,6 +17,7 @@
 11. `backlog` has each open letter once, and no other.
 12. In each family, the stripes marked stuck stand for just as many letters as `backlog` calls stuck, however they're thinned.
 13. With `--min-size N`, no family has fewer than N letters, unless it's the only one.
+14. A common route is never passed over just because the log is large.
 
 ## Other rules
 - Working days are Monday to Friday. A step on a day off counts as taken on the next working day. The letter's history has that day, even if it's after the log's last date or `--as-of`. That goes for sending too, so a letter that arrives on Friday and is sent on Saturday takes two days.
@@ -36,7 +37,6 @@
 - If no letter has been sent, the open ones are grouped as sent ones would be, by their whole histories. Only then is a representative an open letter.
 - `--min-size N` acts after the families are found. While the smallest has fewer than N sent letters, and isn't the only one, it's dissolved. Of two that are equally small, the higher number goes. If no letter has been sent, the open ones are counted instead.
 - After each family is dissolved, the letters are placed again among the representatives that are left, by the usual edits and ties, so a small family may grow enough to stay. No new representative is chosen. The families that are left keep their order, and are numbered from 1 without gaps.
-- Above 2,000 different histories to choose from, representatives are chosen from 2,000 that stand for the rest. A history that one in 2,000 of those letters has is always among them. Rarer ones may be passed over, however odd they are.
 - A *stay* is an unbroken run of days in one stage of a history. A stage's *limit* is the fewest days that at least 90% of the sent letters' stays in it don't exceed, across all families. With fewer than five such stays, it has none. An open letter is *stuck* if its last stay is longer than that stage's limit.
 - `--limits` replaces the limits of just the stages that it names. It takes only `waiting`, `drafting`, `legal-review`, `signature` and `rework`, spelled so and once each, with a whole number of at least 1 in plain digits. Anything else exits with 2, as does a number too large for any option (over 2^63 - 1). A second `--limits` adds to the first, and may not name a stage again.
 - For a letter that's N days into a stay, the forecast takes every sent letter's stay in that stage that had an Nth day, and counts the days of its history after that day. Counts of 0 are left out. It gives the fewest days that at least 50%, and 90%, of the counts don't exceed. With fewer than five counts there's no forecast.

@@ -40,6 +40,12 @@ Rows may be in any order, but that leaves a *tie* open: two rows of one letter w
 
 The last three are for `chart` alone. The exit code is 1 for a mistake in an input, 2 for a wrong option or a file that can't be read, and 3 if the output can't be written. A million made-up letters take about 5 seconds and 1.2 GB.
 
+## What the search for families promises
+
+The search looks for the representatives that make the total of the sent letters' edits small, or of all the letters' if none is sent. With up to 2,000 different histories to choose from, it weighs them all, and ends when no single swap of a representative helps. That needn't be the best of all choices.
+
+With more, it weighs a pool of 2,000 that stand for the rest. A history that one letter in 2,000 has is always in the pool. The others draw lots, with chances in proportion to their letters, so a route counts even if no two of its letters have the same history. Letters that go through the same stages in the same order get their true weight, give or take about one letter in 1,000 of the whole log. A route that's rarer than that may be passed over, however odd it is. **No single swap helps the pool, but one may still help the whole log.** The same log always draws the same lots. If more than 2,000 families are asked for, the pool is that large, and all of it is used.
+
 ## Stuck letters and the backlog
 
 An open letter is *stuck* if it has now been in one stage for longer than that stage's limit. Unless `--limits` sets it, the limit is the number of days that covers 90% of the sent letters' stays in that stage. `backlog` has a row for each open letter, with the stuck ones first:
@@ -65,6 +71,7 @@ Proved:
 - **Histories.** Each letter that had arrived by the date shown has one history, and is open just if it wasn't sent by then. The history has a day for each weekday that isn't a holiday, from arrival through sending, or through the date shown for an open letter. A step on a day off counts on the next working day. Each day shows the latest stage that the letter had entered. No history has more than 2,609 days, or goes back to waiting once work has begun.
 - **Edits.** The count of edits is the fewest days to add, remove or change to turn one history into the other. An open letter is compared with whichever beginning of a sent representative is nearest.
 - **Families.** Every letter is in exactly one family, and no other family's representative is fewer edits from it. Each representative is a real letter of its own family, and a sent one if any letter is sent. There are never more families than were asked for.
+- **The pool.** Given each history's count of letters, the pool keeps any that has one letter in 2,000. When the rest are lined up to draw lots, every unbroken stretch of the line wins its share of the places, to within two.
 - **Small families.** With `--min-size N`, every family has at least N sent letters, unless it's the only one. A family that began with N sent letters is never dissolved, and no new representative is chosen. If no letter has been sent, the open ones are counted instead.
 - **Completion times.** A card's "half within" and "90% within" are exact, and leave out open letters. Its day-by-day counts show a letter as sent only after its last day, and an open one never.
 - **Limits.** A stage's limit is the one in `--limits`, or else the fewest days that cover 90% of the stays in that stage. With neither that option nor five stays, it has none. A letter is stuck just if it's open and its last stay is longer than that stage's limit.
@@ -77,8 +84,8 @@ Only tested:
 - Reading each cell, the options and the holidays' file, accepting a good log, and refusing a bad row and naming its line.
 - Choosing the date to show, refusing one in the future, and keeping `--out` from replacing an input.
 - Which of two steps at the same time comes last, and that an upside-down log gives the same list and chart with the other `--order`.
-- How good the families are, and that as many are found as there can be. The search ends when no single swap of a representative helps, which needn't be the best of all choices.
-- That a common history can always be a representative. Above 2,000 different histories, the search weighs only 2,000, which include any that one letter in 2,000 has. Keeping the common ones is proved, but counting their letters isn't.
+- How good the families are, that as many are found as there can be, and that no single swap helps when the search ends.
+- That a common route gets a family in a large log. That takes counting each history's letters, lining up a route's histories side by side, drawing fair lots and giving the winners their weights.
 - Which family gets a letter that's as near to two, and that open letters change no representative, sent letter's family or limit.
 - Which small family is dissolved first, that one stays if it has grown enough, and that those left keep their order.
 - Finding the sent letters' stays, which limits and forecasts go by, giving each open letter the forecast for its own stage and day, and the order of the backlog's rows.

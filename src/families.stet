@@ -4,6 +4,7 @@ part proofs/families
 import parallel
 import ./distance { edits, edits_to_beginning, fewest_edits, fewest_to_beginning }
 import ./history { History }
+import ./lottery
 import ./medoids { Point, are_different_positions }
 
 // Letters are named by their positions in the list of histories.
@@ -311,7 +312,14 @@ fn choose_representatives(histories: [History], count: Int, pool_size: Int) -> L
   claim 1 <= result.size <= count and are_different_positions(result, histories.size)
   claim every letter in result { is_eligible(histories, letter) }
 
-  pool = condense(distinct_histories(histories, eligible(histories)), max(pool_size, count))
+  candidates = distinct_histories(histories, eligible(histories))
+  limit = max(pool_size, count)
+  pool = if candidates.size > limit {
+    condense(by_route(histories, candidates), limit)
+  } else {
+    candidates
+  }
+
   chosen = if pool.size <= count { pool } else { most_central(histories, pool, count) }
   chosen
     .map(candidate => candidate.letter)
@@ -387,8 +395,19 @@ spec fn total_weight(candidates: [Candidate]) -> Int {
   candidates.sum(candidate => candidate.weight)
 }
 
-// Merges neighbors until there are at most `limit`. A run ends as soon as it has a fair share of
-// the letters, and the commonest in it stands for them all.
+// Puts the histories that go through the same stages side by side, from the shortest to the
+// longest.
+fn by_route(histories: [History], candidates: [Candidate]) -> List<Candidate> {
+  claim is_permutation(result, candidates)
+
+  candidates.sorted_by(candidate => {
+    (histories[candidate.letter].work_stages(), histories[candidate.letter].days.size)
+  })
+}
+
+// Returns `limit` candidates to stand for them all. One with a fair share of the letters stands for
+// itself, and the rest draw lots for the places that are left. Choosing the commonest of several
+// neighbors instead would lose a route whose letters seldom share a history.
 fn condense(candidates: [Candidate], limit: Int) -> List<Candidate> {
   proved require limit >= 1
   claim result.size == min(limit, candidates.size)
@@ -404,43 +423,32 @@ fn condense(candidates: [Candidate], limit: Int) -> List<Candidate> {
     }
   }
 
-  fair_share = candidates.sum(candidate => candidate.weight).ceil_div(limit)
-  var pool = List<Candidate>(), start = 0, weight = 0
-  for at, candidate in candidates {
-    // The run so far is from `start` to `at`, and has less than a fair share.
-    invariant 0 <= start <= at and 0 <= weight < max(fair_share, 1)
-    invariant every open in start..at { candidates[open].weight <= weight }
+  if candidates.size <= limit { return copy candidates }
 
-    // The pool will just be filled, by fair shares or by all the candidates that are left.
-    invariant min(limit, candidates.size) <= pool.size + candidates.size - at and pool.size <= at
-    invariant (start == at and candidates.size - at <= limit - pool.size)
-      or weight + total_weight(candidates[at..]) <= (limit - pool.size) * fair_share
-    invariant pool.size <= limit and (start == at or at < candidates.size)
-
-    invariant every kept in pool {
-      any done in 0..start { candidates[done].letter == kept.letter }
-    }
-
-    invariant every letters: Size {
-      if are_different_letters(candidates, letters) { are_different_letters(pool, letters) }
-    }
-
-    invariant every done in 0..start {
-      if candidates[done].weight >= fair_share {
-        pool.any(kept => kept.letter == candidates[done].letter)
+  // Without the common ones a fair share is smaller, so more may have one.
+  total = candidates.sum(candidate => candidate.weight)
+  common = candidates.filter(candidate => candidate.weight * limit >= total)
+  if not common.is_empty() {
+    rare = candidates.filter(candidate => candidate.weight * limit < total)
+    proof fair_shares_fit(candidates, limit, total)
+    prove common.size + rare.size == candidates.size
+    prove total >= 1
+    prove common.size * total + rare.size <= total * limit
+    prove common.size < limit
+    prove total_weight(rare) <= total
+    prove every letters: Size {
+      if are_different_letters(candidates, letters) {
+        are_different_letters(common, letters) and are_different_letters(rare, letters)
       }
     }
 
-    weight += candidate.weight
-
-    // Once there's room for all that are left, none needs merging.
-    if weight < fair_share and candidates.size - at > limit - pool.size { continue }
-    commonest =
-      candidates[start..at + 1].max_by(other => other.weight) else panic("no run is empty")
-    pool.push(Candidate { letter: commonest.letter, weight })
-    start = at + 1
-    weight = 0
+    return common + condense(rare, limit - common.size)
   }
 
-  pool
+  winners = lottery.draw(candidates.map(candidate => candidate.weight), limit)
+  prove are_different_positions(winners, candidates.size)
+  List.filled_by(limit, at => Candidate {
+    letter: candidates[winners[at]].letter,
+    weight: (at + 1) * total / limit - at * total / limit,
+  })
 }

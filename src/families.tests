@@ -49,8 +49,13 @@ test "a common history outweighs several rare ones" {
 }
 
 test "a small pool still finds the routes" {
-  expect grouped("ds dds dds ddds wwwwd wwwwwd wwwwwd wwwwwwd", 2, pool_size: 2)
+  codes = "ds dds dds ddds wwwwd wwwwwd wwwwwd wwwwwwd"
+  expect grouped(codes, 2, pool_size: 4)
     == ["dds: ds dds dds ddds", "wwwwwd: wwwwd wwwwwd wwwwwd wwwwwwd"]
+
+  // In a pool of two, no history has a fair share, so any may win its route's place.
+  expect grouped(codes, 2, pool_size: 2).map(family => copy family.cut(':').1 else "")
+    == [" ds dds dds ddds", " wwwwd wwwwwd wwwwwd wwwwwwd"]
 }
 
 test "a common history isn't lost behind a commoner one that begins as it does" {
@@ -242,6 +247,33 @@ test "every letter is counted in the pool, and few under a history that isn't th
   pool = condense(candidates, limit)
   expect pool.sum(kept => kept.weight) == weights.sum()
   expect pool.all(kept => 0 <= (kept.weight - weights[kept.letter]) * limit < weights.sum())
+}
+
+test "each route keeps its weight in the pool, to within two fair shares" (
+  first: Drawn,
+  rest: List<(Drawn, Scale)>,
+) {
+  // Short histories often share a route.
+  histories = histories_from(first, rest.map(((drawn, _)) => Drawn {
+    ..drawn,
+    rest: drawn.rest.first_items(2),
+  }))
+
+  weights = [1] + rest.map(((_, scale)) => Int(scale) + 1)
+  candidates = List.filled_by(weights.size, at => Candidate { letter: at, weight: weights[at] })
+  limit = each(3, 7, 20)
+  pool = condense(by_route(histories, candidates), limit)
+  for history in histories {
+    error =
+      weight_on_route(histories, pool, history) - weight_on_route(histories, candidates, history)
+    expect error.abs() <= (2 * weights.sum()).ceil_div(limit)
+  }
+}
+
+fn weight_on_route(histories: [History], candidates: [Candidate], like: History) -> Int {
+  candidates
+    .filter(candidate => histories[candidate.letter].work_stages() == like.work_stages())
+    .sum(candidate => candidate.weight)
 }
 
 test "a letter of any length adds little to the time that each of the others takes" {

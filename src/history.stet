@@ -281,5 +281,10 @@ pub fn History.route(self) -> Text {
   @spells().map(spell => "{spell.stage.label} {spell.length}").join(" > ")
 }
 
+// Letters with the same stages took the same route, with or without a wait before the work began.
+pub fn History.work_stages(self) -> List<Int> {
+  @spells().filter(spell => spell.stage != :waiting).map(spell => Int(spell.stage))
+}
+
 // Returns the days as bytes, which sort as words do in a dictionary.
 pub fn History.spelling(self) -> List<u8> { @days.map(stage => u8(Int(stage))) }

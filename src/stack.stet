@@ -14,7 +14,7 @@ pub fn start_of(history: History, step: Step) -> Int {
 pub fn in_order(histories: [History], family: Family, step: Step) -> List<Int> {
   claim is_permutation(result, family.members)
 
-  main_route = route_of(histories[family.representative])
+  main_route = histories[family.representative].work_stages()
   var keyed = family.members.map(letter => (sort_key(histories[letter], main_route, step), letter))
   keyed.sort()
   keyed.map(((_, letter)) => letter)
@@ -25,12 +25,7 @@ fn sort_key(
   main_route: [Int],
   step: Step,
 ) -> (Bool, List<Int>, Int, Int, List<u8>) {
-  route = route_of(history)
+  route = history.work_stages()
   start = start_of(history, step)
   (route != main_route, route, start + history.days.size, -start, history.spelling())
-}
-
-// A wait before the work begins doesn't make it another route.
-fn route_of(history: History) -> List<Int> {
-  history.spells().filter(spell => spell.stage != :waiting).map(spell => Int(spell.stage))
 }
