@@ -44,7 +44,7 @@ The last three are for `chart` alone. The exit code is 1 for a mistake in an inp
 
 The search looks for the representatives that make the total of the sent letters' edits small, or of all the letters' if none is sent. With up to 2,000 different histories to choose from, it weighs them all, and ends when no single swap of a representative helps. That needn't be the best of all choices.
 
-With more, it weighs a pool of 2,000 that stand for the rest. A history that one letter in 2,000 has is always in the pool. The others draw lots, with chances in proportion to their letters, so a route counts even if no two of its letters have the same history. Letters that go through the same stages in the same order get their true weight, give or take about one letter in 1,000 of the whole log. A route that's rarer than that may be passed over, however odd it is. **No single swap helps the pool, but one may still help the whole log.** The same log always draws the same lots. If more than 2,000 families are asked for, the pool is that large, and all of it is used.
+With more, it weighs a pool of 2,000 that stand for the rest. A history that one letter in 2,000 has is always in the pool. The others draw lots, with chances in proportion to their letters, so a route counts even if no two of its letters have the same history. Letters that go through the same stages in the same order get their true weight, give or take about one letter in 1,000 of the whole log. A route that's rarer than that may be passed over, however odd it is. It keeps the best of four searches from different starts. **No single swap helps the pool, but one may still help the whole log.** The same log always draws the same lots. If more than 2,000 families are asked for, the pool is that large, and all of it is used.
 
 ## Stuck letters and the backlog
 

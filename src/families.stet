@@ -21,6 +21,9 @@ data Cores { representatives: List<Int>, homes: List<Int?> }
 // the memory that it takes.
 const default_pool_size = 2000
 
+// With a pool that's drawn by lot, a single search is too often unlucky.
+const searches_of_drawn_pool = 4
+
 // Returns `count` families, or fewer if there aren't so many different histories to represent them,
 // or if some are smaller than `min_size`. The family with the shortest representative comes first.
 pub fn group(
@@ -314,13 +317,13 @@ fn choose_representatives(histories: [History], count: Int, pool_size: Int) -> L
 
   candidates = distinct_histories(histories, eligible(histories))
   limit = max(pool_size, count)
-  pool = if candidates.size > limit {
-    condense(by_route(histories, candidates), limit)
+  (pool, searches) = if candidates.size > limit {
+    (condense(by_route(histories, candidates), limit), searches_of_drawn_pool)
   } else {
-    candidates
+    (candidates, 1)
   }
 
-  chosen = if pool.size <= count { pool } else { most_central(histories, pool, count) }
+  chosen = if pool.size <= count { pool } else { most_central(histories, pool, count, searches) }
   chosen
     .map(candidate => candidate.letter)
     .sorted_by(letter => (histories[letter].days.size, histories[letter].spelling()))
@@ -349,7 +352,12 @@ spec fn are_different_letters(candidates: [Candidate], letters: Int) -> Bool {
     }
 }
 
-fn most_central(histories: [History], pool: [Candidate], count: Int) -> List<Candidate> {
+fn most_central(
+  histories: [History],
+  pool: [Candidate],
+  count: Int,
+  searches: Int,
+) -> List<Candidate> {
   proved require are_different_letters(pool, histories.size)
   claim result.size == count and are_different_letters(result, histories.size)
   claim every candidate in result { pool.has(candidate) }
@@ -359,7 +367,7 @@ fn most_central(histories: [History], pool: [Candidate], count: Int) -> List<Can
     distances: pool.map(to => edits(histories[from.letter].days, histories[to.letter].days)),
   })
 
-  medoids.choose(points, count).map(at => pool[at])
+  medoids.choose(points, count, searches).map(at => pool[at])
 }
 
 // Returns a candidate for each different sequence of days that `letters` have, in dictionary order.

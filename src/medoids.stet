@@ -1,5 +1,7 @@
 // Chooses a few points as centers, so that the rest are close to them (k-medoids). It adds centers
 // greedily, and then swaps one for another point for as long as that helps, as FasterPAM does.
+import parallel
+import random
 
 pub data Point {
   weight: Int,
@@ -11,12 +13,27 @@ data Reach { slot: Int, nearest: Int, second: Int }
 
 const unreached = Int.max_value()
 
-// Returns the positions of `count` different points.
-pub fn choose(points: [Point], count: Int) -> List<Int> {
-  require 1 <= count <= points.size
+// Returns the positions of `count` different points. Where a search ends depends on how it starts,
+// so this keeps the best of `searches`.
+pub fn choose(points: [Point], count: Int, searches: Int = 1) -> List<Int> {
+  require 1 <= count <= points.size, searches >= 1
   claim result.size == count and are_different_positions(result, points.size)
 
-  var centers = add_greedily(points, count)
+  found = parallel.filled_by(searches, attempt => search(points, count, attempt))
+  found.min_by(centers => points.sum(point => point.weight * reach(point, centers).nearest))
+    else panic("there's a search")
+}
+
+// The first attempt starts greedily, and each other from its own random centers.
+fn search(points: [Point], count: Int, attempt: Int) -> List<Int> {
+  proved require 1 <= count <= points.size
+  claim result.size == count and are_different_positions(result, points.size)
+
+  var centers = if attempt == 0 {
+    add_greedily(points, count)
+  } else {
+    add_at_random(points, count, attempt)
+  }
 
   // Each swap lowers the total distance, so this ends.
   while swap_where_better(points, edit centers) {}
@@ -45,6 +62,16 @@ fn add_greedily(points: [Point], count: Size) -> List<Int> {
   }
 
   centers
+}
+
+fn add_at_random(points: [Point], count: Size, seed: Int) -> List<Int> {
+  require count <= points.size
+  claim result.size == count and are_different_positions(result, points.size)
+
+  var rng = random.new(seed), positions = List.filled_by(points.size, at => at)
+  rng.shuffle(edit positions)
+  positions.truncate(count)
+  positions
 }
 
 // Returns what the total distance would be if `added` were a center too.

@@ -26,7 +26,7 @@ test "a heavy point draws the center to it" {
 test "the centers differ, and no single swap would improve them" (first: Place, rest: List<Place>) {
   points = points_at([first] + rest)
   count = min(each(1, 2, 4), points.size)
-  centers = choose(points, count)
+  centers = choose(points, count, searches: each(1, 4))
   expect centers.size == count and Set.of(centers).size == count
 
   for slot in 0..count {
@@ -36,4 +36,10 @@ test "the centers differ, and no single swap would improve them" (first: Place, 
       expect total(points, swapped) >= total(points, centers)
     }
   }
+}
+
+test "more searches never end worse than one" (first: Place, rest: List<Place>) {
+  points = points_at([first] + rest)
+  count = min(each(1, 2, 4), points.size)
+  expect total(points, choose(points, count, searches: 4)) <= total(points, choose(points, count))
 }

@@ -11,6 +11,17 @@ WEEKDAYS = [str(date) for date in DATES if date.weekday() < 5]
 ORDINARY = [("arrival", 1, 5), ("drafting", 1, 10), ("legal review", 1, 15), ("signature", 1, 5)]
 REWORKED = ORDINARY + [("rework", 40, 60), ("signature", 1, 5)]
 
+# The sample's letters and families, and its total edits before the pool was drawn by lot.
+SAMPLE_EDITS = [
+    (10_000, 6, 26_058),
+    (30_000, 6, 78_509),
+    (100_000, 6, 262_422),
+    (1_000_000, 6, 2_630_779),
+    (30_000, 10, 64_920),
+    (12_000, 15, 22_371),
+    (100_000, 12, 207_385),
+]
+
 
 def run(*arguments):
     return subprocess.check_output([os.environ["PROGRAM"], *map(str, arguments)], encoding="utf-8")
@@ -45,6 +56,11 @@ def main():
         write_log(letters, one_in)
         for families in (6, 2):
             check_rework_is_apart(letters, one_in, families)
+
+    for letters, families, before in SAMPLE_EDITS:
+        run("sample", "--letters", letters, "--out", "log.csv")
+        total = sum(edits for _, edits, _ in listed(families))
+        assert total * 100 <= before * 101, (letters, families, total, before)
 
 
 main()
