@@ -1,4 +1,6 @@
+import random
 import ./examples { histories_of, history_of }
+import ./summary
 
 fn drawn(histories: [History], align: Step = :arrival, stripes: Int = 1000) -> Text {
   as_of = Date { year: 2024, month: 3, day: 1 }
@@ -49,6 +51,24 @@ test "a forgotten letter is cut short, and keeps its mark" {
   svg = drawn(histories_of("{"ds ".repeat(30)} {"l".repeat(500)}+"))
   expect band_of(svg).count("class='cut'") == 1 and band_of(svg).count("class='open'") == 1
   expect svg.contains("runs off the chart") and not band_of(svg).contains("width='500'")
+}
+
+test "forgotten letters don't flatten the chart, though they're one in twelve" {
+  var rng = random.new(1), histories = List<History>()
+  for letter in 0..5000 {
+    var code = ""
+    for (initial, most) in [("w", 5), ("d", 10), ("l", 15), ("s", 5)] {
+      code.add(initial.repeat(rng.between(1, most)))
+    }
+
+    // The log spans five years, and an unsent letter waits for its signature until the end.
+    if letter % 12 == 0 { code.add("{"s".repeat((5000 - letter) * 1300 / 5000)}+") }
+    histories.push(history_of(code))
+  }
+
+  expect summary.days_to_send(histories, 95) == 29
+  axis = stack_axis(histories, each(Step.all))
+  expect -87 <= axis.first and axis.last <= 87 and card.axis(histories).last <= 87
 }
 
 test "a thinned picture says so" {
