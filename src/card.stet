@@ -3,7 +3,7 @@ import markup
 import unicode
 import ./drawing { box, label, px }
 import ./history { History }
-import ./layout { Axis, Row, card_height }
+import ./layout { Axis, Reach, Row, card_height }
 import ./stays { Limits }
 import ./steps { Stage }
 import ./summary { Whereabouts }
@@ -32,6 +32,11 @@ pub data Card {
 
 // The cards share this axis where they can, so that they can be compared.
 pub fn axis(histories: [History]) -> Axis {
+  claim layout.is_unstretched(result.last, histories.map(history => Reach {
+    days: history.days.size,
+    is_open: history.is_open,
+  }))
+
   days = layout.days_to_show(histories.map(history => history.days.size))
   Axis { first: 0, last: days, left: left + padding + 32.0, width: width - 2.0 * padding - 46.0 }
 }

@@ -102,6 +102,15 @@ fn cards(histories: [History], families: [Family], limits: Limits, body: Body) -
 }
 
 fn stack_axis(histories: [History], align: Step) -> Axis {
+  claim layout.is_unstretched(
+    -result.first,
+    histories.map(history => stack.reach_before(history, align)),
+  )
+  claim layout.is_unstretched(
+    result.last,
+    histories.map(history => stack.reach_after(history, align)),
+  )
+
   before = layout.days_to_show(histories.map(history => -stack.start_of(history, align)))
   after = layout.days_to_show(
     histories.map(history => stack.start_of(history, align) + history.days.size)

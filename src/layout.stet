@@ -29,6 +29,20 @@ pub fn Axis.ticks(self) -> List<Int> {
   days
 }
 
+// How many days a letter's stripe extends on one side of the line.
+pub data Reach { days: Int, is_open: Bool }
+
+// Once a letter is sent, the scale is at most 30 days, or three times any reach that covers 95% of
+// the sent letters.
+pub spec fn is_unstretched(scale: Int, reaches: [Reach]) -> Bool {
+  sent = reaches.count(reach => not reach.is_open)
+  sent == 0 or every usual: Int {
+    if reaches.count(reach => not reach.is_open and reach.days <= usual) * 100 >= 95 * sent {
+      scale <= max(30, 3 * usual)
+    }
+  }
+}
+
 // Returns how many days an axis needs for stripes of these lengths. It cuts short a rare one that's
 // far longer than the rest, since one forgotten letter would squeeze all the others into a sliver.
 pub fn days_to_show(lengths: [Int]) -> Int {

@@ -1,12 +1,21 @@
 // Puts a family's letters in order, and slides each one sideways to line up with the others.
 import ./families { Family }
 import ./history { History }
+import ./layout { Reach }
 import ./steps { Step }
 
 // Returns where the letter's first day goes, in days from the line on which `step` begins. A letter
 // that hasn't taken the step ends at the line.
 pub fn start_of(history: History, step: Step) -> Int {
   -(history.first_days.get(step) else history.days.size)
+}
+
+pub fn reach_before(history: History, step: Step) -> Reach {
+  Reach { days: -start_of(history, step), is_open: history.is_open }
+}
+
+pub fn reach_after(history: History, step: Step) -> Reach {
+  Reach { days: start_of(history, step) + history.days.size, is_open: history.is_open }
 }
 
 // Sorts by the stages that the letters went through, with the representative's route first, and

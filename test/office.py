@@ -164,6 +164,15 @@ def untidy_log(seed, letters):
     return "step,note,date,letter\n" + "".join(rows)
 
 
+def forgotten_rows(seed, letters):
+    """Returns rows to add to an untidy log, for letters that took two steps long ago and no more."""
+    rng, rows = random.Random(seed), []
+    for number in range(letters):
+        for step in rng.sample(WORK, 2):
+            rows.append(f"{step},,{plus(datetime.date(2023, 1, 2), rng.randrange(300))},F-{number}\n")
+    return "".join(rows)
+
+
 def two_speed_log(seed, slow_days):
     """Most letters take a few days, and one in 25 takes up to `slow_days` in each of two steps."""
     rng, rows = random.Random(seed), []

@@ -77,17 +77,22 @@ def start_of(letter, step):
     return -letter.first_days.get(step, len(letter.days))
 
 
-def days_shown(reaches):
-    """A stripe is cut if it reaches over 30 days, and over three times as far as 95% of them."""
-    usual = sorted(reaches)[math.ceil(len(reaches) * Fraction(95, 100)) - 1]
+def days_shown(letters, reach_of):
+    """A stripe is cut if it reaches over 30 days, and over three times as far as 95% of them.
+
+    Once any letter is sent, only sent ones count toward the 95%.
+    """
+    reaches = [reach_of(letter) for letter in letters]
+    counting = [reach_of(letter) for letter in letters if not letter.is_open] or reaches
+    usual = sorted(counting)[math.ceil(len(counting) * Fraction(95, 100)) - 1]
     whole = [reach for reach in reaches if reach <= 30 or reach <= 3 * usual]
     return max(whole) if len(whole) == len(reaches) else max(30, *whole)
 
 
 def axis_of(letters, step):
-    before = [-start_of(letter, step) for letter in letters.values()]
-    after = [start_of(letter, step) + len(letter.days) for letter in letters.values()]
-    return Axis(-days_shown(before), days_shown(after))
+    before = days_shown(letters.values(), lambda letter: -start_of(letter, step))
+    after = days_shown(letters.values(), lambda letter: start_of(letter, step) + len(letter.days))
+    return Axis(-before, after)
 
 
 def check_stripe(stripe, letter, step, axis, scale, y):
@@ -489,6 +494,11 @@ def main():
     for svg in check_log(log, ["arrival", "legal review", "sent"], [1000], 8, holidays):
         assert svg.find("{*}g[@class='band']/{*}path[@class='cut']") is not None
         assert svg.find("{*}g[@class='card']/{*}path[@class='cut']") is None
+
+    # A tenth of the letters were forgotten, or most were.
+    for forgotten in (5, 100):
+        log = office.untidy_log(10, 50) + office.forgotten_rows(forgotten, forgotten)
+        check_log(log, steps, [1000, 20], 3, holidays)
 
 
 main()
