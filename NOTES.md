@@ -18,6 +18,7 @@
 12. In each family, the stripes marked stuck stand for just as many letters as `backlog` calls stuck, however they're thinned.
 13. With `--min-size N`, no family has fewer than N letters, unless it's the only one.
 14. A common route is never passed over just because the log is large.
+15. However many letters are open, they can't stretch the stack or the cards' shared scale past 30 days or three times the reach of 95% of the sent ones, whichever is more.
 
 ## Other rules
 - Working days are Monday to Friday. A step on a day off counts as taken on the next working day. The letter's history has that day, even if it's after the log's last date or `--as-of`. That goes for sending too, so a letter that arrives on Friday and is sent on Saturday takes two days.
@@ -45,8 +46,8 @@
 - Within a family, sent letters come first, then open ones that aren't stuck, then stuck ones, and then the pale ones in the same order. Each of those six kinds is thinned apart and keeps at least one stripe, so there may be a few more stripes than were asked for.
 - A stuck letter's arrowhead is easy to tell from the other open letters', even on thin stripes, and hovering over its stripe says that it's stuck. Where any are stuck, the key explains the mark, the heading says how many, and so does the card of each family that has any.
 - Heights are never rounded up, so in a very large log a tiny family's band may be under a pixel. It still has its card.
-- A stripe that reaches over 30 days from the line, and over three times as far as 95% of them, is cut off with a dotted mark. It keeps at least 30 days on each side. So a small, slow family doesn't stretch the stack, though its card shows more.
+- A stripe that reaches over 30 days from the line, and over three times as far as 95% of them, is cut off with a dotted mark. Once any letter is sent, only sent letters count toward that 95%. Each side of the line is judged apart. The stripe keeps at least 30 days on each side, its height, any arrowhead, and its whole history on hover. So a small, slow family doesn't stretch the stack, though its card shows more.
 - A card's chart counts from arrival, whatever the stripes are aligned on, and covers all the family's letters, however they're thinned.
-- The cards share one scale. A card whose representative doesn't fit on it says "on a longer scale", and runs to its longest letter that's at most three times as long as the representative.
+- The cards share one scale, which is the one that the stack has when it's aligned on arrival. A card whose representative doesn't fit on it says "on a longer scale", and runs to its longest letter that's at most three times as long as the representative.
 - A card's caption is cut at 78 characters, and the name in it at 24. `list` has both in full.
 - `--out` may not name an input, or a file with just the same contents, which is how one that was piped in is recognized. A log that was changed on its way through the pipe can't be.

@@ -78,7 +78,7 @@ Proved:
 - **Forecasts.** The forecast for each day of a stay is exact. It goes by the stays that lasted that long and whose letters took at least one more day, and is missing just if there are fewer than five of those.
 - **Backlog.** It has each open letter once, and no other.
 - **Thinning.** Sorting a family loses and repeats no letter. However it's thinned, its stripes are its own letters, and together stand for as many letters as it has. The same goes for its open letters, and for its stuck ones.
-- **Scales.** The stack's scale cuts off no stripe within 30 days of the line, and a card's has room for its whole representative.
+- **Scales.** The stack's scale cuts off no stripe within 30 days of the line, and a card's has room for its whole representative. Once any letter is sent, neither side of the stack, nor the scale that the cards share, runs past 30 days or three times the reach of 95% of the sent letters, whichever is more.
 
 Only tested:
 - Reading each cell, the options and the holidays' file, accepting a good log, and refusing a bad row and naming its line.
@@ -89,6 +89,6 @@ Only tested:
 - Which family gets a letter that's as near to two, and that open letters change no representative, sent letter's family or limit.
 - Which small family is dissolved first, that one stays if it has grown enough, and that those left keep their order.
 - Finding the sent letters' stays, which limits and forecasts go by, giving each open letter the forecast for its own stage and day, and the order of the backlog's rows.
-- The picture itself: alignment, heights in pixels, the marks, the stages in a card's chart and the figures in words.
+- The picture itself: alignment, that no more stripes are cut off than need be, heights in pixels, the marks, the stages in a card's chart and the figures in words.
 
-To test what's printed, test/picture.py reads the list, the backlog and the SVG back, and compares them with a separate model in test/office.py. It checks to about a hundredth of a pixel that the stripes fill their bands, that each band has its family's share, that the right arrowhead ends each open or stuck stripe and none ends any other, and that a card shows its whole representative and charts all its letters. It uses the sample, and untidy logs with shuffled rows, days off, holidays, `--as-of`, `--order`, `--limits`, `--min-size` and stripes that are cut off. It also checks which of 200 small, doubtful logs are refused. It reads coordinates and doesn't render them, so it wouldn't notice one shape hiding another, apart from the layers of a card's chart.
+To test what's printed, test/picture.py reads the list, the backlog and the SVG back, and compares them with a separate model in test/office.py. It checks to about a hundredth of a pixel that the stripes fill their bands, that each band has its family's share, that the right arrowhead ends each open or stuck stripe and none ends any other, and that a card shows its whole representative and charts all its letters. It uses the sample, and untidy logs with shuffled rows, days off, holidays, `--as-of`, `--order`, `--limits`, `--min-size`, forgotten letters and stripes that are cut off. It also checks which of 200 small, doubtful logs are refused. It reads coordinates and doesn't render them, so it wouldn't notice one shape hiding another, apart from the layers of a card's chart.

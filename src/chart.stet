@@ -111,10 +111,8 @@ fn stack_axis(histories: [History], align: Step) -> Axis {
     histories.map(history => stack.reach_after(history, align)),
   )
 
-  before = layout.days_to_show(histories.map(history => -stack.start_of(history, align)))
-  after = layout.days_to_show(
-    histories.map(history => stack.start_of(history, align) + history.days.size)
-  )
+  before = layout.days_to_show(histories.map(history => stack.reach_before(history, align)))
+  after = layout.days_to_show(histories.map(history => stack.reach_after(history, align)))
   Axis { first: -before, last: after, left: margin, width: stack_width }
 }
 

@@ -1,4 +1,5 @@
 // Decides where things go in the picture. Lengths are in pixels.
+import ./summary
 
 pub const card_height = 176.0
 const card_gap = 10.0
@@ -43,18 +44,20 @@ pub spec fn is_unstretched(scale: Int, reaches: [Reach]) -> Bool {
   }
 }
 
-// Returns how many days an axis needs for stripes of these lengths. It cuts short a rare one that's
-// far longer than the rest, since one forgotten letter would squeeze all the others into a sliver.
-pub fn days_to_show(lengths: [Int]) -> Int {
-  require not lengths.is_empty()
+// Returns how many days an axis needs for these stripes. It cuts short any that's far longer than
+// the usual sent one, since forgotten letters would squeeze all the others into a sliver.
+pub fn days_to_show(reaches: [Reach]) -> Int {
+  require not reaches.is_empty()
+  claim is_unstretched(result, reaches)
 
   // No stripe loses any of its first 30 days.
-  claim every length in lengths { result >= min(length, 30) }
+  claim every reach in reaches { result >= min(reach.days, 30) }
 
-  sorted = lengths.sorted()
-  usual = sorted[(sorted.size * 95).ceil_div(100) - 1]
-  sorted.map(length => if length <= 3 * usual { length } else { min(length, 30) }).max()
-    else panic("there's a length")
+  sent = reaches.filter(reach => not reach.is_open)
+  counted = (if sent.is_empty() { reaches } else { sent }).map(reach => reach.days)
+  usual = summary.percentile(counted.sorted(), 95)
+  reaches.map(reach => if reach.days <= 3 * usual { reach.days } else { min(reach.days, 30) }).max()
+    else panic("there's a stripe")
 }
 
 // A family's band of stripes, and the card that describes it.

@@ -4,11 +4,27 @@ test "ticks fall on working weeks, on both sides of the line" {
   expect Axis { first: 0, last: 100, left: 0.0, width: 200.0 }.ticks() == [0, 20, 40, 60, 80, 100]
 }
 
+fn days_for(sent: [Int], open: [Int] = []) -> Int {
+  days_to_show(
+    sent.map(days => Reach { days, is_open: false })
+      + open.map(days => Reach { days, is_open: true })
+  )
+}
+
 test "only a rare and extreme length is left off the axis" {
-  expect days_to_show(List.filled(50, 20) + [60]) == 60
-  expect days_to_show([0, 40]) == 40
-  expect days_to_show(List.filled(50, 20) + [900, 45]) == 45
-  expect days_to_show(List.filled(50, 20) + List.filled(10, 900)) == 900
+  expect days_for(List.filled(50, 20) + [60]) == 60
+  expect days_for([0, 40]) == 40
+  expect days_for(List.filled(50, 20) + [900, 45]) == 45
+  expect days_for(List.filled(50, 20) + List.filled(10, 900)) == 900
+}
+
+test "open letters are shown where they fit, but only set the usual length if none is sent" {
+  expect days_for([20], open: List.filled(50, 900) + [60, 61]) == 60
+  expect days_for([2], open: [900]) == 30
+  expect days_for(List.filled(19, 20) + [61], open: List.filled(50, 1)) == 30
+  expect days_for([20, 61], open: List.filled(50, 1)) == 61
+  expect days_for([], open: List.filled(50, 20) + [900, 45]) == 45
+  expect days_for([], open: List.filled(50, 20) + List.filled(10, 900)) == 900
 }
 
 type Letters = Int where 1 <= it <= 1_000_000

@@ -2,7 +2,7 @@
 // when the rest may go out.
 import ./history { History }
 import ./steps { Stage }
-import ./summary { Percent }
+import ./summary { percentile }
 
 // Fewer figures than this say too little to go by.
 const min_figures = 5
@@ -189,16 +189,6 @@ spec fn going_on(stays: [Stay], day: Int) -> Int {
 
 spec fn ending_within(stays: [Stay], day: Int, more: Int) -> Int {
   stays.count(stay => stay.length >= day and 0 < stay.days_to_end - day <= more)
-}
-
-// Returns the least figure that at least `percent` of them don't exceed.
-fn percentile(sorted: [Int], percent: Percent) -> Int {
-  require not sorted.is_empty()
-  proved require sorted.is_sorted()
-  claim sorted.count(figure => figure < result) * 100 < percent * sorted.size
-  claim sorted.count(figure => figure <= result) * 100 >= percent * sorted.size
-
-  sorted[(sorted.size * percent).ceil_div(100) - 1]
 }
 
 // The latest days, more of them than their stage's limit, are all in that stage.

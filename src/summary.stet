@@ -4,6 +4,16 @@ import ./steps { Stage }
 
 pub type Percent = Int where 1 <= it <= 100
 
+// Returns the least figure that at least `percent` of them don't exceed.
+pub fn percentile(sorted: [Int], percent: Percent) -> Int {
+  require not sorted.is_empty()
+  proved require sorted.is_sorted()
+  claim sorted.count(figure => figure < result) * 100 < percent * sorted.size
+  claim sorted.count(figure => figure <= result) * 100 >= percent * sorted.size
+
+  sorted[(sorted.size * percent).ceil_div(100) - 1]
+}
+
 // Returns the fewest working days within which `percent` of the sent letters were sent. An open
 // letter has no such time yet, so it counts on neither side.
 pub fn days_to_send(letters: [History], percent: Percent) -> Int? {
