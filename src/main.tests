@@ -810,3 +810,41 @@ test "--min-size is a whole number of at least 1, read as --families is" with sc
       == run_command(command, input: one_oddity)
   })
 }
+
+const one_week = "letter,date,step\nA,2024-03-04,drafting\nA,2024-03-08,sent\n"
+const two_files = "- --holidays first.txt --holidays second.txt"
+
+test "a second --holidays adds to the first" with scenarios {
+  with_tool(() => {
+    write_file("first.txt", "2024-03-05\n")
+    write_file("second.txt", "2024-03-06\n")
+    expect run_command("list {two_files}", input: one_week)
+      == listing_of(["A,1,A,0,sent,3,drafting 3"])
+    expect run_command("list {two_files} --out first.txt", input: one_week)
+      == refusal(2, "--out would overwrite first.txt, which is an input")
+    expect read_file("first.txt") == "2024-03-05\n"
+  })
+}
+
+test "holidays' files may come in any order, and repeat a date" with scenarios {
+  input = log_of(["A,2024-12-23,drafting", "A,2024-12-26,signature"])
+  files = "--holidays 2025.txt --holidays 2024.txt --holidays christmas.txt"
+  with_tool(() => {
+    write_file("2025.txt", "2025-01-01\n")
+    write_file("2024.txt", "2024-12-25\n2024-12-26\n")
+    write_file("christmas.txt", "2024-12-25\n")
+    expect run_command("backlog - --as-of 2025-01-03 --limits signature=5 {files}", input: input)
+      == backlog_of(["A,1,7,signature,5,5,no,,"])
+  })
+}
+
+test "the first of two holidays' files is checked too" with scenarios {
+  with_tool(() => {
+    write_file("second.txt", "2024-03-06\n")
+    expect run_command("list {two_files}", input: one_week)
+      == refusal(2, "\"first.txt\": no such file or folder")
+    write_file("first.txt", "2024-03-05\nEaster\n")
+    expect run_command("chart {two_files}", input: one_week)
+      == refusal(1, "first.txt: line 2: expected a date such as 2024-12-25")
+  })
+}
