@@ -848,3 +848,37 @@ test "the first of two holidays' files is checked too" with scenarios {
       == refusal(1, "first.txt: line 2: expected a date such as 2024-12-25")
   })
 }
+
+// Each file has some days of the week in `one_week`.
+type HolidayFiles = List<List<DayOfMarch>> where 1 <= it.size <= 4
+
+// Returns the options that name the files. Their last lines have no ending.
+fn write_holidays(files: HolidayFiles) -> Text {
+  var options = ""
+  for at, days in files {
+    write_file("off{at}", days.map(day => "2024-03-0{day}").join("\n"))
+    options.add(" --holidays off{at}")
+  }
+
+  options
+}
+
+test "each date in any holidays' file costs one working day" (files: HolidayFiles) with scenarios {
+  days = 5 - Set.of(files.flat_map(own => own)).size
+  with_tool(() => {
+    expect run_command("list -{write_holidays(files)}", input: one_week)
+      == listing_of(["A,1,A,0,sent,{days},drafting {days}"])
+  })
+}
+
+test "no holidays' file is overwritten, or goes unchecked" (files: HolidayFiles) with scenarios {
+  with_tool(() => {
+    command = "{each("list", "chart", "backlog")} log{write_holidays(files)}"
+    name = "off{each(0..files.size)}"
+    before = read_file(name)
+    expect run_command("{command} --out ./{name}").exit_code == 2 and read_file(name) == before
+
+    write_file(name, "soon")
+    expect run_command(command) == refusal(1, "{name}: line 1: expected a date such as 2024-12-25")
+  })
+}
