@@ -19,6 +19,7 @@
 13. With `--min-size N`, no family has fewer than N letters, unless it's the only one.
 14. A common route is never passed over just because the log is large.
 15. However many letters are open, they can't stretch the stack or the cards' shared scale past 30 days or three times the reach of 95% of the sent ones, whichever is more.
+16. No holidays' file that's named is ignored or overwritten.
 
 ## Other rules
 - Working days are Monday to Friday. A step on a day off counts as taken on the next working day. The letter's history has that day, even if it's after the log's last date or `--as-of`. That goes for sending too, so a letter that arrives on Friday and is sent on Saturday takes two days.

@@ -31,7 +31,7 @@ Rows may be in any order, but that leaves a *tie* open: two rows of one letter w
 | `--families N` | Finds N families. The default is 6. |
 | `--min-size N` | Dissolves families with fewer than N letters, smallest first, and moves their letters to the nearest that are left. Only sent letters count, unless none is sent. The last family always stays. The default is 1, which dissolves nothing. |
 | `--as-of DATE` | Shows the office on that date, which can't be after both today and the log's last. The default is the log's last. |
-| `--holidays FILE` | Leaves out these dates, one on each line, as well as weekends. |
+| `--holidays FILE` | Leaves out these dates, one on each line, as well as weekends. Give it again for more files. All their dates count, and a repeated one counts once. |
 | `--order ORDER` | Says which row of a tie is the later step: the lower with `oldest-first`, or the higher with `newest-first`. |
 | `--limits LIMITS` | Sets the office's own limits, in working days, for the stages that it names, as in `drafting=5,legal-review=10`. It's for `chart` and `backlog`. |
 | `--align STEP` | Lines the stripes up where that step first begins. The default is `arrival`. |
@@ -81,7 +81,7 @@ Proved:
 - **Scales.** The stack's scale cuts off no stripe within 30 days of the line, and a card's has room for its whole representative. Once any letter is sent, neither side of the stack, nor the scale that the cards share, runs past 30 days or three times the reach of 95% of the sent letters, whichever is more.
 
 Only tested:
-- Reading each cell, the options and the holidays' file, accepting a good log, and refusing a bad row and naming its line.
+- Reading each cell, the options and every holidays' file, accepting a good log, and refusing a bad row and naming its line.
 - Choosing the date to show, refusing one in the future, and keeping `--out` from replacing an input.
 - Which of two steps at the same time comes last, and that an upside-down log gives the same list and chart with the other `--order`.
 - How good the families are, that as many are found as there can be, and that no single swap helps when the search ends.

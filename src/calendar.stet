@@ -69,7 +69,7 @@ pub fn Calendar.new(holidays: [Date] = []) -> Calendar {
 }
 
 // Reads one holiday from each line, which may end in LF, CR LF or CR. A # begins a comment.
-pub fn Calendar.parse(text: Str) -> Calendar {
+pub fn parse_holidays(text: Str) -> List<Date> {
   var holidays = List<Date>()
   for index, line in text.replace("\r\n", "\n").replace("\r", "\n").lines() {
     (entry, _) = line.cut('#')
@@ -77,7 +77,7 @@ pub fn Calendar.parse(text: Str) -> Calendar {
     holidays.push(Date.parse(entry.trim()) else fail InvalidHoliday { line: index + 1 })
   }
 
-  Calendar(holidays)
+  holidays
 }
 
 // Returns the number of the working day that `date` counts as, which for a day off is the next one.

@@ -23,13 +23,13 @@ test "the numbers agree with a walk through the dates" (holiday_offsets: List<Of
 }
 
 test "a list of holidays may have comments and blank lines" {
-  expect Calendar.parse("# Closed\n2024-12-26\n\n 2024-12-25 # Christmas\r\n").holidays
+  expect Calendar(parse_holidays("# Closed\n2024-12-26\n\n 2024-12-25 # Christmas\r\n")).holidays
     == [date("2024-12-25"), date("2024-12-26")]
-  expect Calendar.parse("2024-12-25\nBoxing Day") fails InvalidHoliday { line: 2 }
+  expect parse_holidays("2024-12-25\nBoxing Day") fails InvalidHoliday { line: 2 }
 }
 
 test "a comment doesn't hide the holidays after it, where lines end in CR alone" {
-  expect Calendar.parse("2024-12-25 # Christmas\r2024-12-26\r").holidays.size == 2
+  expect parse_holidays("2024-12-25 # Christmas\r2024-12-26\r").size == 2
 }
 
 test "every holiday is read, and a bad line named, however lines end" (offsets: List<Offset>) {
@@ -37,11 +37,11 @@ test "every holiday is read, and a bad line named, however lines end" (offsets: 
   holidays = offsets.map(offset => date("2024-12-01").plus_days(offset) else panic("in range"))
   text = "{each("", "\u{feff}")}# Holidays{ending}"
     + holidays.map(day => "{day}{comment}{ending}").join("")
-  expect Calendar.parse(text) == Calendar(holidays)
+  expect parse_holidays(text) == holidays
   expect refused_line("{text}soon") == holidays.size + 2
 }
 
 fn refused_line(text: Str) -> Int? {
-  _ = Calendar.parse(text) catch e { return e.line }
+  _ = parse_holidays(text) catch e { return e.line }
   none
 }

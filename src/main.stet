@@ -33,11 +33,11 @@ type Command =
   | sample(Sample)
 
 data Reading {
-  families: Count = 6,  // how many families to find
-  min_size: Count = 1,  // dissolve families that have fewer sent letters than this
-  holidays: cli.File?,  // a file of dates on which the office is closed, one on each line
-  as_of: Date?,         // show the office on this date, and not on the log's last
-  order: Order?,        // oldest-first or newest-first, for a letter's steps at the same time
+  families: Count = 6,       // how many families to find
+  min_size: Count = 1,       // dissolve families that have fewer sent letters than this
+  holidays: List<cli.File>,  // a file of dates when the office is closed, one on each line
+  as_of: Date?,              // show the office on this date, and not on the log's last
+  order: Order?,             // oldest-first or newest-first, for a letter's steps at the same time
 }
 
 data Chasing {
@@ -113,10 +113,9 @@ fn has_contents(path: Path, contents: [u8]) -> Bool {
   stat.kind == :file and stat.size == contents.size and io.read(path) == contents
 }
 
-fn read_calendar(holidays: cli.File?, out: cli.File?) -> Calendar {
-  file = holidays else return Calendar()
+fn read_holidays(file: cli.File, out: cli.File?) -> List<Date> {
   text = read_text(file.path(), file.text(), out)
-  Calendar.parse(text) catch e { fail Failure.bad_input("{file.text()}: {e}") }
+  calendar.parse_holidays(text) catch e { fail Failure.bad_input("{file.text()}: {e}") }
 }
 
 fn read_limits(chasing: Chasing) -> Limits {
@@ -146,7 +145,7 @@ fn date_to_show(entries: [Entry], asked: Date?) -> Date {
 
 // Also returns the date that the histories run to.
 fn read_histories(log: cli.FileOrDash, reading: Reading, out: cli.File?) -> (List<History>, Date) {
-  calendar = read_calendar(reading.holidays, out)
+  holidays = reading.holidays.flat_map(file => read_holidays(file, out))
   text = read_text(log.path(), "the log", out)
   {
     var entries = office_log.read(text)
@@ -156,7 +155,7 @@ fn read_histories(log: cli.FileOrDash, reading: Reading, out: cli.File?) -> (Lis
     // The check hashes every row. Run beside the histories, it adds little time to a large log.
     (_, histories) = parallel.both_complete(
       () => row_order.check(entries, reading.order),
-      () => history.from_entries(entries, calendar, as_of),
+      () => history.from_entries(entries, Calendar(holidays), as_of),
     )
     if histories.is_empty() { fail Failure.bad_input("no letter had arrived by {as_of}") }
     (histories, as_of)
