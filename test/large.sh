@@ -84,3 +84,11 @@ seq 5000 | while read -r n; do
 done >> common.csv
 "$PROGRAM" list common.csv --out common-list.csv
 grep -q '^slow-1,[0-9]*,slow-[0-9]*,0,' common-list.csv
+
+# One letter in 16 of a million takes nearly ten years, or has been open for that long.
+awk 'BEGIN { print "letter,date,step"; for (i = 0; i < 1000000; i++) {
+  print i ",2017-03-01,drafting"; print i (i % 16 ? ",2017-03-08,sent" : ",2027-01-08,sent") } }' > slow.csv
+"$PROGRAM" chart slow.csv --out slow.svg
+grep -qF '62,500 sent: half within 2,573 days' slow.svg
+grep -v ',2027-01-08,' slow.csv | "$PROGRAM" chart - --as-of 2027-01-08 --out unsent.svg
+grep -qF '1,000,000 letters in 1 family, with 62,500 still open' unsent.svg
