@@ -1,4 +1,5 @@
 import random
+import tasks
 import ./examples { histories_of, history_of }
 import ./summary
 
@@ -94,4 +95,14 @@ test "a rare, slow step is drawn when the stripes are aligned on it" {
 test "a letter that has waited long for the step still has a stripe" {
   svg = drawn(histories_of("{"ds ".repeat(30)} {"w".repeat(40)}+"), :drafting)
   expect band_of(svg).contains("fill='{Stage.waiting.color}'")
+}
+
+// A single long letter makes the scale ten years long if it's the only one that's sent.
+test "a long scale adds little to the time that each short letter takes" {
+  short = history_of("dls{each("", "+")}")
+  long = history_of("d{"r".repeat(2607)}s{each("", "+")}")
+  histories = List.filled(30_000, short) + List.filled(each(1, 100), long)
+  align = each(Step.all)
+  svg = tasks.isolated(limits: tasks.Limits { cpu: :total(1s) }, () => drawn(histories, align))
+  expect svg.contains("{histories.size.with_commas()} letters in 1 family")
 }
