@@ -73,7 +73,7 @@ Proved:
 - **Families.** Every letter is in exactly one family, and no other family's representative is fewer edits from it. Each representative is a real letter of its own family, and a sent one if any letter is sent. There are never more families than were asked for.
 - **The pool.** Given each history's count of letters, the pool keeps any that has one letter in 2,000. When the rest are lined up to draw lots, every unbroken stretch of the line wins its share of the places, to within two.
 - **Small families.** With `--min-size N`, every family has at least N sent letters, unless it's the only one. A family that began with N sent letters is never dissolved, and no new representative is chosen. If no letter has been sent, the open ones are counted instead.
-- **Completion times.** A card's "half within" and "90% within" are exact, and leave out open letters. Its day-by-day counts show a letter as sent only after its last day, and an open one never.
+- **Completion times.** A card's "half within" and "90% within" are exact, and leave out open letters. Its day-by-day counts are exact too. They show a letter as sent only after its last day, and an open one never.
 - **Limits.** A stage's limit is the one in `--limits`, or else the fewest days that cover 90% of the stays in that stage. With neither that option nor five stays, it has none. A letter is stuck just if it's open and its last stay is longer than that stage's limit.
 - **Forecasts.** The forecast for each day of a stay is exact. It goes by the stays that lasted that long and whose letters took at least one more day, and is missing just if there are fewer than five of those.
 - **Backlog.** It has each open letter once, and no other.

@@ -58,11 +58,36 @@ pub fn whereabouts(letter: History, day: Size) -> Whereabouts {
 
 // Counts the letters that are in `place` on each of their first `days` days.
 pub fn census(letters: [History], place: Whereabouts, days: Size) -> List<Int> {
-  // The letters that are shown as sent are just those that the completion times count.
   claim result.size == days
+  claim every day in 0..days { result[day] == count_in(letters, place, day) }
+
+  // The letters that are shown as sent are just those that the completion times count.
   claim if place == :sent {
     every day in 0..days { result[day] == sent_within(letters, day) }
   }
 
-  List.filled_by(days, day => letters.count(letter => whereabouts(letter, day) == place))
+  // A letter stays put once its history ends, so a short one isn't followed along a long scale.
+  var counts = List.filled(days, 0), ending = List.filled(days, 0)
+  for at, letter in letters {
+    invariant counts.size == days and ending.size == days
+    invariant every day in 0..days {
+      counts[day] + ending[..=day].sum() == count_in(letters[..at], place, day)
+    }
+
+    end = min(letter.days.size, days)
+    for day in 0..end { counts[day] += Int(whereabouts(letter, day) == place) }
+    if end < days and whereabouts(letter, end) == place { ending[end] += 1 }
+  }
+
+  var ended = 0
+  for day, count in ending {
+    ended += count
+    counts[day] += ended
+  }
+
+  counts
+}
+
+spec fn count_in(letters: [History], place: Whereabouts, day: Size) -> Int {
+  letters.count(letter => whereabouts(letter, day) == place)
 }
