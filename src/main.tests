@@ -882,3 +882,21 @@ test "no holidays' file is overwritten, or goes unchecked" (files: HolidayFiles)
     expect run_command(command) == refusal(1, "{name}: line 1: expected a date such as 2024-12-25")
   })
 }
+
+test "other columns may share a name, but the three that are read may not" with scenarios {
+  notes = "letter,date,step,note,note\nA,2024-03-04,drafting,a,b\nA,2024-03-08,sent,a,b\n"
+  ids = """
+    ID,Step,id,Letter, ID ,Date
+    1,drafting,7,A,x,2024-03-04
+    2,signature,7,A,y,2024-03-06
+    3,sent,7,A,z,2024-03-07
+    """
+  dates = "letter,Date,step,date\nA,2024-03-01,drafting,2024-03-04\nA,2024-03-08,sent,2024-03-08\n"
+  with_tool(() => {
+    expect run_command("list -", input: notes) == listing_of(["A,1,A,0,sent,5,drafting 5"])
+    expect run_command("list -", input: ids)
+      == listing_of(["A,1,A,0,sent,4,drafting 2 > signature 2"])
+    expect run_command("list -", input: dates)
+      == refusal(1, "line 1: two columns have the same name, date")
+  })
+}
