@@ -13,6 +13,44 @@ test "columns are found by name, and others are ignored" {
   expect entries == [Entry { letter: "a, b", date, time_ms: 0, step: :legal_review, line: 2 }]
 }
 
+// There are few of these, so that columns often share a name.
+table Column | heading: Str | cell: Str    | is_read: Bool {
+  letter     | "letter"     | "a"          | true
+  date       | "date"       | "2024-03-01" | true
+  step       | "step"       | "sent"       | true
+  note       | "note"       | "rework"     | false
+  letters    | "letters"    | "b"          | false
+  unnamed    | ""           | ""           | false
+}
+
+data Extra { column: Column, position: u8, is_shouted: Bool }
+
+test "more columns change nothing, unless one repeats a column that's read" (extras: List<Extra>) {
+  added = if each(true, false) { extras.filter(extra => not extra.column.is_read) } else { extras }
+  var headings: List<Text> = ["letter", "date", "step"]
+  var cells: List<Text> = ["a", "2024-03-01", "sent"]
+  for Extra { column, position, is_shouted } in added {
+    at = Int(position) % (cells.size + 1)
+    headings.insert(
+      at,
+      if is_shouted { " {column.heading.upper_ascii()} " } else { column.heading },
+    )
+    cells.insert(at, column.cell)
+  }
+
+  text = "\n{headings.join(",")}\n{cells.join(",")}\n"
+  if added.any(extra => extra.column.is_read) {
+    expect refused_line(text) == 2
+    return
+  }
+
+  expect read(text) == read("\n{header}a,2024-03-01,sent\n")
+
+  // A row still needs a cell for each column, and no more.
+  expect refused_line("{text}{cells.join(",")},\n") == 4
+  expect refused_line("{text}{cells[..cells.size - 1].join(",")}\n") == 4
+}
+
 test "a date may have a time of day" {
   date = each("2024-03-01 00:02", "2024-03-01T00:02:00")
   expect read("{header}a,{date},sent")[0].time_ms == 120_000
