@@ -27,7 +27,7 @@
 - A day shows the last stage entered on it. A step that's over within a day isn't drawn, but the stripes can still be aligned on it.
 - Rows may come in any order. Within a date, `arrival` is first and `sent` is last. The rest go by time, with none counting as midnight, and then by their order in the file, which is from the bottom with `--order newest-first`.
 - Times are the office's own, so one with a time zone is refused.
-- Headings and steps may be in any case, `arrived` means `arrival`, and other columns are ignored. Letters' names have to match exactly, apart from spaces around them.
+- Headings and steps may be in any case, `arrived` means `arrival`, and other columns are ignored, whatever they're called. A header that has `letter`, `date` or `step` twice, in any case, is refused. Letters' names have to match exactly, apart from spaces around them.
 - An `arrival` may be repeated, up to and on the date that work began.
 - A step on a later date than `sent` is refused, so a letter that comes back needs a new name. One on the same date is accepted, so a letter that's sent at 09:00 and reworked at 15:00 counts as sent.
 - A letter whose only step is `sent` is refused, as is a log with no letters.

@@ -19,7 +19,8 @@ pub fn read(text: Str) -> List<Entry> {
   claim if succeeds { result.size == rows_in(text) - 1 }
 
   read_rows(text) catch csv.ParseError(e) {
-    fail InvalidLog { line: e.line, problem: "{e.kind.message()}" }
+    kind = if e.kind == :too_many_cells { csv.ErrorKind.wrong_cell_count } else { e.kind }
+    fail InvalidLog { line: e.line, problem: "{kind.message()}" }
   }
 }
 
@@ -29,31 +30,39 @@ spec fn rows_in(text: [u8]) -> Int { csv.table_of(csv.without_bom(text, true), '
 fn read_rows(text: Str) -> List<Entry> {
   claim if succeeds { result.size == rows_in(text) - 1 }
 
-  var reader = csv.named_reader(text, ',')
+  // `csv.named_reader` would refuse any repeated name, even that of a column that's ignored.
+  var reader = csv.reader(text, ',')
+  _ = reader.next()
+  headings = reader.row.map(name => name.trim().lower_ascii())
+  letter_column = find_column(headings, "letter", reader.line)
+  date_column = find_column(headings, "date", reader.line)
+  step_column = find_column(headings, "step", reader.line)
 
-  // The rows that are left are all but the header.
-  proof csv.table_splits_at_first_record(reader.names, csv.without_bom(text, true), ',')
-
-  reader.rename_columns(name => name.trim().lower_ascii())
-  letter_column = find_column(reader, "letter")
-  date_column = find_column(reader, "date")
-  step_column = find_column(reader, "step")
+  // A row is refused at its first cell too many, however long it is.
+  reader.max_cells = headings.size
 
   var entries = List<Entry>()
   while reader.next() {
     invariant entries.size + csv.table_of(reader.remaining(), ',').size == rows_in(text) - 1
 
     row = reader.row
+    if row.size < headings.size {
+      fail csv.ParseError { line: reader.line, kind: :wrong_cell_count }
+    }
+
     entries.push(read_entry(row[letter_column], row[date_column], row[step_column], reader.line))
   }
 
   entries
 }
 
-// `reader` is still at the header.
-fn find_column(reader: csv.Reader, name: Str) -> Int {
-  reader.names.find_where(heading => heading == name)
-    else fail InvalidLog { line: reader.line, problem: "the header has no column called {name}" }
+fn find_column(headings: [Text], name: Str, line: Int) -> Int {
+  if headings.count(heading => heading == name) > 1 {
+    fail InvalidLog { line, problem: "two columns have the same name, {name}" }
+  }
+
+  headings.find_where(heading => heading == name)
+    else fail InvalidLog { line, problem: "the header has no column called {name}" }
 }
 
 fn read_entry(letter_cell: Str, date_cell: Str, step_cell: Str, line: Int) -> Entry {
