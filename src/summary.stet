@@ -69,7 +69,6 @@ pub fn census(letters: [History], place: Whereabouts, days: Size) -> List<Int> {
   // A letter stays put once its history ends, so a short one isn't followed along a long scale.
   var counts = List.filled(days, 0), ending = List.filled(days, 0)
   for at, letter in letters {
-    invariant counts.size == days and ending.size == days
     invariant every day in 0..days {
       counts[day] + ending[..=day].sum() == count_in(letters[..at], place, day)
     }
