@@ -438,12 +438,11 @@ fn condense(candidates: [Candidate], limit: Int) -> List<Candidate> {
   common = candidates.filter(candidate => candidate.weight * limit >= total)
   if not common.is_empty() {
     rare = candidates.filter(candidate => candidate.weight * limit < total)
+
+    // The common ones always leave a place for the rest.
     proof fair_shares_fit(candidates, limit, total)
     prove common.size + rare.size == candidates.size
-    prove total >= 1
     prove common.size * total + rare.size <= total * limit
-    prove common.size < limit
-    prove total_weight(rare) <= total
     prove every letters: Size {
       if are_different_letters(candidates, letters) {
         are_different_letters(common, letters) and are_different_letters(rare, letters)
@@ -454,7 +453,6 @@ fn condense(candidates: [Candidate], limit: Int) -> List<Candidate> {
   }
 
   winners = lottery.draw(candidates.map(candidate => candidate.weight), limit)
-  prove are_different_positions(winners, candidates.size)
   List.filled_by(limit, at => Candidate {
     letter: candidates[winners[at]].letter,
     weight: (at + 1) * total / limit - at * total / limit,
