@@ -44,7 +44,11 @@ The last three are for `chart` alone. The exit code is 1 for a mistake in an inp
 
 The search looks for the representatives that make the total of the sent letters' edits small, or of all the letters' if none is sent. With up to 2,000 different histories to choose from, it weighs them all, and ends when no single swap of a representative helps. That needn't be the best of all choices.
 
-With more, it weighs a pool of 2,000 that stand for the rest. A history that one letter in 2,000 has is always in the pool. The others draw lots, with chances in proportion to their letters, so a route counts even if no two of its letters have the same history. Letters that go through the same stages in the same order get their true weight, give or take about one letter in 1,000 of the whole log. A route that's rarer than that may be passed over, however odd it is. It keeps the best of four searches from different starts. **No single swap helps the pool, but one may still help the whole log.** The same log always draws the same lots. If more than 2,000 families are asked for, the pool is that large, and all of it is used.
+With more, it weighs a pool of 2,000 that stand for the rest:
+- A history that one letter in 2,000 has is always in the pool. The others draw lots, with chances in proportion to their letters, so a route counts even if no two of its letters have the same history. The same log always draws the same lots.
+- Letters that go through the same stages of work in the same order get their true weight, give or take about one letter in 1,000. A route that's rarer than that may be passed over, however odd it is. As in a small log, a route gets a family only if that saves more edits than another choice would.
+- The best of four searches is kept. **No single swap helps the pool, but one may still help the whole log.**
+- If more than 2,000 families are asked for, the pool is that large, and all of it is used.
 
 ## Stuck letters and the backlog
 
@@ -89,6 +93,6 @@ Only tested:
 - Which family gets a letter that's as near to two, and that open letters change no representative, sent letter's family or limit.
 - Which small family is dissolved first, that one stays if it has grown enough, and that those left keep their order.
 - Finding the sent letters' stays, which limits and forecasts go by, giving each open letter the forecast for its own stage and day, and the order of the backlog's rows.
-- The picture itself: alignment, that no more stripes are cut off than need be, heights in pixels, the marks, the stages in a card's chart and the figures in words.
+- The picture itself: alignment and how far each stripe reaches, that no more stripes are cut off than need be, heights in pixels, the marks, the stages in a card's chart and the figures in words.
 
 To test what's printed, test/picture.py reads the list, the backlog and the SVG back, and compares them with a separate model in test/office.py. It checks to about a hundredth of a pixel that the stripes fill their bands, that each band has its family's share, that the right arrowhead ends each open or stuck stripe and none ends any other, and that a card shows its whole representative and charts all its letters. It uses the sample, and untidy logs with shuffled rows, days off, holidays, `--as-of`, `--order`, `--limits`, `--min-size`, forgotten letters and stripes that are cut off. It also checks which of 200 small, doubtful logs are refused. It reads coordinates and doesn't render them, so it wouldn't notice one shape hiding another, apart from the layers of a card's chart.

@@ -50,6 +50,7 @@ pub type Whereabouts = at(Stage) | sent | not_yet_known
 pub fn whereabouts(letter: History, day: Size) -> Whereabouts {
   // An open letter is never shown as sent.
   claim (result == :sent) == (not letter.is_open and day >= letter.days.size)
+  claim (result == :not_yet_known) == (letter.is_open and day >= letter.days.size)
   claim if day < letter.days.size { result == :at(letter.days[day]) }
 
   if letter.days.get(day) is some(stage) { return :at(stage) }
