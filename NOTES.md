@@ -1,7 +1,7 @@
 # Notes
 
 ## Open questions
-- Should open letters count toward `--min-size`? The ticket says "fewer than N letters", but if they counted, one more open letter could save a family, and so change representatives and sent letters' families, against rule 10. So only sent letters count, once there are any. A family of 1 sent letter and 40 open ones is dissolved by `--min-size 2`, though its card would say 41 letters. To count them all, rule 10 would need an exception.
+- Does the limit of 1% on the rise in the sample's total edits apply with any `--families`? It's met with the default, and with each other number that was tried up to 700 and from 1,100. From 800 to 1,000 families, the total was up to 4.5% higher than before the pool was drawn by lot, since nearly half of the pool is then chosen. A larger pool should mend that, but would slow those runs.
 
 ## Rules that must always hold
 1. Every letter is in one family, and only one.
