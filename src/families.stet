@@ -442,7 +442,9 @@ fn condense(candidates: [Candidate], limit: Int) -> List<Candidate> {
     // The common ones always leave a place for the rest.
     proof fair_shares_fit(candidates, limit, total)
     prove common.size + rare.size == candidates.size
+    prove total >= 1
     prove common.size * total + rare.size <= total * limit
+    prove common.size < limit
     prove every letters: Size {
       if are_different_letters(candidates, letters) {
         are_different_letters(common, letters) and are_different_letters(rare, letters)
