@@ -1,7 +1,7 @@
 # Notes
 
 ## Open questions
-- Does the limit of 1% on the rise in the sample's total edits apply with any `--families`? It's met with the default, and with each other number that was tried up to 700 and from 1,100. From 800 to 1,000 families, the total was up to 4.5% higher than before the pool was drawn by lot, since nearly half of the pool is then chosen. A larger pool should mend that, but would slow those runs.
+There are none.
 
 ## Rules that must always hold
 1. Every letter is in one family, and only one.
@@ -45,10 +45,12 @@
 - In `backlog`, stuck letters come first. Within each part, more `days_in_stage` comes first, and then they go by name alone, whichever families they're in. Names are compared by their bytes, so `O10` is before `O2`.
 - A letter that never took the step that the stripes are aligned on stays in its family, is drawn pale, and ends at the line.
 - Within a family, sent letters come first, then open ones that aren't stuck, then stuck ones, and then the pale ones in the same order. Each of those six kinds is thinned apart and keeps at least one stripe, so there may be a few more stripes than were asked for.
-- A stuck letter's arrowhead is easy to tell from the other open letters', even on thin stripes, and hovering over its stripe says that it's stuck. Where any are stuck, the key explains the mark, the heading says how many, and so does the card of each family that has any.
+- A stuck letter's arrowhead is easy to tell from the other open letters', even on thin stripes. Its stripe's hover text says that it's stuck, though a stripe under a pixel tall may not answer to hovering. Where any are stuck, the key explains the mark, the heading says how many, and so does the card of each family that has any.
 - Heights are never rounded up, so in a very large log a tiny family's band may be under a pixel. It still has its card.
 - A stripe that reaches over 30 days from the line, and over three times as far as 95% of them, is cut off with a dotted mark. Once any letter is sent, only sent letters count toward that 95%. Each side of the line is judged apart. The stripe keeps at least 30 days on each side, its height, any arrowhead, and its whole history on hover. So a small, slow family doesn't stretch the stack, though its card shows more.
 - A card's chart counts from arrival, whatever the stripes are aligned on, and covers all the family's letters, however they're thinned.
 - The cards share one scale, which is the one that the stack has when it's aligned on arrival. A card whose representative doesn't fit on it says "on a longer scale", and runs to its longest letter that's at most three times as long as the representative.
 - A card's caption is cut at 78 characters, and the name in it at 24. `list` has both in full.
 - `--out` may not name an input, or a file with just the same contents, which is how one that was piped in is recognized. A log that was changed on its way through the pipe can't be.
+- An option that takes one value keeps the last if it's given twice.
+- In the CSV of `list` and `backlog`, a name that looks like a formula, such as `=A1`, gets an apostrophe before it, so that a spreadsheet won't run it.
