@@ -2,7 +2,7 @@
 import csv
 import ./families { Family }
 import ./history { History }
-import ./medoids { are_different_positions }
+import ./positions { are_different_positions }
 import ./stays { Limits }
 
 pub fn write(histories: [History], families: [Family], own_limits: Limits) -> Text {

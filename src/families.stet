@@ -5,7 +5,8 @@ import parallel
 import ./distance { edits, edits_to_beginning, fewest_edits, fewest_to_beginning }
 import ./history { History }
 import ./lottery
-import ./medoids { Point, are_different_positions }
+import ./medoids { Point }
+import ./positions { are_different_positions }
 
 // Letters are named by their positions in the list of histories.
 pub data Family { representative: Int, members: List<Int> }

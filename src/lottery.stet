@@ -2,7 +2,7 @@
 // evenly along it. This is ordered pivotal sampling (Deville and Tillé, 1998). Taking every Nth
 // would be as even, but could miss all of something that recurs along the list.
 import random
-import ./medoids { are_different_positions }
+import ./positions { are_different_positions }
 
 // Returns the winners' positions, in order. A *share* is the total weight divided by `count`, and
 // each item has to weigh less than that. The same weights always give the same winners.

@@ -2,6 +2,7 @@
 // greedily, and then swaps one for another point for as long as that helps, as FasterPAM does.
 import parallel
 import random
+import ./positions { are_different_positions }
 
 pub data Point {
   weight: Int,
@@ -38,13 +39,6 @@ fn search(points: [Point], count: Int, attempt: Int) -> List<Int> {
   // Each swap lowers the total distance, so this ends.
   while swap_where_better(points, edit centers) {}
   centers
-}
-
-// Each is a position in a list of `size` items, and none is repeated.
-pub spec fn are_different_positions(positions: [Int], size: Int) -> Bool {
-  (every at in positions { 0 <= at < size }) and every a in 0..positions.size {
-    every b in 0..a { positions[a] != positions[b] }
-  }
 }
 
 fn add_greedily(points: [Point], count: Size) -> List<Int> {
