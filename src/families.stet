@@ -2,6 +2,7 @@
 part proofs/families
 
 import parallel
+import ./core { is_core }
 import ./distance { edits, edits_to_beginning, fewest_edits, fewest_to_beginning }
 import ./history { History }
 import ./lottery
@@ -14,8 +15,8 @@ pub data Family { representative: Int, members: List<Int> }
 // A letter that stands for `weight` letters with the same days, or similar ones.
 data Candidate { letter: Int, weight: Int } where weight >= 1
 
-// The families with just their sent letters, or with all if none is sent. A letter's home is a
-// position in `representatives`, or none if it's underway and has yet to join one.
+// The families with just their core letters. A core letter's home is a position in
+// `representatives`, and any other letter has none yet.
 data Cores { representatives: List<Int>, homes: List<Int?> }
 
 // Choosing representatives compares every pair of candidates, so their number sets the time and
@@ -44,7 +45,7 @@ pub fn group(
     every family in result { not histories[family.representative].is_open }
   }
 
-  // No family is too small unless it's the only one, even without the letters that are underway.
+  // No family is too small unless it's the only one, even counting just its core letters.
   claim result.size == 1 or every family in result { family.members.size >= min_size }
   claim result.size == 1 or every family in result { core_size(histories, family) >= min_size }
 
@@ -57,7 +58,7 @@ pub fn group(
 pub fn edits_between(letter: History, representative: History) -> Size {
   claim result == fewest_between(letter, representative)
 
-  if is_underway(letter, representative) {
+  if is_compared_with_beginning(letter, representative) {
     edits_to_beginning(letter.days, representative.days)
   } else {
     edits(letter.days, representative.days)
@@ -72,14 +73,14 @@ spec fn fewest_between(letter: History, representative: History) -> Int {
   }
 }
 
-fn is_underway(letter: History, representative: History) -> Bool {
+fn is_compared_with_beginning(letter: History, representative: History) -> Bool {
   letter.is_open and not representative.is_open
 }
 
 // Returns how many edits the two lengths alone call for.
 fn edits_for_length(letter: History, representative: History) -> Int {
   extra = letter.days.size - representative.days.size
-  if is_underway(letter, representative) { max(extra, 0) } else { extra.abs() }
+  if is_compared_with_beginning(letter, representative) { max(extra, 0) } else { extra.abs() }
 }
 
 // Each letter is in exactly one family, once, and the families hold nothing else.
@@ -110,19 +111,18 @@ spec fn are_nearest(histories: [History], families: [Family]) -> Bool {
   }
 }
 
-// Counts the family's sent letters, or all of them if none is sent.
 spec fn core_size(histories: [History], family: Family) -> Int {
-  family.members.count(member => is_eligible(histories, member))
+  family.members.count(member => is_core(histories, member))
 }
 
-// The sent letters have homes, or all do if none is sent, and each home is a nearest one.
+// Just the core letters have homes, and each home is a nearest one.
 spec fn are_placed(histories: [History], cores: Cores) -> Bool {
   cores.representatives.size >= 1
     and are_different_positions(cores.representatives, histories.size)
-    and (every letter in cores.representatives { is_eligible(histories, letter) })
+    and (every letter in cores.representatives { is_core(histories, letter) })
     and cores.homes.size == histories.size
     and every letter, home in cores.homes {
-      (home is not none) == is_eligible(histories, letter)
+      (home is not none) == is_core(histories, letter)
         and if home is some(at) { is_home(histories, cores.representatives, letter, at) }
     }
 }
@@ -136,18 +136,19 @@ spec fn is_home(histories: [History], representatives: [Int], letter: Int, at: I
     }
 }
 
-// Places the sent letters, or all of them if none is sent. No family is favored in a tie.
+// Places the core letters. No family is favored in a tie.
 fn find_cores(histories: [History], take representatives: List<Int>) -> Cores {
   proved require representatives.size >= 1, are_different_positions(representatives, histories.size)
-  proved require every letter in representatives { is_eligible(histories, letter) }
+  proved require every letter in representatives { is_core(histories, letter) }
   claim result.representatives == old representatives and are_placed(histories, result)
 
   unfavored = List.filled(representatives.size, 0)
+  in_core = core.flags(histories)
   homes = parallel.filled_by(histories.size, letter => {
-    if is_underway(histories[letter], histories[representatives[0]]) {
-      none
-    } else {
+    if in_core[letter] {
       some(nearest(histories, representatives, unfavored, letter))
+    } else {
+      none
     }
   })
 
@@ -166,7 +167,7 @@ fn Cores.sizes(self) -> List<Int> {
   sizes
 }
 
-// Letters that are underway don't count, or they could change a sent letter's family.
+// Only core letters count, or an open letter could change a sent one's family.
 fn dissolve_small(histories: [History], edit cores: Cores, min_size: Int) {
   proved require are_placed(histories, cores)
   claim are_placed(histories, cores)
@@ -225,7 +226,7 @@ fn dissolve(histories: [History], edit cores: Cores, family: Int) {
   })
 }
 
-// Adds the letters that are underway, whose ties go to the family with the most sent letters.
+// Adds the letters outside the core, whose ties go to the family with the most core letters.
 fn gather(histories: [History], cores: Cores) -> List<Family> {
   proved require are_placed(histories, cores)
   claim result.size == cores.representatives.size
@@ -314,9 +315,9 @@ fn nearest(histories: [History], representatives: [Int], priorities: [Int], lett
 fn choose_representatives(histories: [History], count: Int, pool_size: Int) -> List<Int> {
   proved require count >= 1, not histories.is_empty()
   claim 1 <= result.size <= count and are_different_positions(result, histories.size)
-  claim every letter in result { is_eligible(histories, letter) }
+  claim every letter in result { is_core(histories, letter) }
 
-  candidates = distinct_histories(histories, eligible(histories))
+  candidates = distinct_histories(histories, core.letters(histories))
   limit = max(pool_size, count)
   (pool, searches) = if candidates.size > limit {
     (condense(by_route(histories, candidates), limit), searches_of_drawn_pool)
@@ -328,22 +329,6 @@ fn choose_representatives(histories: [History], count: Int, pool_size: Int) -> L
   chosen
     .map(candidate => candidate.letter)
     .sorted_by(letter => (histories[letter].days.size, histories[letter].spelling()))
-}
-
-// Returns the letters that representatives are chosen from: the sent ones, or all if none is sent.
-fn eligible(histories: [History]) -> List<Int> {
-  claim are_different_positions(result, histories.size)
-    and result.is_empty() == histories.is_empty()
-  claim every letter in result { is_eligible(histories, letter) }
-
-  all = List.filled_by(histories.size, letter => letter)
-  sent = all.filter(letter => not histories[letter].is_open)
-  if sent.is_empty() { all } else { sent }
-}
-
-spec fn is_eligible(histories: [History], letter: Int) -> Bool {
-  0 <= letter < histories.size
-    and (not histories[letter].is_open or histories.all(history => history.is_open))
 }
 
 spec fn are_different_letters(candidates: [Candidate], letters: Int) -> Bool {
