@@ -1,4 +1,4 @@
-// Why a family has at least as many letters as were counted for it, and why the pool has room.
+// Why a family has at least as many letters as were counted for it.
 part of families
 
 // A family has at least as many core letters below `end` as have their home there.
@@ -14,14 +14,4 @@ proof fn core_is_counted(histories: [History], homes: [Int?], at: Int, members: 
 
   if end == 0 { return }
   core_is_counted(histories, homes, at, members, end - 1)
-}
-
-// Each candidate with a fair share of `total` uses up one, and each other uses part of one.
-proof fn fair_shares_fit(candidates: [Candidate], limit: Int, total: Int) {
-  require limit >= 1
-  claim candidates.count(candidate => candidate.weight * limit >= total) * total
-      + candidates.count(candidate => candidate.weight * limit < total)
-    <= total_weight(candidates) * limit
-
-  if candidates.size > 0 { fair_shares_fit(candidates[1..], limit, total) }
 }
