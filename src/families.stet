@@ -2,12 +2,11 @@
 part proofs/families
 
 import parallel
+import ./comparison { edits_between, edits_for_length, fewest_between }
 import ./core { is_core }
-import ./distance { edits, edits_to_beginning, fewest_edits, fewest_to_beginning }
 import ./history { History }
-import ./medoids { Point }
-import ./pool { Candidate, are_different_letters, by_route, condense, distinct_histories }
 import ./positions { are_different_positions }
+import ./representatives { default_pool_size }
 
 // Letters are named by their positions in the list of histories.
 pub data Family { representative: Int, members: List<Int> }
@@ -15,13 +14,6 @@ pub data Family { representative: Int, members: List<Int> }
 // The families with just their core letters. A core letter's home is a position in
 // `representatives`, and any other letter has none yet.
 data Cores { representatives: List<Int>, homes: List<Int?> }
-
-// Choosing representatives compares every pair of candidates, so their number sets the time and
-// the memory that it takes.
-const default_pool_size = 2000
-
-// With a pool that's drawn by lot, a single search is too often unlucky.
-const searches_of_drawn_pool = 4
 
 // Returns `count` families, or fewer if there aren't so many different histories to represent them,
 // or if some are smaller than `min_size`. The family with the shortest representative comes first.
@@ -46,38 +38,9 @@ pub fn group(
   claim result.size == 1 or every family in result { family.members.size >= min_size }
   claim result.size == 1 or every family in result { core_size(histories, family) >= min_size }
 
-  var cores = find_cores(histories, choose_representatives(histories, count, pool_size))
+  var cores = find_cores(histories, representatives.choose(histories, count, pool_size))
   dissolve_small(histories, edit cores, min_size)
   gather(histories, cores)
-}
-
-// An open letter may yet go the rest of a sent one's way, so the days ahead of it take no edits.
-pub fn edits_between(letter: History, representative: History) -> Size {
-  claim result == fewest_between(letter, representative)
-
-  if is_compared_with_beginning(letter, representative) {
-    edits_to_beginning(letter.days, representative.days)
-  } else {
-    edits(letter.days, representative.days)
-  }
-}
-
-spec fn fewest_between(letter: History, representative: History) -> Int {
-  if letter.is_open and not representative.is_open {
-    fewest_to_beginning(letter.days, representative.days, representative.days.size)
-  } else {
-    fewest_edits(letter.days, representative.days)
-  }
-}
-
-fn is_compared_with_beginning(letter: History, representative: History) -> Bool {
-  letter.is_open and not representative.is_open
-}
-
-// Returns how many edits the two lengths alone call for.
-fn edits_for_length(letter: History, representative: History) -> Int {
-  extra = letter.days.size - representative.days.size
-  if is_compared_with_beginning(letter, representative) { max(extra, 0) } else { extra.abs() }
 }
 
 // Each letter is in exactly one family, once, and the families hold nothing else.
@@ -307,41 +270,4 @@ fn nearest(histories: [History], representatives: [Int], priorities: [Int], lett
   }
 
   best
-}
-
-fn choose_representatives(histories: [History], count: Int, pool_size: Int) -> List<Int> {
-  proved require count >= 1, not histories.is_empty()
-  claim 1 <= result.size <= count and are_different_positions(result, histories.size)
-  claim every letter in result { is_core(histories, letter) }
-
-  candidates = distinct_histories(histories, core.letters(histories))
-  limit = max(pool_size, count)
-  (pool, searches) = if candidates.size > limit {
-    (condense(by_route(histories, candidates), limit), searches_of_drawn_pool)
-  } else {
-    (candidates, 1)
-  }
-
-  chosen = if pool.size <= count { pool } else { most_central(histories, pool, count, searches) }
-  chosen
-    .map(candidate => candidate.letter)
-    .sorted_by(letter => (histories[letter].days.size, histories[letter].spelling()))
-}
-
-fn most_central(
-  histories: [History],
-  pool: [Candidate],
-  count: Int,
-  searches: Int,
-) -> List<Candidate> {
-  proved require are_different_letters(pool, histories.size)
-  claim result.size == count and are_different_letters(result, histories.size)
-  claim every candidate in result { pool.has(candidate) }
-
-  points = parallel.map(pool, from => Point {
-    weight: from.weight,
-    distances: pool.map(to => edits(histories[from.letter].days, histories[to.letter].days)),
-  })
-
-  medoids.choose(points, count, searches).map(at => pool[at])
 }

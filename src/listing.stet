@@ -1,6 +1,7 @@
 // Lists the letters as CSV, for a spreadsheet.
 import csv
-import ./families { Family, edits_between }
+import ./comparison { edits_between }
+import ./families { Family }
 import ./history { History }
 
 pub fn write(histories: [History], families: [Family]) -> Text {
