@@ -1,5 +1,6 @@
 import random
 import tasks
+import ./comparison { edits_between }
 import ./distance { edits }
 import ./examples { Drawn, histories_from, histories_of, history_of }
 import ./steps { Stage }
