@@ -34,7 +34,6 @@ pub fn group(
   }
 
   // No family is too small unless it's the only one, even counting just its core letters.
-  claim result.size == 1 or every family in result { family.members.size >= min_size }
   claim result.size == 1 or every family in result { core_size(histories, family) >= min_size }
 
   var cores = find_cores(histories, representatives.choose(histories, count, pool_size))
