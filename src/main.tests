@@ -1,23 +1,7 @@
 // These tests run the real main on a simulated machine.
 import server/scenarios { CommandResult, read_file, run_command, start_command, write_file }
-
-// March 1, 2019 was a Friday.
-const log = """
-  letter,date,step
-  b,2019-03-01,drafting
-  a,2019-03-01,drafting
-  a,2019-03-04,signature
-  b,2019-03-05,legal review
-  a,2019-03-05,sent
-  """
-
-fn with_tool(scene: fn()) {
-  scenarios.run(main, autostart: false, files: [("log", log)], scene)
-}
-
-fn refusal(exit_code: Int, message: Str) -> CommandResult {
-  CommandResult { exit_code, stderr: "letters: {message}\n" }
-}
+import ./scenes/logs { DayOfMarch, log, log_of }
+import ./scenes/tool { backlog_of, listing_of, refusal, with_tool }
 
 test "list prints or saves each letter's history" with scenarios {
   expected = """
@@ -161,13 +145,6 @@ test "chart takes a step, a title and a number of stripes" with scenarios {
   })
 }
 
-fn log_of(rows: [Text]) -> Text { "letter,date,step\n{rows.join("\n")}\n" }
-
-fn listing_of(rows: [Str]) -> CommandResult {
-  header = "letter,family,representative,edits,status,days_to_send,history"
-  CommandResult { stdout: "{header}\n{rows.join("\n")}\n" }
-}
-
 test "a letter with a mistyped year is refused, and nothing is saved" with scenarios {
   input = log_of([
     "L-1,2024-03-01,drafting",
@@ -296,7 +273,6 @@ test "a log that runs backward needs no --order if it has no tie" with scenarios
 // There are few values, so that rows often share a letter, a date and a time.
 data DrawnRow { letter: Name, day: DayOfMarch, time: TimeOfRow, step: Step }
 type Name = a | b
-type DayOfMarch = Int where 4 <= it <= 7
 type DrawnRows = List<DrawnRow> where it.size <= 12
 
 table TimeOfRow | cell: Str | hour: Int {
@@ -439,11 +415,6 @@ test "until a letter is sent, edits are to the whole representative" with scenar
       "c,1,b,0,open,,drafting 2 > signature 2",
     ])
   })
-}
-
-fn backlog_of(rows: [Str]) -> CommandResult {
-  header = "letter,family,age,stage,days_in_stage,limit,stuck,half_within,ninety_within\n"
-  CommandResult { stdout: header + rows.map(row => "{row}\n").join("") }
 }
 
 const busy_office = """
