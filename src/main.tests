@@ -1,6 +1,6 @@
 // These tests run the real main on a simulated machine.
 import server/scenarios { CommandResult, read_file, run_command, start_command, write_file }
-import ./scenes/logs { DayOfMarch, log, log_of }
+import ./scenes/logs { DayOfMarch, log, log_of, quick, reviewed, reworked, undrafted }
 import ./scenes/tool { backlog_of, listing_of, refusal, with_tool }
 
 test "list prints or saves each letter's history" with scenarios {
@@ -345,26 +345,17 @@ test "a log needs --order just if it runs backward and has a tie" (rows: DrawnRo
 }
 
 test "an open letter is listed with the family that it's heading for" with scenarios {
-  input = log_of([
-    "Q1,2024-03-04,drafting",
-    "Q1,2024-03-06,signature",
-    "Q1,2024-03-06,sent",
-    "R1,2024-03-04,drafting",
-    "R1,2024-03-06,legal review",
-    "R1,2024-03-12,signature",
-    "R1,2024-03-12,sent",
-    "R2,2024-03-04,drafting",
-    "R2,2024-03-06,legal review",
-    "R2,2024-03-12,signature",
-    "R2,2024-03-12,sent",
-    "a,2024-03-11,drafting",
-    "b,2024-03-08,drafting",
-    "b,2024-03-12,legal review",
-    "c,2024-03-07,drafting",
-    "c,2024-03-11,signature",
-    "d,2024-03-06,drafting",
-    "d,2024-03-11,legal review",
-  ])
+  input = log_of(
+    quick("Q1") + reviewed("R1 R2") + [
+      "a,2024-03-11,drafting",
+      "b,2024-03-08,drafting",
+      "b,2024-03-12,legal review",
+      "c,2024-03-07,drafting",
+      "c,2024-03-11,signature",
+      "d,2024-03-06,drafting",
+      "d,2024-03-11,legal review",
+    ]
+  )
   with_tool(() => {
     expect run_command("list -", input: input) == listing_of([
       "Q1,1,Q1,0,sent,3,drafting 2 > signature 1",
@@ -379,17 +370,9 @@ test "an open letter is listed with the family that it's heading for" with scena
 }
 
 test "forgotten letters take no family" with scenarios {
-  input = log_of([
-    "Q1,2024-03-04,drafting",
-    "Q1,2024-03-06,signature",
-    "Q1,2024-03-06,sent",
-    "R1,2024-03-04,drafting",
-    "R1,2024-03-06,legal review",
-    "R1,2024-03-12,signature",
-    "R1,2024-03-12,sent",
-    "lost,2024-01-17,rework",
-    "slow,2024-01-31,legal review",
-  ])
+  input = log_of(
+    quick("Q1") + reviewed("R1") + ["lost,2024-01-17,rework", "slow,2024-01-31,legal review"]
+  )
   with_tool(() => {
     expect run_command("list - --families 2", input: input) == listing_of([
       "Q1,1,Q1,0,sent,3,drafting 2 > signature 1",
@@ -485,7 +468,7 @@ test "backlog gives each open letter's limit and forecast, stuck ones first" wit
 }
 
 test "backlog is only a header if no letter is open" with scenarios {
-  input = log_of(["Q1,2024-03-04,drafting", "Q1,2024-03-06,signature", "Q1,2024-03-06,sent"])
+  input = log_of(quick("Q1"))
   with_tool(() => {
     expect run_command("backlog -", input: input) == backlog_of([])
   })
@@ -569,27 +552,8 @@ test "chart takes --limits too" with scenarios {
   })
 }
 
-const one_oddity = """
-  letter,date,step
-  Q1,2024-03-04,drafting
-  Q1,2024-03-06,signature
-  Q1,2024-03-06,sent
-  Q2,2024-03-04,drafting
-  Q2,2024-03-06,signature
-  Q2,2024-03-06,sent
-  R1,2024-03-04,drafting
-  R1,2024-03-06,legal review
-  R1,2024-03-12,signature
-  R1,2024-03-12,sent
-  R2,2024-03-04,drafting
-  R2,2024-03-06,legal review
-  R2,2024-03-12,signature
-  R2,2024-03-12,sent
-  odd,2024-03-04,drafting
-  odd,2024-03-06,rework
-  odd,2024-03-07,signature
-  odd,2024-03-07,sent
-  """
+// Its last line has no ending.
+const one_oddity: Text = log_of(quick("Q1 Q2") + reviewed("R1 R2") + reworked("odd")).trim_end()
 
 test "--min-size folds an oddity into the nearest family" with scenarios {
   with_tool(() => {
@@ -604,25 +568,18 @@ test "--min-size folds an oddity into the nearest family" with scenarios {
 }
 
 test "a small family stays if it grows enough" with scenarios {
-  input = log_of([
-    "Q1,2024-03-04,drafting",
-    "Q1,2024-03-06,signature",
-    "Q1,2024-03-06,sent",
-    "Q2,2024-03-04,drafting",
-    "Q2,2024-03-06,signature",
-    "Q2,2024-03-06,sent",
-    "Q3,2024-03-04,drafting",
-    "Q3,2024-03-06,signature",
-    "Q3,2024-03-06,sent",
-    "a,2024-03-04,drafting",
-    "a,2024-03-06,legal review",
-    "a,2024-03-11,signature",
-    "a,2024-03-11,sent",
-    "b,2024-03-04,drafting",
-    "b,2024-03-06,legal review",
-    "b,2024-03-12,signature",
-    "b,2024-03-12,sent",
-  ])
+  input = log_of(
+    quick("Q1 Q2 Q3") + [
+      "a,2024-03-04,drafting",
+      "a,2024-03-06,legal review",
+      "a,2024-03-11,signature",
+      "a,2024-03-11,sent",
+      "b,2024-03-04,drafting",
+      "b,2024-03-06,legal review",
+      "b,2024-03-12,signature",
+      "b,2024-03-12,sent",
+    ]
+  )
   with_tool(() => {
     expect run_command("list - --min-size 2", input: input) == listing_of([
       "Q1,1,Q1,0,sent,3,drafting 2 > signature 1",
@@ -635,32 +592,16 @@ test "a small family stays if it grows enough" with scenarios {
 }
 
 test "a dissolved family's letters each join their own nearest" with scenarios {
-  input = log_of([
-    "Q1,2024-03-04,drafting",
-    "Q1,2024-03-06,signature",
-    "Q1,2024-03-06,sent",
-    "Q2,2024-03-04,drafting",
-    "Q2,2024-03-06,signature",
-    "Q2,2024-03-06,sent",
-    "Q3,2024-03-04,drafting",
-    "Q3,2024-03-06,signature",
-    "Q3,2024-03-06,sent",
-    "R1,2024-03-04,legal review",
-    "R1,2024-03-12,signature",
-    "R1,2024-03-12,sent",
-    "R2,2024-03-04,legal review",
-    "R2,2024-03-12,signature",
-    "R2,2024-03-12,sent",
-    "R3,2024-03-04,legal review",
-    "R3,2024-03-12,signature",
-    "R3,2024-03-12,sent",
-    "x,2024-03-04,drafting",
-    "x,2024-03-06,rework",
-    "x,2024-03-11,sent",
-    "y,2024-03-04,legal review",
-    "y,2024-03-06,rework",
-    "y,2024-03-11,sent",
-  ])
+  input = log_of(
+    quick("Q1 Q2 Q3") + undrafted("R1 R2 R3") + [
+      "x,2024-03-04,drafting",
+      "x,2024-03-06,rework",
+      "x,2024-03-11,sent",
+      "y,2024-03-04,legal review",
+      "y,2024-03-06,rework",
+      "y,2024-03-11,sent",
+    ]
+  )
   with_tool(() => {
     expect run_command("list - --families 3 --min-size 3", input: input) == listing_of([
       "Q1,1,Q1,0,sent,3,drafting 2 > signature 1",
@@ -688,41 +629,18 @@ test "the only family left may be smaller than --min-size" with scenarios {
 }
 
 test "backlog numbers the families that are left" with scenarios {
-  input = log_of([
-    "Q1,2024-03-04,drafting",
-    "Q1,2024-03-06,signature",
-    "Q1,2024-03-06,sent",
-    "Q2,2024-03-04,drafting",
-    "Q2,2024-03-06,signature",
-    "Q2,2024-03-06,sent",
-    "Q3,2024-03-04,drafting",
-    "Q3,2024-03-06,signature",
-    "Q3,2024-03-06,sent",
-    "R1,2024-03-04,drafting",
-    "R1,2024-03-06,legal review",
-    "R1,2024-03-12,signature",
-    "R1,2024-03-12,sent",
-    "R2,2024-03-04,drafting",
-    "R2,2024-03-06,legal review",
-    "R2,2024-03-12,signature",
-    "R2,2024-03-12,sent",
-    "R3,2024-03-04,drafting",
-    "R3,2024-03-06,legal review",
-    "R3,2024-03-12,signature",
-    "R3,2024-03-12,sent",
-    "odd,2024-03-04,drafting",
-    "odd,2024-03-06,rework",
-    "odd,2024-03-07,signature",
-    "odd,2024-03-07,sent",
-    "a,2024-03-08,drafting",
-    "a,2024-03-12,rework",
-    "b,2024-03-06,drafting",
-    "b,2024-03-08,legal review",
-    "c,2024-03-11,drafting",
-    "d,2024-03-06,drafting",
-    "d,2024-03-08,rework",
-    "d,2024-03-11,legal review",
-  ])
+  input = log_of(
+    quick("Q1 Q2 Q3") + reviewed("R1 R2 R3") + reworked("odd") + [
+      "a,2024-03-08,drafting",
+      "a,2024-03-12,rework",
+      "b,2024-03-06,drafting",
+      "b,2024-03-08,legal review",
+      "c,2024-03-11,drafting",
+      "d,2024-03-06,drafting",
+      "d,2024-03-08,rework",
+      "d,2024-03-11,legal review",
+    ]
+  )
   with_tool(() => {
     expect run_command("backlog - --limits legal-review=2 --min-size 3", input: input)
       == backlog_of([
