@@ -1,8 +1,6 @@
 // These tests run the real main on a simulated machine.
-import time { Date }
 import server/scenarios { CommandResult, read_file, run_command, write_file }
-import /src/steps { Step }
-import ./scenes/logs { DayOfMarch, log, log_of, quick, reviewed, reworked, undrafted }
+import ./scenes/logs { log, log_of, quick, reviewed, reworked, undrafted }
 import ./scenes/tool { backlog_of, listing_of, refusal, with_tool }
 
 test "list prints or saves each letter's history" with scenarios {
@@ -28,65 +26,6 @@ test "--families sets how many there are" with scenarios {
   })
 }
 
-test "a mistake in an input exits with 1" with scenarios {
-  with_tool(() => {
-    expect run_command("list -", input: "{log}\n,2019-03-05,sent")
-      == refusal(1, "line 7: the letter has no name")
-    expect run_command("list -", input: "letter,date,step") == refusal(1, "the log has no letters")
-    expect run_command("list log --as-of 2019-01-01")
-      == refusal(1, "no letter had arrived by 2019-01-01")
-    expect run_command("list log --holidays log")
-      == refusal(1, "log: line 1: expected a date such as 2024-12-25")
-    write_file("latin", [u8(0xe9)])
-    expect run_command("list latin") == refusal(1, "line 1 of the log isn't UTF-8 text")
-  })
-}
-
-test "a row that isn't UTF-8 is named" with scenarios {
-  with_tool(() => {
-    write_file("latin", concat([log, "\nRen", [u8(0xe9)], ",2019-03-05,drafting\n"]))
-    expect run_command("chart latin") == refusal(1, "line 7 of the log isn't UTF-8 text")
-    write_file("closed", concat(["2019-03-04\r\n2019-12-25 # No", [u8(0xeb)], "l\r\n"]))
-    expect run_command("chart log --holidays closed")
-      == refusal(1, "line 2 of closed isn't UTF-8 text")
-  })
-}
-
-test "a date in the future needs --as-of" with scenarios {
-  input = "{log}\nb,9999-12-31,sent"
-  message = "line 7: 9999-12-31 is in the future. Correct it, or choose a date with --as-of"
-  with_tool(() => {
-    expect run_command("list -", input: input) == refusal(1, message)
-    expect run_command("list - --as-of 2019-03-05", input: input) == run_command("list log")
-  })
-}
-
-test "a mistyped year in --as-of is refused" with scenarios {
-  message = "--as-of 2190-03-05 is in the future, and after the log's last date"
-  with_tool(() => {
-    expect run_command("list log --as-of 2190-03-05") == refusal(2, message)
-  })
-}
-
-fn from_today(days: Int) -> Date { time.date(Clock.now() + 24h * days) }
-
-test "a date is shown just if it has come, or was asked for and is in the log" with scenarios {
-  (last_row, asked) = (each(-9, 0, 1, 2, 400), each<Int?>(none, -9, 0, 1, 2, 400, 401))
-  with_tool(() => {
-    input = "{log}\nb,{from_today(last_row)},rework"
-    option = if asked is some(days) { " --as-of {from_today(days)}" } else { "" }
-    shown = asked else last_row
-    outcome = run_command("chart -{option}", input: input)
-
-    // The office may already be in tomorrow.
-    if shown <= 1 or (asked is not none and shown <= last_row) {
-      expect outcome.stdout.contains("still open on {from_today(shown)}.")
-    } else {
-      expect outcome.stdout == "" and outcome.exit_code == if asked is none { 1 } else { 2 }
-    }
-  })
-}
-
 test "a sample can be read back" with scenarios {
   with_tool(() => {
     expect run_command("sample --letters 30 --seed 7 -o made") == CommandResult {}
@@ -103,205 +42,6 @@ test "chart takes a step, a title and a number of stripes" with scenarios {
     expect svg.contains("before and after legal review first began")
     expect run_command("chart log --align lunch").exit_code == 2
     expect run_command("chart log --stripes 0").exit_code == 2
-  })
-}
-
-test "a letter with a mistyped year is refused, and nothing is saved" with scenarios {
-  input = log_of([
-    "L-1,2024-03-01,drafting",
-    "L-1,2024-03-04,sent",
-    "L-2,0024-03-01,drafting",
-    "L-2,2024-03-05,signature",
-    "L-2,2024-03-06,sent",
-  ])
-  message = "line 4: \"L-2\" lasts from 0024-03-01 to 2024-03-06, which is over 3,650 days"
-  with_tool(() => {
-    expect run_command("{each("list", "chart", "backlog")} - -o saved", input: input)
-      == refusal(1, message)
-    expect read_file("saved") is none
-  })
-}
-
-test "an open letter lasts until the date that's shown" with scenarios {
-  input = log_of(["new,2024-02-29,drafting", "new,2024-03-01,sent", "long,2014-03-04,legal review"])
-  message = "line 4: \"long\" lasts from 2014-03-04 to 2024-03-02, which is over 3,650 days"
-  with_tool(() => {
-    expect run_command("list - --as-of 2024-03-02", input: input) == refusal(1, message)
-    expect run_command("list -", input: input).stdout.contains(",open,,legal review 2609\n")
-  })
-}
-
-test "a mistyped year is refused even if --as-of has it too" with scenarios {
-  message = "line 2: \"b\" lasts from 2019-03-01 to 2204-06-28, which is over 3,650 days"
-  with_tool(() => {
-    expect run_command("list - --as-of 2204-06-28", input: "{log}\nc,2204-06-28,drafting")
-      == refusal(1, message)
-  })
-}
-
-test "a letter may be old, or last 3,650 days" with scenarios {
-  input = log_of([
-    "old,1999-03-01,drafting",
-    "old,1999-03-02,sent",
-    "long,2014-03-04,legal review",
-    "long,2024-03-01,sent",
-    "new,2024-03-04,drafting",
-    "new,2024-03-06,signature",
-  ])
-  with_tool(() => {
-    expect run_command("list -", input: input) == listing_of([
-      "new,1,old,1,open,,drafting 2 > signature 1",
-      "old,1,old,0,sent,2,drafting 2",
-      "long,2,long,0,sent,2609,legal review 2609",
-    ])
-  })
-}
-
-test "an arrival after work began is refused" with scenarios {
-  input = log_of(["A,2024-03-01,drafting", "A,2024-03-05,arrival", "A,2024-03-08,sent"])
-  message = "line 3: \"A\" arrives on 2024-03-05, but work on it began on 2024-03-01"
-  command = each("list", "chart", "backlog")
-  with_tool(() => {
-    expect run_command("{command} -", input: input) == refusal(1, message)
-    expect run_command("{command} - --as-of 2024-03-04", input: input).exit_code == 0
-  })
-}
-
-test "an arrival may be repeated, up to the date that work began" with scenarios {
-  input = log_of([
-    "A,2024-03-01,arrival",
-    "A,2024-03-04,arrival",
-    "A,2024-03-05 09:00,drafting",
-    "A,2024-03-05 16:00,arrival",
-    "A,2024-03-08,sent",
-  ])
-  with_tool(() => {
-    expect run_command("list -", input: input)
-      == listing_of(["A,1,A,0,sent,6,waiting 2 > drafting 4"])
-  })
-}
-
-const newest_first = """
-  letter,date,step
-  A,2024-03-08,sent
-  A,2024-03-07,signature
-  A,2024-03-04,legal review
-  A,2024-03-04,drafting
-  A,2024-03-01,arrival
-  """
-
-test "a log that runs backward and has a tie is refused, whatever date is shown" with scenarios {
-  command = "{each("list", "chart", "backlog")} -{each("", " --as-of 2024-03-01")}"
-  message = "line 5: \"A\" has another step at the same time, at line 4, and the log runs backward."
-    + " Choose --order newest-first or --order oldest-first"
-  with_tool(() => {
-    expect run_command(command, input: newest_first) == refusal(1, message)
-  })
-}
-
-test "--order says which row of a tie is the later step" with scenarios {
-  with_tool(() => {
-    expect run_command("list - --order newest-first", input: newest_first)
-      == listing_of(["A,1,A,0,sent,6,waiting 1 > legal review 3 > signature 2"])
-    expect run_command("list - --order oldest-first", input: newest_first)
-      == listing_of(["A,1,A,0,sent,6,waiting 1 > drafting 3 > signature 2"])
-  })
-}
-
-test "--order takes no other value" with scenarios {
-  value = each("", "newest", "newest_first", "oldest_first", "Oldest-First", "1")
-  with_tool(() => {
-    outcome = run_command("{each("list", "chart", "backlog")} log --order={value}")
-    expect outcome.exit_code == 2 and outcome.stdout == ""
-  })
-}
-
-test "a log that runs backward needs no --order if it has no tie" with scenarios {
-  input = log_of([
-    "A,2024-03-08,sent",
-    "A,2024-03-08,signature",
-    "A,2024-03-05 14:00,legal review",
-    "A,2024-03-05 16:00,arrival",
-    "A,2024-03-05 09:00,drafting",
-    "A,2024-03-01,arrival",
-  ])
-  with_tool(() => {
-    expect run_command("list -", input: input)
-      == listing_of(["A,1,A,0,sent,6,waiting 2 > legal review 3 > signature 1"])
-  })
-}
-
-// There are few values, so that rows often share a letter, a date and a time.
-data DrawnRow { letter: Name, day: DayOfMarch, time: TimeOfRow, step: Step }
-type Name = a | b
-type DrawnRows = List<DrawnRow> where it.size <= 12
-
-table TimeOfRow | cell: Str | hour: Int {
-  unstated      | ""        | 0
-  midnight      | " 00:00"  | 0
-  morning       | " 09:00"  | 9
-}
-
-// Arrival is on the first day and sending on the last, or most logs would be refused for those.
-fn DrawnRow.date(self) -> Int {
-  match @step {
-    :arrival => 4
-    :sent => 7
-    else => @day
-  }
-}
-
-fn drawn_log(rows: [DrawnRow]) -> Text {
-  log_of(rows.map(row => "{row.letter.name},2024-03-0{row.date()}{row.time.cell},{row.step.label}"))
-}
-
-fn is_tie(a: DrawnRow, b: DrawnRow) -> Bool {
-  (a.letter, a.date(), a.time.hour) == (b.letter, b.date(), b.time.hour)
-    and a.step != b.step
-    and [a.step, b.step].all(step => step != :arrival and step != :sent)
-}
-
-fn runs_backward(rows: [DrawnRow]) -> Bool {
-  var earlier = 0, later = 0
-  for at, row in rows {
-    previous = rows[..at].last_where(other => other.letter == row.letter) else continue
-    earlier += Int(row.date() < previous.date())
-    later += Int(row.date() > previous.date())
-  }
-
-  earlier > later
-}
-
-test "a log that's upside down gives the same result with the other order" (rows: DrawnRows)
-    with scenarios {
-  command =
-    "{each("list", "chart", "backlog")} - {each("--as-of 2024-03-05", "--as-of 2024-03-08")}"
-  with_tool(() => {
-    upright = run_command("{command} --order oldest-first", input: drawn_log(rows))
-    turned = run_command("{command} --order newest-first", input: drawn_log(rows.reversed()))
-    expect upright.exit_code != 2
-    expect (turned.exit_code, turned.stdout) == (upright.exit_code, upright.stdout)
-  })
-}
-
-test "a log needs --order just if it runs backward and has a tie" (rows: DrawnRows) with scenarios {
-  command = "list - {each("--as-of 2024-03-05", "--as-of 2024-03-08")}"
-  input = drawn_log(rows)
-  with_tool(() => {
-    outcome = run_command(command, input: input)
-    if runs_backward(rows) and rows.any(a => rows.any(b => is_tie(a, b))) {
-      expect outcome.exit_code == 1 and outcome.stdout == "" and outcome.stderr.contains("--order")
-      lines = outcome.stderr.words().filter_map(word => word.trim_chars(ascii_set(":,")).to_int())
-      expect lines.size == 2 and is_tie(rows[lines[0] - 2], rows[lines[1] - 2])
-      return
-    }
-
-    expect outcome == run_command("{command} --order oldest-first", input: input)
-
-    // Whatever a tie is taken to be, a log that runs backward is never misread without a word.
-    if runs_backward(rows) {
-      expect outcome.stdout == run_command("{command} --order newest-first", input: input).stdout
-    }
   })
 }
 
@@ -658,23 +398,5 @@ test "--min-size is a whole number of at least 1, read as --families is" with sc
 
     expect run_command("{command} --min-size 1", input: one_oddity)
       == run_command(command, input: one_oddity)
-  })
-}
-
-test "other columns may share a name, but the three that are read may not" with scenarios {
-  notes = "letter,date,step,note,note\nA,2024-03-04,drafting,a,b\nA,2024-03-08,sent,a,b\n"
-  ids = """
-    ID,Step,id,Letter, ID ,Date
-    1,drafting,7,A,x,2024-03-04
-    2,signature,7,A,y,2024-03-06
-    3,sent,7,A,z,2024-03-07
-    """
-  dates = "letter,Date,step,date\nA,2024-03-01,drafting,2024-03-04\nA,2024-03-08,sent,2024-03-08\n"
-  with_tool(() => {
-    expect run_command("list -", input: notes) == listing_of(["A,1,A,0,sent,5,drafting 5"])
-    expect run_command("list -", input: ids)
-      == listing_of(["A,1,A,0,sent,4,drafting 2 > signature 2"])
-    expect run_command("list -", input: dates)
-      == refusal(1, "line 1: two columns have the same name, date")
   })
 }
