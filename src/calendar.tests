@@ -1,4 +1,4 @@
-fn date(text: Str) -> Date { Date.parse(text) else panic("not a date") }
+import ./examples { date }
 
 test "a weekend counts as the Monday after it" {
   calendar = Calendar()

@@ -1,7 +1,10 @@
-// Builds histories for the other tests.
+// Builds dates, histories and limits for the other tests.
+import time { Date }
 import ./history { History }
 import ./stays { Limits }
 import ./steps { Stage, Step }
+
+pub fn date(text: Str) -> Date { Date.parse(text) else panic("not a date") }
 
 // Takes a stage's initial for each day, as in "ddls". A final + means that the letter is open.
 pub fn history_of(code: Str, letter: Str = "a") -> History {

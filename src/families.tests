@@ -9,9 +9,12 @@ import ./steps { Stage }
 fn grouped(codes: Str, count: Int, min_size: Int = 1, pool_size: Int = 100) -> List<Text> {
   histories = histories_of(codes)
   group(histories, count, min_size, pool_size).map(family => {
-    members = family.members.map(letter => histories[letter].letter).join(" ")
-    "{histories[family.representative].letter}: {members}"
+    "{histories[family.representative].letter}: {members_of(histories, family)}"
   })
+}
+
+fn members_of(histories: [History], family: Family) -> Text {
+  family.members.map(letter => histories[letter].letter).join(" ")
 }
 
 test "letters on the same route make a family, around the one in the middle" {
@@ -56,8 +59,9 @@ test "a small pool still finds the routes" {
     == ["dds: ds dds dds ddds", "wwwwwd: wwwwd wwwwwd wwwwwd wwwwwwd"]
 
   // In a pool of two, no history has a fair share, so any may win its route's place.
-  expect grouped(codes, 2, pool_size: 2).map(family => copy family.cut(':').1 else "")
-    == [" ds dds dds ddds", " wwwwd wwwwwd wwwwwd wwwwwwd"]
+  histories = histories_of(codes)
+  expect group(histories, 2, pool_size: 2).map(family => members_of(histories, family))
+    == ["ds dds dds ddds", "wwwwd wwwwwd wwwwwd wwwwwwd"]
 }
 
 test "a common history isn't lost behind a commoner one that begins as it does" {

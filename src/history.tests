@@ -1,4 +1,4 @@
-fn date(text: Str) -> Date { Date.parse(text) else panic("not a date") }
+import ./examples { date }
 
 // March 1, 2024 was a Friday.
 fn trace(rows: [Str], as_of: Str = "2024-03-12") -> List<History> {

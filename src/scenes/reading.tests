@@ -1,7 +1,5 @@
 // Which logs are read, and which are refused for their rows or their columns.
-import time { Date }
 import server/scenarios { run_command, write_file }
-import /src/steps { Step }
 import ./logs { log, log_of }
 import ./tool { listing_of, refusal, with_tool }
 
