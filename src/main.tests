@@ -1,8 +1,8 @@
 // A first run of the commands, on a simulated machine. The rest of such tests are in scenes/, with
 // a file for each topic.
 import server/scenarios { CommandResult, read_file, run_command }
-import ./scenes/logs { log }
-import ./scenes/tool { with_tool }
+import ./scenes/logs { log, log_of }
+import ./scenes/tool { listing_of, with_tool }
 
 test "list prints or saves each letter's history" with scenarios {
   expected = """
@@ -16,6 +16,14 @@ test "list prints or saves each letter's history" with scenarios {
     expect run_command("list -", input: log) == CommandResult { stdout: expected }
     expect run_command("list log --out saved") == CommandResult {}
     expect read_file("saved") == expected
+  })
+}
+
+test "list puts an apostrophe before a name that looks like a formula" with scenarios {
+  input = log_of(["=A1,2024-03-04,drafting", "=A1,2024-03-05,sent"])
+  with_tool(() => {
+    expect run_command("list -", input: input)
+      == listing_of([`"'=A1","1","'=A1","0","sent","2","drafting 2"`])
   })
 }
 

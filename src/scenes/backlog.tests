@@ -121,6 +121,14 @@ test "--limits counts working days up to the date shown, though nothing is sent"
   })
 }
 
+test "a step on a Saturday has had one day, even at the end of the log" with scenarios {
+  input = log_of(["A,2024-03-04,drafting", "B,2024-03-04,drafting", "B,2024-03-09,signature"])
+  with_tool(() => {
+    expect run_command("backlog - --limits drafting=4 --limits signature=1", input: input)
+      == backlog_of(["A,1,5,drafting,5,4,yes,,", "B,2,6,signature,1,1,no,,"])
+  })
+}
+
 test "--limits takes each stage once, with a whole number of at least 1" with scenarios {
   stages: List<Text> = [
     "sent=5", "arrival=5", "legal_review=5", "Drafting=5", "=5", "drafting=5,drafting=6",

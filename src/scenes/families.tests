@@ -1,6 +1,6 @@
 // The families that the commands show, with --families and --min-size.
 import server/scenarios { run_command }
-import ./logs { log, log_of, quick, reviewed, reworked, undrafted }
+import ./logs { log, log_of, quick, reviewed, reworked, rows_for, undrafted }
 import ./tool { backlog_of, listing_of, with_tool }
 
 // Its last line has no ending.
@@ -11,6 +11,24 @@ test "--families sets how many there are" with scenarios {
   with_tool(() => {
     expect run_command("list - --families 1", input: input).stdout.contains("\na,1,b,2,sent,")
     expect run_command("list log --families 0").exit_code == 2
+  })
+}
+
+test "the last --families counts, and a sent letter's tie goes to the lower number" with scenarios {
+  input = log_of(
+    rows_for("a1 a2", ["2024-03-04,drafting", "2024-03-04,sent"])
+      + rows_for("mid", ["2024-03-04,drafting", "2024-03-05,sent"])
+      + rows_for("z1 z2 z3", ["2024-03-04,drafting", "2024-03-06,sent"])
+  )
+  with_tool(() => {
+    expect run_command("list - --families 1 --families 2", input: input) == listing_of([
+      "a1,1,a1,0,sent,1,drafting 1",
+      "a2,1,a1,0,sent,1,drafting 1",
+      "mid,1,a1,1,sent,2,drafting 2",
+      "z1,2,z1,0,sent,3,drafting 3",
+      "z2,2,z1,0,sent,3,drafting 3",
+      "z3,2,z1,0,sent,3,drafting 3",
+    ])
   })
 }
 
@@ -139,6 +157,23 @@ test "the only family left may be smaller than --min-size" with scenarios {
       "R1,1,Q1,4,sent,7,drafting 2 > legal review 4 > signature 1",
       "R2,1,Q1,4,sent,7,drafting 2 > legal review 4 > signature 1",
       "odd,1,Q1,1,sent,4,drafting 2 > rework 1 > signature 1",
+    ])
+  })
+}
+
+test "open letters don't count toward --min-size" with scenarios {
+  input = log_of(
+    rows_for("Q1 Q2", ["2024-03-04,drafting", "2024-03-05,signature", "2024-03-05,sent"])
+      + rows_for("odd", ["2024-03-04,rework", "2024-03-06,signature", "2024-03-06,sent"])
+      + rows_for("x y", ["2024-03-05,rework"])
+  )
+  with_tool(() => {
+    expect run_command("list - --min-size 2", input: input) == listing_of([
+      "Q1,1,Q1,0,sent,2,drafting 1 > signature 1",
+      "Q2,1,Q1,0,sent,2,drafting 1 > signature 1",
+      "odd,1,Q1,2,sent,3,rework 2 > signature 1",
+      "x,1,Q1,2,open,,rework 2",
+      "y,1,Q1,2,open,,rework 2",
     ])
   })
 }

@@ -13,7 +13,7 @@ pub const log = """
 pub fn log_of(rows: [Text]) -> Text { "letter,date,step\n{rows.join("\n")}\n" }
 
 // Gives each of the letters, whose names have spaces between them, the same steps.
-fn rows_for(names: Str, steps: [Str]) -> List<Text> {
+pub fn rows_for(names: Str, steps: [Str]) -> List<Text> {
   names.words().list().flat_map(name => steps.map(step => "{name},{step}"))
 }
 

@@ -68,3 +68,36 @@ test "an arrival may be repeated, up to the date that work began" with scenarios
       == listing_of(["A,1,A,0,sent,6,waiting 2 > drafting 4"])
   })
 }
+
+test "steps may be in any case, and a day shows the last one entered on it" with scenarios {
+  input = log_of([
+    "A,2024-03-01,Arrived",
+    "A,2024-03-01 09:00,DRAFTING",
+    "A,2024-03-01 16:00,legal review",
+    "A,2024-03-02,signature",
+    "A,2024-03-02,sent",
+  ])
+  with_tool(() => {
+    expect run_command("list -", input: input)
+      == listing_of(["A,1,A,0,sent,2,legal review 1 > signature 1"])
+  })
+}
+
+test "a step may follow sending on the same date, but not on a later one" with scenarios {
+  same = log_of(["A,2024-03-04,drafting", "A,2024-03-06 09:00,sent", "A,2024-03-06 15:00,rework"])
+  later = log_of(["A,2024-03-04,drafting", "A,2024-03-06,sent", "A,2024-03-07,rework"])
+  with_tool(() => {
+    expect run_command("list -", input: same)
+      == listing_of(["A,1,A,0,sent,3,drafting 2 > rework 1"])
+    expect run_command("list -", input: later)
+      == refusal(1, "line 4: \"A\" was already sent on 2024-03-06, at line 3")
+  })
+}
+
+test "a time with a time zone is refused" with scenarios {
+  input = log_of(["A,2024-03-04,drafting", "A,2024-03-06T10:00:00Z,sent"])
+  message = "line 3: \"2024-03-06T10:00:00Z\" isn't a date such as 2024-03-01 or 2024-03-01 14:30"
+  with_tool(() => {
+    expect run_command("chart -", input: input) == refusal(1, message)
+  })
+}
