@@ -95,7 +95,7 @@ fn Card.completion(self) -> Text {
 
 fn Card.caption(self) -> Text {
   name = unicode.truncate(@representative.letter, 24)
-  unicode.truncate("{name}: {@representative.route().replace(">", "›")}", 78)
+  unicode.truncate("{name}: {@representative.in_words().replace(">", "›")}", 78)
 }
 
 // Stacks the share of the letters that's in each place. The layers are painted from the tallest

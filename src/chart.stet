@@ -237,5 +237,5 @@ table in_words(status: Status) -> Str {
 
 fn tooltip(history: History, status: Status, stripe: Stripe) -> Text {
   others = if stripe.height > 1 { " (stands for {stripe.height} letters)" } else { "" }
-  "{history.letter}: {history.route()}, {in_words(status)}{others}"
+  "{history.letter}: {history.in_words()}, {in_words(status)}{others}"
 }

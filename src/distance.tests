@@ -32,18 +32,18 @@ test "it agrees with the plain table" (a: List<Stage>, b: List<Stage>) {
 }
 
 test "the nearest beginning may have none of the days, some or all" {
-  route: List<Stage> = [:drafting, :legal_review, :signature, :rework, :signature]
-  expect edits_to_beginning(route[..each(0..=5)], route) == 0
+  whole: List<Stage> = [:drafting, :legal_review, :signature, :rework, :signature]
+  expect edits_to_beginning(whole[..each(0..=5)], whole) == 0
   expect edits_to_beginning([:waiting], []) == 1
-  expect edits_to_beginning([:waiting, :waiting], route) == 2
-  expect edits_to_beginning([:legal_review, :signature, :rework], route) == 1
-  expect edits_to_beginning(route + [:rework, :rework], route) == 2
+  expect edits_to_beginning([:waiting, :waiting], whole) == 2
+  expect edits_to_beginning([:legal_review, :signature, :rework], whole) == 1
+  expect edits_to_beginning(whole + [:rework, :rework], whole) == 2
 }
 
 test "it agrees with trying every beginning" (shared: List<Stage>, a: List<Stage>, b: List<Stage>) {
-  (days, route) = (shared.first_items(5) + a.first_items(20), shared.first_items(5) + b)
-  counts = List.filled_by(route.size + 1, end => edits(days, route[..end]))
-  expect edits_to_beginning(days, route) == counts.min()
+  (days, whole) = (shared.first_items(5) + a.first_items(20), shared.first_items(5) + b)
+  counts = List.filled_by(whole.size + 1, end => edits(days, whole[..end]))
+  expect edits_to_beginning(days, whole) == counts.min()
 }
 
 test "it agrees on long histories, at the edges of the blocks" {

@@ -113,8 +113,8 @@ test "each letter is in one family, that of a nearest representative" (
   count = each(1, 3)
   found = group(histories, count, pool_size: each(2, 100))
   sent = histories.filter(history => not history.is_open)
-  routes = Set.of((if sent.is_empty() { histories } else { sent }).map(history => history.days))
-  expect found.size == min(count, routes.size)
+  distinct = Set.of((if sent.is_empty() { histories } else { sent }).map(history => history.days))
+  expect found.size == min(count, distinct.size)
   expect found.flat_map(family => family.members).sorted() == List.filled_by(histories.size, i => i)
 
   for number, family in found {
@@ -122,9 +122,9 @@ test "each letter is in one family, that of a nearest representative" (
     for member in family.members {
       days = histories[member].days
       best = found.find_min_by(other => {
-        route = histories[other.representative].days
-        if sent.is_empty() or not histories[member].is_open { return (Int(edits(days, route)), 0) }
-        counts = List.filled_by(route.size + 1, end => Int(edits(days, route[..end])))
+        whole = histories[other.representative].days
+        if sent.is_empty() or not histories[member].is_open { return (Int(edits(days, whole)), 0) }
+        counts = List.filled_by(whole.size + 1, end => Int(edits(days, whole[..end])))
         (counts.sorted()[0], -other.members.count(letter => not histories[letter].is_open))
       })
 

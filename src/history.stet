@@ -277,14 +277,15 @@ pub fn History.last_spell(self) -> Spell {
 }
 
 // Describes the days in words, as in "drafting 3 > signature 1".
-pub fn History.route(self) -> Text {
+pub fn History.in_words(self) -> Text {
   @spells().map(spell => "{spell.stage.label} {spell.length}").join(" > ")
 }
 
-// Letters with the same stages took the same route, with or without a wait before the work began.
-pub fn History.work_stages(self) -> List<Int> {
+// Returns the stages of work that the letter went through, in order. Neither their lengths nor a
+// wait before the work began is part of a route.
+pub fn History.route(self) -> List<Int> {
   @spells().filter(spell => spell.stage != :waiting).map(spell => Int(spell.stage))
 }
 
 // Returns the days as bytes, which sort as words do in a dictionary.
-pub fn History.spelling(self) -> List<u8> { @days.map(stage => u8(Int(stage))) }
+pub fn History.day_bytes(self) -> List<u8> { @days.map(stage => u8(Int(stage))) }

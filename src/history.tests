@@ -14,7 +14,7 @@ test "a history runs from arrival through the day of sending, in whatever order 
   ]
   if each(false, true) { rows.reverse() }
   letter = trace(rows)[0]
-  expect letter.route() == "waiting 1 > drafting 2 > signature 1"
+  expect letter.in_words() == "waiting 1 > drafting 2 > signature 1"
   expect not letter.is_open
   expect letter.first_days
     == Map.of_pairs([(Step.arrival, 0), (:drafting, 1), (:signature, 3), (:sent, 4)])
@@ -26,30 +26,30 @@ test "a day shows its last step, and the ones before it are remembered" {
     "a,2024-03-01 09:00,legal review",
     "a,2024-03-01,sent",
   ])[0]
-  expect letter.route() == "signature 1"
+  expect letter.in_words() == "signature 1"
   expect letter.first_days.get(:legal_review) == 0
 }
 
 test "arrival comes first in its day, and other ties keep the log's order" {
   rows: List<Str> = ["a,2024-03-12,rework", "a,2024-03-12,drafting", "a,2024-03-12 09:00,arrived"]
-  expect trace(rows)[0].route() == "drafting 1"
+  expect trace(rows)[0].in_words() == "drafting 1"
 }
 
 test "an open letter stays in its last stage" {
   letter = trace(["a,2024-03-07,drafting", "a,2024-03-08,legal review"])[0]
-  expect letter.route() == "drafting 1 > legal review 3"
+  expect letter.in_words() == "drafting 1 > legal review 3"
   expect letter.is_open and not letter.first_days.has(:sent)
 }
 
 test "a letter that arrived on the log's last Saturday has a day" {
   letters = trace(["a,2024-03-01,drafting", "b,2024-03-02,arrived"], as_of: "2024-03-02")
-  expect letters.map(letter => letter.route()) == ["drafting 1", "waiting 1"]
+  expect letters.map(letter => letter.in_words()) == ["drafting 1", "waiting 1"]
 }
 
 test "what happened after the chosen date isn't known" {
   rows: List<Str> = ["a,2024-03-01,drafting", "a,2024-03-06,sent", "b,2024-03-06,drafting"]
   letters = trace(rows, as_of: "2024-03-04")
-  expect letters.map(letter => (letter.route(), letter.is_open)) == [("drafting 2", true)]
+  expect letters.map(letter => (letter.in_words(), letter.is_open)) == [("drafting 2", true)]
 }
 
 test "a history that makes no sense is refused" {

@@ -20,7 +20,7 @@ pub fn write(histories: [History], families: [Family]) -> Text {
         "{edits_between(history, representative)}",
         if history.is_open { "open" } else { "sent" },
         if history.is_open { "" } else { "{history.days.size}" },
-        history.route(),
+        history.in_words(),
       ])
     }
   }

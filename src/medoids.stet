@@ -9,10 +9,11 @@ pub data Point {
   distances: List<Int>,  // To each point, itself included.
 }
 
-// How a point stands to the centers. `slot` is the nearest one's position among them.
-data Reach { slot: Int, nearest: Int, second: Int }
+// How far a point is from its two nearest centers. `slot` is the nearest one's position among them.
+data Proximity { slot: Int, nearest: Int, second: Int }
 
-const unreached = Int.max_value()
+// The distance to a center that isn't there.
+const no_center = Int.max_value()
 
 // Returns the positions of `count` different points. Where a search ends depends on how it starts,
 // so this keeps the best of `searches`.
@@ -21,7 +22,7 @@ pub fn choose(points: [Point], count: Int, searches: Int = 1) -> List<Int> {
   claim result.size == count and are_different_positions(result, points.size)
 
   found = parallel.filled_by(searches, attempt => search(points, count, attempt))
-  found.min_by(centers => points.sum(point => point.weight * reach(point, centers).nearest))
+  found.min_by(centers => points.sum(point => point.weight * proximity(point, centers).nearest))
     else panic("there's a search")
 }
 
@@ -44,7 +45,7 @@ fn search(points: [Point], count: Int, attempt: Int) -> List<Int> {
 fn add_greedily(points: [Point], count: Size) -> List<Int> {
   claim result.size == count and are_different_positions(result, points.size)
 
-  var centers = List<Int>(), nearest = List.filled(points.size, unreached)
+  var centers = List<Int>(), nearest = List.filled(points.size, no_center)
   for added in 0..count {
     invariant centers.size == added and are_different_positions(centers, points.size)
 
@@ -84,14 +85,14 @@ fn swap_where_better(points: [Point], edit centers: List<Int>) -> Bool {
   proved require are_different_positions(centers, points.size)
   claim centers.size == old centers.size and are_different_positions(centers, points.size)
 
-  var reaches = points.map(point => reach(point, centers)), has_swapped = false
+  var proximities = points.map(point => proximity(point, centers)), has_swapped = false
   for candidate in 0..points.size {
     if centers.has(candidate) { continue }
 
     // The gain is the same whichever center leaves, and the loss falls on that center's own points.
     var gain = 0, losses = List.filled(centers.size, 0)
     for at, distance in points[candidate].distances {
-      now = reaches[at]
+      now = proximities[at]
       if distance < now.nearest {
         gain += points[at].weight * (now.nearest - distance)
       } else {
@@ -102,7 +103,7 @@ fn swap_where_better(points: [Point], edit centers: List<Int>) -> Bool {
     leaving = losses.find_min_by(loss => loss) else panic("there's a center")
     if gain > losses[leaving] {
       centers[leaving] = candidate
-      reaches = points.map(point => reach(point, centers))
+      proximities = points.map(point => proximity(point, centers))
       has_swapped = true
     }
   }
@@ -110,12 +111,12 @@ fn swap_where_better(points: [Point], edit centers: List<Int>) -> Bool {
   has_swapped
 }
 
-fn reach(point: Point, centers: [Int]) -> Reach {
-  var found = Reach { slot: 0, nearest: unreached, second: unreached }
+fn proximity(point: Point, centers: [Int]) -> Proximity {
+  var found = Proximity { slot: 0, nearest: no_center, second: no_center }
   for slot, center in centers {
     distance = point.distances[center]
     if distance < found.nearest {
-      found = Reach { slot, nearest: distance, second: found.nearest }
+      found = Proximity { slot, nearest: distance, second: found.nearest }
     } else {
       found.second = min(found.second, distance)
     }

@@ -23,10 +23,10 @@ pub fn distinct_histories(histories: [History], take letters: List<Int>) -> List
   claim result.is_empty() == (old letters).is_empty()
   claim every candidate in result { (old letters).has(candidate.letter) }
 
-  spellings = histories.map(history => history.spelling())
-  letters.sort_by(letter => spellings[letter][..])
+  keys = histories.map(history => history.day_bytes())
+  letters.sort_by(letter => keys[letter][..])
   prove are_different_positions(letters, histories.size)
-  runs = letters.chunks_by(letter => spellings[letter][..])
+  runs = letters.chunks_by(letter => keys[letter][..])
   proof runs_begin_differently(letters, histories.size, runs)
   runs.map(alike => Candidate { letter: alike[0], weight: alike.size })
 }
@@ -37,7 +37,7 @@ pub fn by_route(histories: [History], candidates: [Candidate]) -> List<Candidate
   claim is_permutation(result, candidates)
 
   candidates.sorted_by(candidate => {
-    (histories[candidate.letter].work_stages(), histories[candidate.letter].days.size)
+    (histories[candidate.letter].route(), histories[candidate.letter].days.size)
   })
 }
 

@@ -37,6 +37,6 @@ test "each route keeps its weight in the pool, to within two fair shares" (
 
 fn weight_on_route(histories: [History], candidates: [Candidate], like: History) -> Int {
   candidates
-    .filter(candidate => histories[candidate.letter].work_stages() == like.work_stages())
+    .filter(candidate => histories[candidate.letter].route() == like.route())
     .sum(candidate => candidate.weight)
 }

@@ -31,7 +31,7 @@ pub fn choose(histories: [History], count: Int, pool_size: Int) -> List<Int> {
   chosen = if pool.size <= count { pool } else { most_central(histories, pool, count, searches) }
   chosen
     .map(candidate => candidate.letter)
-    .sorted_by(letter => (histories[letter].days.size, histories[letter].spelling()))
+    .sorted_by(letter => (histories[letter].days.size, histories[letter].day_bytes()))
 }
 
 fn most_central(

@@ -23,7 +23,7 @@ pub fn reach_after(history: History, step: Step) -> Reach {
 pub fn in_order(histories: [History], family: Family, step: Step) -> List<Int> {
   claim is_permutation(result, family.members)
 
-  main_route = histories[family.representative].work_stages()
+  main_route = histories[family.representative].route()
   var keyed = family.members.map(letter => (sort_key(histories[letter], main_route, step), letter))
   keyed.sort()
   keyed.map(((_, letter)) => letter)
@@ -34,7 +34,7 @@ fn sort_key(
   main_route: [Int],
   step: Step,
 ) -> (Bool, List<Int>, Int, Int, List<u8>) {
-  route = history.work_stages()
+  route = history.route()
   start = start_of(history, step)
-  (route != main_route, route, start + history.days.size, -start, history.spelling())
+  (route != main_route, route, start + history.days.size, -start, history.day_bytes())
 }

@@ -162,7 +162,7 @@ def check_band(band, backdrop, members, letters, stuck, step, axis):
         height = int(re.search(r"stands for (\d+)|$", words)[1] or 1)
         others = f" (stands for {height} letters)" if height > 1 else ""
         status = "still open and stuck" if name in stuck else "still open" if letter.is_open else "sent"
-        assert name in members and words == f"{route(letter.days, '>')}, {status}{others}", name
+        assert name in members and words == f"{in_words(letter.days, '>')}, {status}{others}", name
         assert stripe.get("fill-opacity") == ("1" if step in letter.first_days else "0.35"), name
 
         boxes = map(box_of, stripe.findall("{*}rect"))
@@ -203,7 +203,7 @@ def counted(count, one, many):
     return f"{count:,} {one if count == 1 else many}"
 
 
-def route(days, arrow):
+def in_words(days, arrow):
     spells = itertools.groupby("waiting" if day == "arrival" else day for day in days)
     return f" {arrow} ".join(f"{stage} {len(list(run))}" for stage, run in spells)
 
@@ -267,7 +267,7 @@ def check_card(card, number, listed, letters, stuck):
     assert completion == completion_of(family, len(stuck.intersection(listed.members))), completion
 
     representative = letters[listed.representative]
-    whole = f"{listed.representative}: {route(representative.days, '›')}"
+    whole = f"{listed.representative}: {in_words(representative.days, '›')}"
     assert caption == (whole if len(whole) <= 78 else whole[:77] + "…"), caption
 
     stripe, axis = card.find("{*}g"), axis_of(letters, "arrival")
@@ -322,7 +322,7 @@ def check_listing(listing, letters):
 
     for row in rows:
         days, is_open, _ = letters[row["letter"]]
-        assert row["history"] == route(days, ">"), row
+        assert row["history"] == in_words(days, ">"), row
         ending = ("open", "") if is_open else ("sent", str(len(days)))
         assert (row["status"], row["days_to_send"]) == ending, row
         tables = [office.edits_to_beginnings(days, model) for model in models]
@@ -444,7 +444,7 @@ def check_refusal(log, as_of, order):
     letters, _ = office.read_letters(log, (), as_of, order)
     rows = csv.DictReader(io.StringIO(run("list", *reading)))
     assert sorted((row["letter"], row["history"]) for row in rows) == sorted(
-        (name, route(letter.days, ">")) for name, letter in letters.items()
+        (name, in_words(letter.days, ">")) for name, letter in letters.items()
     ), (log, reading)
 
 
