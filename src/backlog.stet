@@ -22,7 +22,7 @@ pub fn write(histories: [History], families: [Family], own_limits: Limits) -> Te
   ])
   for letter in open_letters(histories, limits) {
     history = histories[letter]
-    stay = history.last_spell()
+    stay = history.last_stay()
     forecast = forecasts[Int(stay.stage)].get(stay.length - 1)
     out.write_row([
       history.letter,
@@ -58,7 +58,7 @@ fn open_letters(histories: [History], limits: Limits) -> List<Int> {
 
 // The most urgent sorts first.
 fn urgency(history: History, limits: Limits) -> (Bool, Int) {
-  (limits.status(history) != :stuck, -history.last_spell().length)
+  (limits.status(history) != :stuck, -history.last_stay().length)
 }
 
 fn cell(days: Int?) -> Text {

@@ -62,7 +62,7 @@ pub fn Card.draw(self, shared_axis: Axis, top: F64) -> Html {
     label(left + width - padding, top + 24.0, :heading, @count(), :end),
     label(x, top + 43.0, :note, @completion()),
     label(x, top + 66.0, :body, @caption()),
-    drawing.in_days(axis, top + 73.0, 13.0, [drawing.spells(@representative, 0, axis, 0, 1)]),
+    drawing.in_days(axis, top + 73.0, 13.0, [drawing.stay_boxes(@representative, 0, axis, 0, 1)]),
     drawing.end_marks(@representative, @limits.status(@representative), 0, axis, top + 79.5, 6.0),
     day_by_day(@letters, axis, top + 95.0),
   ]

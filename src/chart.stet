@@ -213,9 +213,9 @@ fn band(
     status = limits.status(history)
     start = stack.start_of(history, align)
     opacity = if history.first_days.has(align) { "1" } else { pale_opacity }
-    spells = drawing.spells(history, start, axis, top, stripe.height)
+    boxes = drawing.stay_boxes(history, start, axis, top, stripe.height)
     shapes.push(
-      "<g fill-opacity='{opacity}'><title>{tooltip(history, status, stripe)}</title>{spells}</g>\n"
+      "<g fill-opacity='{opacity}'><title>{tooltip(history, status, stripe)}</title>{boxes}</g>\n"
     )
 
     // A mark has to be seen on the thinnest stripe, without swamping the thickest.

@@ -15,7 +15,7 @@ fn band_of(svg: Str) -> Str {
   rest
 }
 
-test "a stripe has a box for each spell, slid to the chosen step" {
+test "a stripe has a box for each stay, slid to the chosen step" {
   expect drawn(histories_of("ddlll"), :legal_review).contains(
     "<title>ddlll: drafting 2 &gt; legal review 3, sent</title>"
       + "<rect x='-2' y='0' width='2' height='1' fill='#4f9bd9'/>"

@@ -47,13 +47,13 @@ test "it agrees with trying every beginning" (shared: List<Stage>, a: List<Stage
 }
 
 test "it agrees on long histories, at the edges of the blocks" {
-  longest_spell = each(1, 6, 80)
+  longest_stay = each(1, 6, 80)
   sizes = [1, 63, 64, 65, 128, 129, 200]
   var rng = random.new(each(0..4)), histories = List<List<Stage>>()
   for size in sizes {
     var days = List<Stage>()
     while days.size < size {
-      days.grow_by(1 + rng.below(longest_spell), Stage.all[rng.below(5)])
+      days.grow_by(1 + rng.below(longest_stay), Stage.all[rng.below(5)])
     }
 
     days.truncate(size)

@@ -35,14 +35,14 @@ pub fn box(x: F64, y: F64, width: F64, height: F64, color: Str) -> Html {
 }
 
 // Draws the part of a history that's on the axis, for a group that `in_days` has scaled.
-pub fn spells(history: History, start: Int, axis: Axis, top: Int, height: Int) -> Html {
+pub fn stay_boxes(history: History, start: Int, axis: Axis, top: Int, height: Int) -> Html {
   var boxes = List<Html>()
-  for spell in history.spells() {
-    from = max(start + spell.start, axis.first)
-    to = min(start + spell.start + spell.length, axis.last)
+  for stay in history.stays() {
+    from = max(start + stay.start, axis.first)
+    to = min(start + stay.start + stay.length, axis.last)
     if from >= to { continue }
     boxes.push(
-      "<rect x='{from}' y='{top}' width='{to - from}' height='{height}' fill='{spell.stage.color}'/>"
+      "<rect x='{from}' y='{top}' width='{to - from}' height='{height}' fill='{stay.stage.color}'/>"
     )
   }
 

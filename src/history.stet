@@ -19,8 +19,8 @@ pub data History {
   first_days: Map<Step, Int>,
 } where days.size > 0
 
-// Consecutive days in one stage.
-pub data Spell { stage: Stage, start: Int, length: Int }
+// An unbroken run of days in one stage.
+pub data Stay { stage: Stage, start: Int, length: Int }
 
 // Returns every letter's history as it stood on `as_of`, in order of name.
 pub fn from_entries(entries: [Entry], calendar: Calendar, as_of: Date) -> List<History> {
@@ -251,17 +251,17 @@ fn check_arrivals(rows: [Entry]) {
   }
 }
 
-pub fn History.spells(self) -> List<Spell> {
-  var spells = List<Spell>(), start = 0
+pub fn History.stays(self) -> List<Stay> {
+  var stays = List<Stay>(), start = 0
   for run in @days.chunks_by(stage => stage) {
-    spells.push(Spell { stage: run[0], start, length: run.size })
+    stays.push(Stay { stage: run[0], start, length: run.size })
     start += run.size
   }
 
-  spells
+  stays
 }
 
-pub fn History.last_spell(self) -> Spell {
+pub fn History.last_stay(self) -> Stay {
   claim 0 <= result.start < @days.size and result.start + result.length == @days.size
   claim every day in result.start..@days.size { @days[day] == result.stage }
   claim result.start == 0 or @days[result.start - 1] != result.stage
@@ -273,18 +273,18 @@ pub fn History.last_spell(self) -> Spell {
     0
   }
 
-  Spell { stage, start, length: @days.size - start }
+  Stay { stage, start, length: @days.size - start }
 }
 
 // Describes the days in words, as in "drafting 3 > signature 1".
 pub fn History.in_words(self) -> Text {
-  @spells().map(spell => "{spell.stage.label} {spell.length}").join(" > ")
+  @stays().map(stay => "{stay.stage.label} {stay.length}").join(" > ")
 }
 
 // Returns the stages of work that the letter went through, in order. Neither their lengths nor a
 // wait before the work began is part of a route.
 pub fn History.route(self) -> List<Int> {
-  @spells().filter(spell => spell.stage != :waiting).map(spell => Int(spell.stage))
+  @stays().filter(stay => stay.stage != :waiting).map(stay => Int(stay.stage))
 }
 
 // Returns the days as bytes, which sort as words do in a dictionary.

@@ -7,9 +7,9 @@ import ./summary { percentile }
 // Fewer figures than this say too little to go by.
 const min_figures = 5
 
-// A sent letter's unbroken run of days in one stage. `days_to_end` counts from its first day
-// through the history's last.
-pub data Stay { length: Int, days_to_end: Int }
+// What limits and forecasts need of a sent letter's stay. `days_to_end` counts from the stay's
+// first day through the history's last.
+pub data SentStay { length: Int, days_to_end: Int }
 
 // The most days that a letter may stay in a stage without being stuck. A stage may have no limit.
 pub data Limits { days: Map<Stage, Int> = Map() }
@@ -53,13 +53,13 @@ fn parse_limit(item: Str) -> (Stage, Int) {
 }
 
 // Returns the sent letters' stays, in a list for each of `Stage.all`.
-pub fn of_sent(histories: [History]) -> List<List<Stay>> {
-  var stays = List.filled(Stage.all.size, List<Stay>())
+pub fn of_sent(histories: [History]) -> List<List<SentStay>> {
+  var stays = List.filled(Stage.all.size, List<SentStay>())
   for history in histories {
     if history.is_open { continue }
-    for spell in history.spells() {
-      days_to_end = history.days.size - spell.start
-      stays[Int(spell.stage)].push(Stay { length: spell.length, days_to_end })
+    for stay in history.stays() {
+      days_to_end = history.days.size - stay.start
+      stays[Int(stay.stage)].push(SentStay { length: stay.length, days_to_end })
     }
   }
 
@@ -67,7 +67,7 @@ pub fn of_sent(histories: [History]) -> List<List<Stay>> {
 }
 
 // `stays` are as `of_sent` returns them. The office's `own` limits replace those that they suggest.
-pub fn limits(stays: [List<Stay>], own: Limits) -> Limits {
+pub fn limits(stays: [List<SentStay>], own: Limits) -> Limits {
   require stays.size == Stage.all.size
   claim every stage: Stage {
     if own.days.has(stage) {
@@ -87,14 +87,14 @@ pub fn limits(stays: [List<Stay>], own: Limits) -> Limits {
 }
 
 // The limit is the fewest days that at least 90% of the stays don't exceed, if there are five.
-spec fn is_limit(limit: Int?, stays: [Stay]) -> Bool {
+spec fn is_limit(limit: Int?, stays: [SentStay]) -> Bool {
   days = limit else return stays.size < 5
   stays.size >= 5
     and stays.count(stay => stay.length < days) * 100 < 90 * stays.size
     and stays.count(stay => stay.length <= days) * 100 >= 90 * stays.size
 }
 
-fn usual_limit(stays: [Stay]) -> Int? {
+fn usual_limit(stays: [SentStay]) -> Int? {
   claim is_limit(result, stays)
 
   if stays.size < min_figures { return none }
@@ -105,7 +105,7 @@ fn usual_limit(stays: [Stay]) -> Int? {
 
 // `stays` are all in one stage. Returns a forecast for a letter's first day in it, one for its
 // second and so on, for as long as there are enough stays to go by.
-pub fn forecasts(stays: [Stay]) -> List<Forecast> {
+pub fn forecasts(stays: [SentStay]) -> List<Forecast> {
   claim every at, forecast in result { is_forecast(forecast, stays, at + 1) }
   claim every day: Int {
     if day > result.size { going_on(stays, day) < 5 }
@@ -126,7 +126,7 @@ pub fn forecasts(stays: [Stay]) -> List<Forecast> {
 }
 
 // Drops the stays that didn't have this day, or whose histories have none after it.
-fn drop_ended(edit stays: List<Stay>, day: Int) {
+fn drop_ended(edit stays: List<SentStay>, day: Int) {
   proved require is_soonest_first(stays)
   claim is_soonest_first(stays) and count_alike_after(stays, old stays, day - 1)
   claim every stay in stays { stay.length >= day and stay.days_to_end > day }
@@ -135,7 +135,7 @@ fn drop_ended(edit stays: List<Stay>, day: Int) {
   stays.retain(stay => stay.length >= day and stay.days_to_end > day)
 }
 
-fn forecast_of(stays: [Stay], day: Int) -> Forecast {
+fn forecast_of(stays: [SentStay], day: Int) -> Forecast {
   proved require stays.size >= min_figures and is_soonest_first(stays)
   proved require every stay in stays { stay.length >= day and stay.days_to_end > day }
   claim is_forecast(result, stays, day)
@@ -147,7 +147,7 @@ fn forecast_of(stays: [Stay], day: Int) -> Forecast {
   Forecast { half_within, ninety_within }
 }
 
-proof fn counts_end_within(stays: [Stay], day: Int, more: Int) {
+proof fn counts_end_within(stays: [SentStay], day: Int, more: Int) {
   require every stay in stays { stay.length >= day and stay.days_to_end > day }
 
   spec counts = stays.map(stay => stay.days_to_end - day)
@@ -155,14 +155,14 @@ proof fn counts_end_within(stays: [Stay], day: Int, more: Int) {
   claim counts.count(figure => figure < more) == ending_within(stays, day, more - 1)
 }
 
-spec fn is_soonest_first(stays: [Stay]) -> Bool {
+spec fn is_soonest_first(stays: [SentStay]) -> Bool {
   every later in 0..stays.size {
     every earlier in 0..later { stays[earlier].days_to_end <= stays[later].days_to_end }
   }
 }
 
 // For every day after `past`, the two lists give the same counts.
-spec fn count_alike_after(a: [Stay], b: [Stay], past: Int) -> Bool {
+spec fn count_alike_after(a: [SentStay], b: [SentStay], past: Int) -> Bool {
   (every day: Int {
     if day > past { going_on(a, day) == going_on(b, day) }
   })
@@ -173,7 +173,7 @@ spec fn count_alike_after(a: [Stay], b: [Stay], past: Int) -> Bool {
     }
 }
 
-spec fn is_forecast(forecast: Forecast, stays: [Stay], day: Int) -> Bool {
+spec fn is_forecast(forecast: Forecast, stays: [SentStay], day: Int) -> Bool {
   total = going_on(stays, day)
   total >= 5
     and ending_within(stays, day, forecast.half_within - 1) * 100 < 50 * total
@@ -183,11 +183,11 @@ spec fn is_forecast(forecast: Forecast, stays: [Stay], day: Int) -> Bool {
 }
 
 // Counts the stays that had this day, and whose histories have more days after it.
-spec fn going_on(stays: [Stay], day: Int) -> Int {
+spec fn going_on(stays: [SentStay], day: Int) -> Int {
   stays.count(stay => stay.length >= day and stay.days_to_end - day > 0)
 }
 
-spec fn ending_within(stays: [Stay], day: Int, more: Int) -> Int {
+spec fn ending_within(stays: [SentStay], day: Int, more: Int) -> Int {
   stays.count(stay => stay.length >= day and 0 < stay.days_to_end - day <= more)
 }
 
@@ -207,6 +207,6 @@ pub fn Limits.status(self, history: History) -> Status {
   claim (result == :stuck) == (history.is_open and @is_exceeded_by(history.days))
 
   if not history.is_open { return :sent }
-  stay = history.last_spell()
+  stay = history.last_stay()
   if @days.get(stay.stage) is some(limit) and stay.length > limit { :stuck } else { :open }
 }

@@ -76,8 +76,8 @@ test "forecasts agree with going through each letter's days" (first: Drawn, rest
 }
 
 test "a few very long stays add little to the time that the rest take" {
-  stays = List.filled(1_000_000, Stay { length: 2, days_to_end: 3 })
-    + List.filled(5, Stay { length: 2609, days_to_end: 2609 })
+  stays = List.filled(1_000_000, SentStay { length: 2, days_to_end: 3 })
+    + List.filled(5, SentStay { length: 2609, days_to_end: 2609 })
   found = tasks.isolated(limits: tasks.Limits { cpu: :total(1s) }, () => forecasts(stays))
   expect found.size == 2608
 }

@@ -204,8 +204,8 @@ def counted(count, one, many):
 
 
 def in_words(days, arrow):
-    spells = itertools.groupby("waiting" if day == "arrival" else day for day in days)
-    return f" {arrow} ".join(f"{stage} {len(list(run))}" for stage, run in spells)
+    stays = itertools.groupby("waiting" if day == "arrival" else day for day in days)
+    return f" {arrow} ".join(f"{stage} {len(list(run))}" for stage, run in stays)
 
 
 def place_on(day, letter):
