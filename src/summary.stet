@@ -23,20 +23,15 @@ pub fn days_to_send(letters: [History], percent: Percent) -> Int? {
     sent_within(letters, days - 1) * 100 < percent * sent <= sent_within(letters, days) * 100
   }
 
-  finished = letters.filter(letter => not letter.is_open)
-  slowest = try finished.max_by(letter => letter.days.size)
-  var too_few = 0, enough: Int = slowest.days.size
-  while too_few + 1 < enough {
-    invariant sent_within(letters, too_few) * 100 < percent * sent
-    invariant percent * sent <= sent_within(letters, enough) * 100
+  var times = letters.filter(letter => not letter.is_open).map(letter => Int(letter.days.size))
+  if times.is_empty() { return none }
+  times.sort_by_int(time => time)
+  days = percentile(times, percent)
 
-    middle = (too_few + enough) / 2
-    in_time = finished.count(letter => letter.days.size <= middle)
-    prove in_time == sent_within(letters, middle)
-    if in_time * 100 >= percent * finished.size { enough = middle } else { too_few = middle }
-  }
-
-  enough
+  // The times count the same letters that the claim does. The proof is slow without these steps.
+  prove times.count(time => time < days) == sent_within(letters, days - 1)
+  prove times.count(time => time <= days) == sent_within(letters, days)
+  days
 }
 
 spec fn sent_within(letters: [History], days: Int) -> Int {
