@@ -4,6 +4,7 @@ import unicode
 import ./drawing { box, label, px }
 import ./history { History }
 import ./layout { Axis, Reach, Row, card_height }
+import ./stack
 import ./stays { Limits }
 import ./steps { Stage }
 import ./summary { Whereabouts }
@@ -32,14 +33,13 @@ pub data Card {
 
 // The cards share this axis where they can, so that they can be compared.
 pub fn axis(histories: [History]) -> Axis {
-  claim layout.is_unstretched(result.last, histories.map(whole_reach))
+  claim layout.is_unstretched(result.last, histories.map(history => Reach {
+    days: history.days.size,
+    is_open: history.is_open,
+  }))
 
-  days = layout.days_to_show(histories.map(whole_reach))
+  days = layout.days_to_show(histories.map(history => stack.reach_after(history, :arrival)))
   Axis { first: 0, last: days, left: left + padding + 32.0, width: width - 2.0 * padding - 46.0 }
-}
-
-fn whole_reach(history: History) -> Reach {
-  Reach { days: history.days.size, is_open: history.is_open }
 }
 
 // If the representative doesn't fit on the shared axis, the card has a longer one. That still

@@ -7,6 +7,7 @@ import ./steps { Step }
 // Returns where the letter's first day goes, in days from the line on which `step` begins. A letter
 // that hasn't taken the step ends at the line.
 pub fn start_of(history: History, step: Step) -> Int {
+  if step == :arrival { return 0 }  // Every history begins with it.
   -(history.first_days.get(step) else history.days.size)
 }
 
