@@ -173,8 +173,8 @@ fn add_to_key(edit entries: List<Html>, edit x: F64, y: F64, take symbol: Html, 
 }
 
 fn runs_off(history: History, axis: Axis, align: Step) -> Bool {
-  start = stack.start_of(history, align)
-  start < axis.first or start + history.days.size > axis.last
+  cuts = axis.cuts(stack.start_of(history, align), history.days.size)
+  cuts.at_start or cuts.at_end
 }
 
 fn grid(axis: Axis, body: Body, align: Step) -> Html {

@@ -66,10 +66,10 @@ pub fn end_marks(
   y: F64,
   size: F64,
 ) -> Html {
-  end = start + history.days.size
-  var marks = List<Html>(), x = axis.x(min(end, axis.last))
-  if start < axis.first { marks.push(cut_mark(axis.left - cut_mark_width, y)) }
-  if end > axis.last {
+  cuts = axis.cuts(start, history.days.size)
+  var marks = List<Html>(), x = axis.x(min(start + history.days.size, axis.last))
+  if cuts.at_start { marks.push(cut_mark(axis.left - cut_mark_width, y)) }
+  if cuts.at_end {
     marks.push(cut_mark(x, y))
     x += cut_mark_width
   }

@@ -14,6 +14,14 @@ pub fn Axis.day_width(self) -> F64 { @width / F64(@last - @first) }
 
 pub fn Axis.x(self, day: Int) -> F64 { @left + F64(day - @first) * @day_width() }
 
+// The ends at which a stripe runs off an axis.
+pub data Cuts { at_start: Bool, at_end: Bool }
+
+// The stripe begins on day `start`, and is `days` long.
+pub fn Axis.cuts(self, start: Int, days: Int) -> Cuts {
+  Cuts { at_start: start < @first, at_end: start + days > @last }
+}
+
 // Returns the days to label, which are whole weeks unless there's room for every day.
 pub fn Axis.ticks(self) -> List<Int> {
   var step = 1

@@ -4,6 +4,14 @@ test "ticks fall on working weeks, on both sides of the line" {
   expect Axis { first: 0, last: 100, left: 0.0, width: 200.0 }.ticks() == [0, 20, 40, 60, 80, 100]
 }
 
+test "a stripe is cut at each end that passes the axis, but not at one that just reaches it" {
+  axis = Axis { first: -2, last: 3, left: 0.0, width: 200.0 }
+  expect axis.cuts(-2, 5) == Cuts { at_start: false, at_end: false }
+  expect axis.cuts(-3, 6) == Cuts { at_start: true, at_end: false }
+  expect axis.cuts(-2, 6) == Cuts { at_start: false, at_end: true }
+  expect axis.cuts(-3, 7) == Cuts { at_start: true, at_end: true }
+}
+
 fn days_for(sent: [Int], open: [Int] = []) -> Int {
   days_to_show(
     sent.map(days => Reach { days, is_open: false })
