@@ -45,9 +45,19 @@ pub fn draw(histories: [History], families: [Family], choices: Choices) -> Text 
     box(0.0, 0.0, page_width, height, drawing.paper),
     heading(histories, bands, stuck, choices),
     key(histories, stuck, axis, choices.align),
-    cards(histories, families, limits, body),
-    grid(axis, body, choices.align),
+    cards_key(body),
   ]
+  cards_axis = card.axis(histories)
+  for index, row in body.rows {
+    parts.push(backdrop(index + 1, row))
+    parts.push(card.ribbon(margin + band_width, row))
+    parts.push(
+      card_of(histories, families[index], index + 1, limits).draw(cards_axis, row.card_top)
+    )
+  }
+
+  // The grid goes over the backdrops, and under the stripes.
+  parts.push(grid(axis, body, choices.align))
   for index, row in body.rows {
     parts.push(band(histories, bands[index], limits, choices.align, axis, row, body.letter_height))
   }
@@ -67,38 +77,34 @@ pub fn draw(histories: [History], families: [Family], choices: Choices) -> Text 
   page.xml()
 }
 
-fn cards(histories: [History], families: [Family], limits: Limits, body: Body) -> Html {
-  axis = card.axis(histories)
-  caption = "Each family's representative, and all its letters by working day since arrival"
-  var parts: List<Html> = [label(card.left, body.top - 34.0, :note, caption)], x = card.left
-  y = body.top - 23.0
-  add_to_key(edit parts, edit x, y, box(x, y, 16.0, 12.0, card.sent_color), "sent by then")
-  add_to_key(
-    edit parts,
-    edit x,
-    y,
-    box(x, y, 16.0, 12.0, card.unknown_fill),
-    "open, and not yet that old",
-  )
+// The box behind a family's stripes, with the family's number beside it.
+fn backdrop(number: Int, row: Row) -> Html {
+  middle = row.band_top + row.band_height / 2.0
+  Html.join([
+    label(margin - 18.0, middle + 4.5, :body, "{number}", :end),
+    box(margin, row.band_top, band_width, row.band_height, drawing.band_color),
+  ])
+}
 
-  for index, family in families {
-    described = Card {
-      number: index + 1,
-      letters: family.members.map(letter => histories[letter]),
-      representative: histories[family.representative],
-      total_letters: histories.size,
-      limits: copy limits,
-    }
-
-    row = body.rows[index]
-    middle = row.band_top + row.band_height / 2.0
-    parts.push(label(margin - 18.0, middle + 4.5, :body, "{described.number}", :end))
-    parts.push(box(margin, row.band_top, band_width, row.band_height, drawing.band_color))
-    parts.push(card.ribbon(margin + band_width, row))
-    parts.push(described.draw(axis, row.card_top))
+fn card_of(histories: [History], family: Family, number: Int, limits: Limits) -> Card {
+  Card {
+    number,
+    letters: family.members.map(letter => histories[letter]),
+    representative: histories[family.representative],
+    total_letters: histories.size,
+    limits: copy limits,
   }
+}
 
-  Html.join(parts)
+// Says what the cards show, and explains the two fills that only their charts have.
+fn cards_key(body: Body) -> Html {
+  caption = "Each family's representative, and all its letters by working day since arrival"
+  y = body.top - 23.0
+  var entries: List<Html> = [label(card.left, body.top - 34.0, :note, caption)], x = card.left
+  add_to_key(edit entries, edit x, y, box(x, y, 16.0, 12.0, card.sent_color), "sent by then")
+  hatching = box(x, y, 16.0, 12.0, card.unknown_fill)
+  add_to_key(edit entries, edit x, y, hatching, "open, and not yet that old")
+  Html.join(entries)
 }
 
 fn stack_axis(histories: [History], align: Step) -> Axis {
