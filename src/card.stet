@@ -23,6 +23,11 @@ pub const patterns: Html = """
 const padding = 14.0
 const plot_height = 58.0
 
+// The plot has its labels, such as "100%", on its left, and room for an arrowhead on its right.
+const percent_labels_width = 32.0
+const plot_left = left + padding + percent_labels_width
+const plot_width = width - 2.0 * padding - percent_labels_width - drawing.arrowhead_width
+
 pub data Card {
   number: Int,
   letters: List<History>,
@@ -39,7 +44,7 @@ pub fn axis(histories: [History]) -> Axis {
   }))
 
   days = layout.days_to_show(histories.map(history => stack.reach_after(history, :arrival)))
-  Axis { first: 0, last: days, left: left + padding + 32.0, width: width - 2.0 * padding - 46.0 }
+  Axis { first: 0, last: days, left: plot_left, width: plot_width }
 }
 
 // If the representative doesn't fit on the shared axis, the card has a longer one. That still

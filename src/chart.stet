@@ -17,9 +17,12 @@ pub data Choices { title: Text, as_of: Date, align: Step, stripes: Int, own_limi
 const page_width = 1440.0
 const margin = 48.0
 const stack_width = 730.0
-const band_width = stack_width + 28.0  // This leaves room for the marks.
+const band_width = stack_width + drawing.cut_mark_width + drawing.arrowhead_width
 const body_top = 186.0
 const pale_opacity = "0.35"
+
+// The program can't measure text, so a key allows this much for each byte of an entry's words.
+const key_width_per_byte = 6.2
 
 pub fn draw(histories: [History], families: [Family], choices: Choices) -> Text {
   // With no letter open, the time to work out the limits would be wasted.
@@ -175,7 +178,7 @@ fn key(histories: [History], stuck: Int, axis: Axis, align: Step) -> Html {
 fn add_to_key(edit entries: List<Html>, edit x: F64, y: F64, take symbol: Html, meaning: Str) {
   entries.push(symbol)
   entries.push(label(x + 22.0, y + 10.5, :body, meaning))
-  x += 44.0 + 6.2 * F64(meaning.size)
+  x += 44.0 + key_width_per_byte * F64(meaning.size)
 }
 
 fn runs_off(history: History, axis: Axis, align: Step) -> Bool {

@@ -11,6 +11,10 @@ pub const paper = "#fbfaf7"
 pub const band_color = "#efede6"
 pub const rule_color = "#dcd8ce"
 
+// The room that each mark needs beside a stripe. Either kind of arrowhead fits in the second.
+pub const cut_mark_width = 14.0
+pub const arrowhead_width = 14.0
+
 pub table Font | size: Int | weight: Int | color: Str {
   title        | 28        | 700         | ink
   heading      | 16        | 700         | ink
@@ -96,8 +100,6 @@ pub fn stuck_mark(x: F64, y: F64, stripe_size: F64) -> Html {
   outline = "M{px(x)} {px(y - size)}{head}m{px(size * 1.1)} 0{head}"
   "<path class='stuck' d='{outline}' fill='{stuck_color}'/>\n"
 }
-
-const cut_mark_width = 14.0
 
 pub fn cut_mark(x: F64, y: F64) -> Html {
   line = "M{px(x + 2.0)} {px(y)}h10"
