@@ -1,5 +1,7 @@
 // Turns a family's letters into stripes. Where there are too many to draw, one letter stands for
 // its neighbors and takes their height too, so thinning never changes how tall anything is.
+part proofs/thinning
+
 import ./history { History }
 import ./stays { Limits, Status }
 import ./steps { Step }
@@ -11,13 +13,21 @@ pub data Stripe { letter: Int, height: Int }
 pub data Ratio { stripes: Int, letters: Int } where 1 <= stripes <= letters
 
 // A stripe only stands for letters that would be marked as it is, so these are thinned apart.
-table Section   | has_step: Bool | status: Status {
-  sent          | true           | :sent
-  open          | true           | :open
-  stuck         | true           | :stuck
-  sent_without  | false          | :sent
-  open_without  | false          | :open
-  stuck_without | false          | :stuck
+// They're stacked in this order.
+type Section = sent | open | stuck | sent_without | open_without | stuck_without
+
+// `has_step` says whether the letter took the step that the stripes are aligned on.
+table section_for(has_step: Bool, status: Status) -> Section {
+  true  | :sent  => :sent
+  true  | :open  => :open
+  true  | :stuck => :stuck
+  false | :sent  => :sent_without
+  false | :open  => :open_without
+  false | :stuck => :stuck_without
+}
+
+fn section_of(history: History, step: Step, limits: Limits) -> Section {
+  section_for(history.first_days.has(step), limits.status(history))
 }
 
 // `members` are in the order in which they're stacked, and are aligned on `step`.
@@ -39,24 +49,23 @@ pub fn stripes(
   claim stuck_height(histories, limits, result)
     == members.count(letter => is_stuck(histories, limits, letter))
 
-  solid = thin_section(histories, members, step, limits, :sent, ratio)
-    + thin_section(histories, members, step, limits, :open, ratio)
-    + thin_section(histories, members, step, limits, :stuck, ratio)
-  pale = thin_section(histories, members, step, limits, :sent_without, ratio)
-    + thin_section(histories, members, step, limits, :open_without, ratio)
-    + thin_section(histories, members, step, limits, :stuck_without, ratio)
-  prove open_height(histories, solid)
-    == section_size(histories, members, step, limits, :open)
-      + section_size(histories, members, step, limits, :stuck)
-  prove open_height(histories, pale)
-    == section_size(histories, members, step, limits, :open_without)
-      + section_size(histories, members, step, limits, :stuck_without)
-  prove stuck_height(histories, limits, solid)
-    == section_size(histories, members, step, limits, :stuck)
-  prove stuck_height(histories, limits, pale)
-    == section_size(histories, members, step, limits, :stuck_without)
-  proof sections_add_up(histories, members, step, limits)
-  solid + pale
+  // The sort is stable, so each section keeps the order of `members`.
+  var ordered = copy members
+  ordered.sort_by_int(letter => Int(section_of(histories[letter], step, limits)))
+  sections = ordered.chunks_by(letter => section_of(histories[letter], step, limits))
+
+  var kept = List<Stripe>()
+  for at, alike in sections {
+    invariant stands_for(histories, limits, kept, sections[..at].flat_map(done => done))
+
+    thinned = thin(alike, ratio)
+    proof marks_are_kept(histories, limits, thinned, alike)
+    kept += thinned
+  }
+
+  prove stands_for(histories, limits, kept, ordered)
+  proof order_is_ignored(histories, limits, kept, ordered, members)
+  kept
 }
 
 spec fn open_height(histories: [History], kept: [Stripe]) -> Int {
@@ -73,71 +82,6 @@ spec fn stuck_height(histories: [History], limits: Limits, kept: [Stripe]) -> In
 
 spec fn is_stuck(histories: [History], limits: Limits, letter: Int) -> Bool {
   is_open(histories, letter) and limits.is_exceeded_by(histories[letter].days)
-}
-
-spec fn belongs(
-  histories: [History],
-  letter: Int,
-  step: Step,
-  limits: Limits,
-  section: Section,
-) -> Bool {
-  0 <= letter < histories.size
-    and histories[letter].first_days.has(step) == section.has_step
-    and is_open(histories, letter) == (section.status != :sent)
-    and is_stuck(histories, limits, letter) == (section.status == :stuck)
-}
-
-spec fn section_size(
-  histories: [History],
-  members: [Int],
-  step: Step,
-  limits: Limits,
-  section: Section,
-) -> Int {
-  members.count(letter => belongs(histories, letter, step, limits, section))
-}
-
-proof fn sections_add_up(histories: [History], members: [Int], step: Step, limits: Limits) {
-  spec open = section_size(histories, members, step, limits, :open)
-    + section_size(histories, members, step, limits, :open_without)
-  spec stuck = section_size(histories, members, step, limits, :stuck)
-    + section_size(histories, members, step, limits, :stuck_without)
-  claim open + stuck == members.count(letter => is_open(histories, letter))
-  claim stuck == members.count(letter => is_stuck(histories, limits, letter))
-
-  if members.size > 0 { sections_add_up(histories, members[1..], step, limits) }
-}
-
-fn thin_section(
-  histories: [History],
-  members: [Int],
-  step: Step,
-  limits: Limits,
-  section: Section,
-  ratio: Ratio,
-) -> List<Stripe> {
-  spec size = section_size(histories, members, step, limits, section)
-  claim result.sum(stripe => stripe.height) == size
-  claim open_height(histories, result) == if section.status != :sent { size } else { 0 }
-  claim stuck_height(histories, limits, result) == if section.status == :stuck { size } else { 0 }
-
-  thin(in_section(histories, members, step, limits, section), ratio)
-}
-
-fn in_section(
-  histories: [History],
-  members: [Int],
-  step: Step,
-  limits: Limits,
-  section: Section,
-) -> List<Int> {
-  claim result == members.filter(letter => belongs(histories, letter, step, limits, section))
-
-  members.filter(letter => {
-    limits.status(histories[letter]) == section.status
-      and histories[letter].first_days.has(step) == section.has_step
-  })
 }
 
 // Cuts the letters into even runs, and keeps the middle one of each.
