@@ -95,4 +95,4 @@ Only tested:
 - Finding the sent letters' stays, which limits and forecasts go by, giving each open letter the forecast for its own stage and day, and the order of the backlog's rows.
 - The picture itself: alignment and how far each stripe reaches, that no more stripes are cut off than need be, heights in pixels, the marks, the stages in a card's chart and the figures in words.
 
-To test what's printed, test/picture.py reads the list, the backlog and the SVG back, and compares them with a separate model in test/office.py. It checks to about a hundredth of a pixel that the stripes fill their bands, that each band has its family's share, that the right arrowhead ends each open or stuck stripe and none ends any other, and that a card shows its whole representative and charts all its letters. It uses the sample, and untidy logs with shuffled rows, days off, holidays, `--as-of`, `--order`, `--limits`, `--min-size`, forgotten letters and stripes that are cut off. It also checks which of 200 small, doubtful logs are refused. It reads coordinates and doesn't render them, so it wouldn't notice one shape hiding another, apart from the layers of a card's chart.
+To test what's printed, test/picture.py reads the list, the backlog and the SVG back, and compares them with a separate model in test/model.py. It checks to about a hundredth of a pixel that the stripes fill their bands, that each band has its family's share, that the right arrowhead ends each open or stuck stripe and none ends any other, and that a card shows its whole representative and charts all its letters. It uses the sample, and untidy logs with shuffled rows, days off, holidays, `--as-of`, `--order`, `--limits`, `--min-size`, forgotten letters and stripes that are cut off. It also checks which of 200 small, doubtful logs are refused. It reads coordinates and doesn't render them, so it wouldn't notice one shape hiding another, apart from the layers of a card's chart.

@@ -1,11 +1,10 @@
 #!/usr/bin/env python3
-"""Reads the built program's SVG back, and checks it against histories that office.py works out."""
+"""Reads the built program's SVG back, and checks it against histories that model.py works out."""
 import collections
 import csv
 import datetime
 import io
 import itertools
-import math
 import os
 import pathlib
 import re
@@ -13,10 +12,12 @@ import subprocess
 import xml.etree.ElementTree as xml
 from fractions import Fraction
 
-import office
+import logs
+import model
+from model import counted
 
 STAGES = {
-    "#a9b4bf": "arrival",
+    "#a9b4bf": "waiting",
     "#4f9bd9": "drafting",
     "#f4bd3f": "legal review",
     "#14705f": "signature",
@@ -29,7 +30,6 @@ CUT_WIDTH = 14
 PLACES = {**STAGES, "#efede6": "sent", "url(#unknown)": "not yet known"}
 Box = collections.namedtuple("Box", "left top right bottom")
 Family = collections.namedtuple("Family", "representative members")
-Axis = collections.namedtuple("Axis", "first last")
 
 
 def run(*arguments):
@@ -73,31 +73,9 @@ def drawn_days(group):
     ]
 
 
-def start_of(letter, step):
-    return -letter.first_days.get(step, len(letter.days))
-
-
-def days_shown(letters, reach_of):
-    """A stripe is cut if it reaches over 30 days, and over three times as far as 95% of them.
-
-    Once any letter is sent, only sent ones count toward the 95%.
-    """
-    reaches = [reach_of(letter) for letter in letters]
-    counting = [reach_of(letter) for letter in letters if not letter.is_open] or reaches
-    usual = sorted(counting)[math.ceil(len(counting) * Fraction(95, 100)) - 1]
-    whole = [reach for reach in reaches if reach <= 30 or reach <= 3 * usual]
-    return max(whole) if len(whole) == len(reaches) else max(30, *whole)
-
-
-def axis_of(letters, step):
-    before = days_shown(letters.values(), lambda letter: -start_of(letter, step))
-    after = days_shown(letters.values(), lambda letter: start_of(letter, step) + len(letter.days))
-    return Axis(-before, after)
-
-
 def check_stripe(stripe, letter, step, axis, scale, y):
     """Returns where its dotted marks should be, and where its arrowhead should."""
-    days = list(enumerate(letter.days, start_of(letter, step)))
+    days = list(enumerate(letter.days, model.start_of(letter, step)))
     shown = [(day, stage) for day, stage in days if axis.first <= day < axis.last]
     assert drawn_days(stripe) == shown, letter
     assert all((day, stage) in shown for day, stage in days if -30 <= day < 30), letter
@@ -162,7 +140,7 @@ def check_band(band, backdrop, members, letters, stuck, step, axis):
         height = int(re.search(r"stands for (\d+)|$", words)[1] or 1)
         others = f" (stands for {height} letters)" if height > 1 else ""
         status = "still open and stuck" if name in stuck else "still open" if letter.is_open else "sent"
-        assert name in members and words == f"{in_words(letter.days, '>')}, {status}{others}", name
+        assert name in members and words == f"{model.in_words(letter)}, {status}{others}", name
         assert stripe.get("fill-opacity") == ("1" if step in letter.first_days else "0.35"), name
 
         boxes = map(box_of, stripe.findall("{*}rect"))
@@ -170,19 +148,14 @@ def check_band(band, backdrop, members, letters, stuck, step, axis):
         cuts, ends = check_stripe(stripe, letter, step, axis, scale, scale.y(top + height / 2))
         all_cuts += cuts
         (stuck_ends if name in stuck else open_ends).extend(ends)
-        kinds += [kind_of(letter, name in stuck, step)] * height
+        kinds += [model.kind_of(letter, name in stuck, step)] * height
         top += height
 
-    assert kinds == sorted(kind_of(letters[name], name in stuck, step) for name in members)
+    assert kinds == sorted(model.kind_of(letters[name], name in stuck, step) for name in members)
     assert near(scale.y(0), backdrop.top) and near(scale.y(top), backdrop.bottom)
     check_cut_marks(band, all_cuts)
     check_open_marks(band, open_ends)
     check_stuck_marks(band, stuck_ends)
-
-
-def kind_of(letter, is_stuck, step):
-    """Sent letters come before open ones, those before stuck ones, and pale ones last."""
-    return step not in letter.first_days, letter.is_open, is_stuck
 
 
 def check_shares(backdrops, families, page_height):
@@ -197,21 +170,6 @@ def check_shares(backdrops, families, page_height):
 
     edges = [edge for box in backdrops for edge in (box.top, box.bottom)]
     assert edges == sorted(edges) and 0 < edges[0] and edges[-1] < page_height
-
-
-def counted(count, one, many):
-    return f"{count:,} {one if count == 1 else many}"
-
-
-def in_words(days, arrow):
-    stays = itertools.groupby("waiting" if day == "arrival" else day for day in days)
-    return f" {arrow} ".join(f"{stage} {len(list(run))}" for stage, run in stays)
-
-
-def place_on(day, letter):
-    if day < len(letter.days):
-        return letter.days[day]
-    return "not yet known" if letter.is_open else "sent"
 
 
 def level_at(path, x):
@@ -234,7 +192,7 @@ def check_day_by_day(card, scale, family, days):
             level = min(level_at(layer, scale.x(day + 0.5)), covered_to)
             showing[PLACES[layer.get("fill")]] += covered_to - level
             covered_to = level
-        census = collections.Counter(place_on(day, letter) for letter in family)
+        census = collections.Counter(model.place_on(day, letter) for letter in family)
         for place in PLACES.values():
             assert near(showing[place], (bottom - top) * census[place] / len(family)), (day, place)
 
@@ -249,33 +207,23 @@ def check_count(text, size, total):
         assert abs(Fraction(share[:-1]) - Fraction(100 * size, total)) <= Fraction(1, 20), text
 
 
-def completion_of(family, stuck):
-    times = sorted(len(letter.days) for letter in family if not letter.is_open)
-    still_open = f"{len(family) - len(times):,} still open" + (f", {stuck:,} stuck" if stuck else "")
-    if not times:
-        return f"None sent yet · {still_open}"
-    half, most = (times[math.ceil(len(times) * percent / 100) - 1] for percent in (50, 90))
-    within = f"half within {counted(half, 'day', 'days')}, 90% within {most}"
-    return f"{len(times):,} sent: {within} · {still_open}"
-
-
 def check_card(card, number, listed, letters, stuck):
     family = [letters[name] for name in listed.members]
     title, count, completion, caption = [text.text for text in card.findall("{*}text")[:4]]
     assert title == f"Family {number}"
     check_count(count, len(family), len(letters))
-    assert completion == completion_of(family, len(stuck.intersection(listed.members))), completion
+    assert completion == model.completion_of(family, len(stuck.intersection(listed.members))), completion
 
     representative = letters[listed.representative]
-    whole = f"{listed.representative}: {in_words(representative.days, '›')}"
+    whole = f"{listed.representative}: {model.in_words(representative, '›')}"
     assert caption == (whole if len(whole) <= 78 else whole[:77] + "…"), caption
 
-    stripe, axis = card.find("{*}g"), axis_of(letters, "arrival")
+    stripe, axis = card.find("{*}g"), model.axis_of(letters, "arrival")
     is_longer = len(representative.days) > axis.last
     assert is_longer == any(text.text == "on a longer scale" for text in card.findall("{*}text"))
     if is_longer:
         lengths = [len(letter.days) for letter in family]
-        axis = Axis(0, max(days for days in lengths if days <= 3 * len(representative.days)))
+        axis = model.Axis(0, max(days for days in lengths if days <= 3 * len(representative.days)))
 
     scale = Scaled(stripe)
     assert drawn_days(stripe) == list(enumerate(representative.days)), listed.representative
@@ -315,17 +263,17 @@ def check_listing(listing, letters):
     assert list(families) == list(range(1, len(families) + 1))
     assert all(family.representative in family.members for family in families.values())
 
-    models = [letters[family.representative].days for family in families.values()]
-    assert list(map(len, models)) == sorted(map(len, models))
+    wholes = [letters[family.representative].days for family in families.values()]
+    assert list(map(len, wholes)) == sorted(map(len, wholes))
     sent = [sum(not letters[name].is_open for name in family.members) for family in families.values()]
     assert all(letters[family.representative].is_open != any(sent) for family in families.values())
 
     for row in rows:
         days, is_open, _ = letters[row["letter"]]
-        assert row["history"] == in_words(days, ">"), row
+        assert row["history"] == model.in_words(letters[row["letter"]]), row
         ending = ("open", "") if is_open else ("sent", str(len(days)))
         assert (row["status"], row["days_to_send"]) == ending, row
-        tables = [office.edits_to_beginnings(days, model) for model in models]
+        tables = [model.edits_to_beginnings(days, whole) for whole in wholes]
         if is_open and any(sent):
             ranks = [(min(counts), -size) for counts, size in zip(tables, sent)]
         else:
@@ -369,7 +317,7 @@ def check_picture(svg, letters, stuck, families, step, stripes, as_of):
     assert len(lines) == (step != "arrival")
     assert all(near((line.left + line.right) / 2, Scaled(bands[0][0]).x(0)) for line in lines)
 
-    axis, ribbons = axis_of(letters, step), svg.findall(f"{{*}}path[@fill='{BAND}']")
+    axis, ribbons = model.axis_of(letters, step), svg.findall(f"{{*}}path[@fill='{BAND}']")
     for at, family in enumerate(families):
         check_ticks(svg, Scaled(bands[at][0]))
         check_band(bands[at], backdrops[at], family.members, letters, stuck, step, axis)
@@ -388,7 +336,7 @@ def check_ribbon(ribbon, backdrop, frame):
 def check_dissolved(listing, letters, found, min_size):
     """`found` are the families without --min-size. Returns those that are left."""
     families = check_listing(listing, letters)
-    left = office.representatives_left(letters, [family.representative for family in found], min_size)
+    left = model.representatives_left(letters, [family.representative for family in found], min_size)
     assert [family.representative for family in families] == left
     assert len(families) == 1 or all(len(family.members) >= min_size for family in families)
     return families
@@ -398,8 +346,8 @@ def check_log(
     log, steps, thinnings, count=6, holidays=(), as_of=None, order=None, limits=None, min_size=None
 ):
     """Returns the pictures."""
-    order = order or ("oldest-first" if office.needs_order(log) else None)
-    letters, last_date = office.read_letters(log, holidays, as_of, order)
+    order = order or ("oldest-first" if model.needs_order(log) else None)
+    letters, last_date = model.read_letters(log, holidays, as_of, order)
     pathlib.Path("log.csv").write_text(log)
     pathlib.Path("holidays").write_text("".join(f"{date}\n" for date in holidays))
     reading = ["log.csv", "--families", str(count)]
@@ -418,7 +366,7 @@ def check_log(
     if limits:
         named = [f"{stage.replace(' ', '-')}={days}" for stage, days in limits.items()]
         reading += ["--limits", ",".join(named)]
-    outlooks = office.outlooks(letters, limits or {})
+    outlooks = model.outlooks(letters, limits or {})
     check_backlog(run("backlog", *reading), letters, families, outlooks)
     stuck = {name for name, outlook in outlooks.items() if outlook.is_stuck}
 
@@ -435,69 +383,69 @@ def check_refusal(log, as_of, order):
     """The log is refused if the model says so, and otherwise every letter is listed in full."""
     pathlib.Path("log.csv").write_text(log)
     reading = ["log.csv", "--as-of", str(as_of), *(["--order", order] if order else [])]
-    if office.is_refused(log, as_of, order):
+    if model.is_refused(log, as_of, order):
         for command in ("list", "chart", "backlog"):
             outcome = subprocess.run([os.environ["PROGRAM"], command, *reading], capture_output=True)
             assert (outcome.returncode, outcome.stdout) == (1, b""), (log, reading)
         return
 
-    letters, _ = office.read_letters(log, (), as_of, order)
+    letters, _ = model.read_letters(log, (), as_of, order)
     rows = csv.DictReader(io.StringIO(run("list", *reading)))
     assert sorted((row["letter"], row["history"]) for row in rows) == sorted(
-        (name, in_words(letter.days, ">")) for name, letter in letters.items()
+        (name, model.in_words(letter)) for name, letter in letters.items()
     ), (log, reading)
 
 
 def main():
     for seed, order in itertools.product(range(200), [None, "oldest-first", "newest-first"]):
-        check_refusal(*office.doubtful_log(seed), order)
+        check_refusal(*logs.doubtful_log(seed), order)
 
     check_log(run("sample"), ["arrival", "legal review", "sent"], [1000, 130, 1])
 
     # The holidays are out of order, with a repeat and a Saturday.
     dates = ["2024-01-01", "2023-12-25", "2023-12-26", "2023-11-23", "2023-12-25", "2023-12-30"]
     holidays = list(map(datetime.date.fromisoformat, dates))
-    steps = ["arrival", *office.WORK, "sent"]
+    steps = ["arrival", *model.WORK, "sent"]
 
     # The office is shown on the log's last date, a Friday, a Sunday, a holiday, and after its end.
     for seed, as_of in enumerate([None, "2023-12-15", "2023-12-17", "2023-12-26", "2024-03-01"]):
         as_of = as_of and datetime.date.fromisoformat(as_of)
-        check_log(office.untidy_log(seed, 150), steps, [1000, 20], 4, holidays, as_of)
+        check_log(logs.untidy_log(seed, 150), steps, [1000, 20], 4, holidays, as_of)
 
-    check_log(office.untidy_log(5, 150), steps, [1000, 20], 4, holidays, order="newest-first")
+    check_log(logs.untidy_log(5, 150), steps, [1000, 20], 4, holidays, order="newest-first")
 
     # The office's own limits are below the usual ones, and above.
     limits = {"waiting": 1, "legal review": 2, "rework": 40}
-    check_log(office.untidy_log(7, 150), steps, [1000, 20], 4, holidays, limits=limits)
+    check_log(logs.untidy_log(7, 150), steps, [1000, 20], 4, holidays, limits=limits)
 
     # Tiny logs have families of one.
     for letters in (1, 2, 5):
-        check_log(office.untidy_log(letters, letters), steps, [1000, 1], 3, holidays)
+        check_log(logs.untidy_log(letters, letters), steps, [1000, 1], 3, holidays)
 
     # Nothing has been sent, so open letters represent the families.
-    rows = office.untidy_log(6, 40).splitlines(keepends=True)
+    rows = logs.untidy_log(6, 40).splitlines(keepends=True)
     unsent = "".join(row for row in rows if not row.startswith("sent,"))
     check_log(unsent, steps, [1000, 5], 3, holidays)
-    check_log(unsent, steps, [1000, 5], 3, holidays, limits=dict.fromkeys(office.WORK, 20))
+    check_log(unsent, steps, [1000, 5], 3, holidays, limits=dict.fromkeys(model.WORK, 20))
 
     # Some families are dissolved, or all but one, with sent letters and without.
     for min_size in (2, 6, 15, 1000):
-        check_log(office.untidy_log(8, 100), ["arrival"], [1000, 20], 20, holidays, min_size=min_size)
+        check_log(logs.untidy_log(8, 100), ["arrival"], [1000, 20], 20, holidays, min_size=min_size)
         check_log(unsent, ["arrival"], [1000], 12, holidays, min_size=min_size)
 
     # A few letters are far slower than the rest, with none in between.
     for seed, slow_days in enumerate([30, 60, 400]):
-        check_log(office.two_speed_log(seed, slow_days), steps, [1000], 3)
+        check_log(logs.two_speed_log(seed, slow_days), steps, [1000], 3)
 
     # Stripes are cut off. With this many families the sent one is a representative, whole on its card.
-    log = office.untidy_log(9, 100) + office.FORGOTTEN
+    log = logs.untidy_log(9, 100) + logs.FORGOTTEN
     for svg in check_log(log, ["arrival", "legal review", "sent"], [1000], 8, holidays):
         assert svg.find("{*}g[@class='band']/{*}path[@class='cut']") is not None
         assert svg.find("{*}g[@class='card']/{*}path[@class='cut']") is None
 
     # A tenth of the letters were forgotten, or most were.
     for forgotten in (5, 100):
-        log = office.untidy_log(10, 50) + office.forgotten_rows(forgotten, forgotten)
+        log = logs.untidy_log(10, 50) + logs.forgotten_rows(forgotten, forgotten)
         check_log(log, steps, [1000, 20], 3, holidays)
 
 

@@ -1,18 +1,20 @@
-"""For picture.py: makes up untidy logs, and works out their histories by walking through the dates.
+"""A slow model of the program, which works out what it should print by walking through the dates.
 
-The model follows README.md and NOTES.md, and shares nothing with the program.
+It follows README.md and NOTES.md, and shares nothing with the program.
 """
 import collections
 import csv
 import datetime
 import io
 import itertools
-import random
+import math
+from fractions import Fraction
 
 WORK = ["drafting", "legal review", "signature", "rework"]
 Row = collections.namedtuple("Row", "date time step line")
 Letter = collections.namedtuple("Letter", "days is_open first_days")
 Stay = collections.namedtuple("Stay", "stage start length")
+Axis = collections.namedtuple("Axis", "first last")
 Outlook = collections.namedtuple("Outlook", "stage days_in_stage limit is_stuck half_within ninety_within")
 
 
@@ -81,7 +83,7 @@ def walk(rows, holidays, as_of, order):
             while waiting and waiting[0].date <= date:
                 step = waiting.pop(0).step
                 if step != "sent":
-                    stage = step
+                    stage = "waiting" if step == "arrival" else step
                     first_days.setdefault(step, len(days))
             days.append(stage)
         date = plus(date, 1)
@@ -127,7 +129,7 @@ def within(figures, percent):
 def stays_of(letter):
     stays, start = [], 0
     for stage, run in itertools.groupby(letter.days):
-        stays.append(Stay("waiting" if stage == "arrival" else stage, start, len(list(run))))
+        stays.append(Stay(stage, start, len(list(run))))
         start += stays[-1].length
     return stays
 
@@ -150,57 +152,52 @@ def outlooks(letters, own_limits):
     return found
 
 
-def untidy_log(seed, letters):
-    """Its rows are shuffled, fall on any day from mid-November 2023, and often share a date."""
-    rng, rows = random.Random(seed), []
-    for number in range(letters):
-        date = plus(datetime.date(2023, 11, 15), rng.randrange(60))
-        steps = ["arrival"] * rng.randrange(2) + rng.choices(WORK, k=rng.randint(1, 5))
-        for step in steps + ["sent"] * (rng.random() < 0.8):
-            time = rng.choice(["", " 00:00", " 09:30", " 16:45"])
-            rows.append(f"{step},a note,{date}{time},U-{number}\n")
-            date = plus(date, rng.choice([0, 0, 1, 1, 2, 3, 8]))
-    rng.shuffle(rows)
-    return "step,note,date,letter\n" + "".join(rows)
+def in_words(letter, arrow=">"):
+    return f" {arrow} ".join(f"{stay.stage} {stay.length}" for stay in stays_of(letter))
 
 
-def forgotten_rows(seed, letters):
-    """Returns rows to add to an untidy log, for letters that took two steps long ago and no more."""
-    rng, rows = random.Random(seed), []
-    for number in range(letters):
-        for step in rng.sample(WORK, 2):
-            rows.append(f"{step},,{plus(datetime.date(2023, 1, 2), rng.randrange(300))},F-{number}\n")
-    return "".join(rows)
+def place_on(day, letter):
+    if day < len(letter.days):
+        return letter.days[day]
+    return "not yet known" if letter.is_open else "sent"
 
 
-def two_speed_log(seed, slow_days):
-    """Most letters take a few days, and one in 25 takes up to `slow_days` in each of two steps."""
-    rng, rows = random.Random(seed), []
-    for number in range(100):
-        date, is_slow = plus(datetime.date(2023, 1, 2), rng.randrange(30)), number % 25 == 0
-        steps = rng.sample(["arrival", "legal review", "rework"], 2) if is_slow else ["drafting"]
-        for step in sorted(steps, key=lambda step: step in WORK):
-            rows.append(f"T-{number},{date},{step}\n")
-            date = plus(date, rng.randint(slow_days // 2, slow_days) if is_slow else rng.randrange(4))
-        rows.append(f"T-{number},{date},signature\nT-{number},{date},sent\n")
-    return "letter,date,step\n" + "".join(rows)
+def start_of(letter, step):
+    return -letter.first_days.get(step, len(letter.days))
 
 
-def doubtful_log(seed):
-    """Returns a few rows and a date to show, all within days of each other or of the longest gap."""
-    rng, start = random.Random(seed), datetime.date(2014, 3, 4)
-    dates = [plus(start, days) for days in (0, 1, 3650, 3651, 3652)]
-    steps = rng.choices(["arrival", "sent", *WORK], k=rng.randint(2, 7))
-    rows = [f"{rng.choice('aab')},{rng.choice(dates)},{step}\n" for step in steps]
-    return "letter,date,step\n" + "".join(rows), rng.choice(dates)
+def days_shown(letters, reach_of):
+    """A stripe is cut if it reaches over 30 days, and over three times as far as 95% of them.
+
+    Once any letter is sent, only sent ones count toward the 95%.
+    """
+    reaches = [reach_of(letter) for letter in letters]
+    counting = [reach_of(letter) for letter in letters if not letter.is_open] or reaches
+    usual = sorted(counting)[math.ceil(len(counting) * Fraction(95, 100)) - 1]
+    whole = [reach for reach in reaches if reach <= 30 or reach <= 3 * usual]
+    return max(whole) if len(whole) == len(reaches) else max(30, *whole)
 
 
-# Rows to add to such a log, for stripes that run off one end of the axis or both.
-FORGOTTEN = """\
-legal review,,2022-01-03,stuck
-drafting,,2022-01-08,late
-legal review,,2023-12-01,late
-sent,,2023-12-09,late
-drafting,,2021-06-01,both
-legal review,,2022-09-01,both
-"""
+def axis_of(letters, step):
+    before = days_shown(letters.values(), lambda letter: -start_of(letter, step))
+    after = days_shown(letters.values(), lambda letter: start_of(letter, step) + len(letter.days))
+    return Axis(-before, after)
+
+
+def kind_of(letter, is_stuck, step):
+    """Sent letters come before open ones, those before stuck ones, and pale ones last."""
+    return step not in letter.first_days, letter.is_open, is_stuck
+
+
+def counted(count, one, many):
+    return f"{count:,} {one if count == 1 else many}"
+
+
+def completion_of(family, stuck):
+    times = sorted(len(letter.days) for letter in family if not letter.is_open)
+    still_open = f"{len(family) - len(times):,} still open" + (f", {stuck:,} stuck" if stuck else "")
+    if not times:
+        return f"None sent yet · {still_open}"
+    half, most = (times[math.ceil(len(times) * percent / 100) - 1] for percent in (50, 90))
+    within = f"half within {counted(half, 'day', 'days')}, 90% within {most}"
+    return f"{len(times):,} sent: {within} · {still_open}"
