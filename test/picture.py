@@ -1,19 +1,14 @@
 #!/usr/bin/env python3
-"""Reads the built program's SVG back, and checks it against histories that model.py works out."""
+"""Reads the built program's SVG back, and checks it against model.py."""
 import collections
-import csv
-import datetime
-import io
 import itertools
-import os
-import pathlib
 import re
-import subprocess
 import xml.etree.ElementTree as xml
 from fractions import Fraction
 
-import logs
 import model
+import offices
+import program
 from model import counted
 
 STAGES = {
@@ -29,11 +24,6 @@ BAND = "#efede6"
 CUT_WIDTH = 14
 PLACES = {**STAGES, "#efede6": "sent", "url(#unknown)": "not yet known"}
 Box = collections.namedtuple("Box", "left top right bottom")
-Family = collections.namedtuple("Family", "representative members")
-
-
-def run(*arguments):
-    return subprocess.check_output([os.environ["PROGRAM"], *arguments], encoding="utf-8")
 
 
 def numbers(text):
@@ -251,49 +241,6 @@ def check_heading(svg, letters, stuck, families, stripes, as_of):
     ), heading
 
 
-def check_listing(listing, letters):
-    """Returns the families, in order."""
-    rows = list(csv.DictReader(io.StringIO(listing)))
-    assert sorted(row["letter"] for row in rows) == sorted(letters)
-    families = {}
-    for row in rows:
-        family = families.setdefault(int(row["family"]), Family(row["representative"], []))
-        assert row["representative"] == family.representative
-        family.members.append(row["letter"])
-    assert list(families) == list(range(1, len(families) + 1))
-    assert all(family.representative in family.members for family in families.values())
-
-    wholes = [letters[family.representative].days for family in families.values()]
-    assert list(map(len, wholes)) == sorted(map(len, wholes))
-    sent = [sum(not letters[name].is_open for name in family.members) for family in families.values()]
-    assert all(letters[family.representative].is_open != any(sent) for family in families.values())
-
-    for row in rows:
-        days, is_open, _ = letters[row["letter"]]
-        assert row["history"] == model.in_words(letters[row["letter"]]), row
-        ending = ("open", "") if is_open else ("sent", str(len(days)))
-        assert (row["status"], row["days_to_send"]) == ending, row
-        tables = [model.edits_to_beginnings(days, whole) for whole in wholes]
-        if is_open and any(sent):
-            ranks = [(min(counts), -size) for counts, size in zip(tables, sent)]
-        else:
-            ranks = [(counts[-1], 0) for counts in tables]
-        assert int(row["edits"]) == min(ranks)[0], row
-        assert int(row["family"]) == ranks.index(min(ranks)) + 1, row
-    return list(families.values())
-
-
-def check_backlog(backlog, letters, families, outlooks):
-    number_of = {name: at + 1 for at, family in enumerate(families) for name in family.members}
-    expected = ["letter,family,age,stage,days_in_stage,limit,stuck,half_within,ninety_within"]
-    by_name = sorted(outlooks.items())
-    for name, own in sorted(by_name, key=lambda pair: (not pair[1].is_stuck, -pair[1].days_in_stage)):
-        cells = [name, number_of[name], len(letters[name].days), own.stage, own.days_in_stage, own.limit]
-        cells += ["yes" if own.is_stuck else "no", own.half_within, own.ninety_within]
-        expected.append(",".join("" if cell is None else str(cell) for cell in cells))
-    assert backlog.splitlines() == expected, (backlog, expected)
-
-
 def check_picture(svg, letters, stuck, families, step, stripes, as_of):
     bands, cards = svg.findall("{*}g[@class='band']"), svg.findall("{*}g[@class='card']")
     # The key has a swatch of the bands' color too.
@@ -333,120 +280,26 @@ def check_ribbon(ribbon, backdrop, frame):
     assert near(outline[6], frame.left) and frame.top <= outline[7] < outline[8] <= frame.bottom
 
 
-def check_dissolved(listing, letters, found, min_size):
-    """`found` are the families without --min-size. Returns those that are left."""
-    families = check_listing(listing, letters)
-    left = model.representatives_left(letters, [family.representative for family in found], min_size)
-    assert [family.representative for family in families] == left
-    assert len(families) == 1 or all(len(family.members) >= min_size for family in families)
-    return families
+def check_office(office):
+    """The families are taken from `list`, which tables.py checks."""
+    letters, reading = office.letters, office.save() + office.min_size_option()
+    families = program.families_in(program.listed(*reading))
+    stuck = {name for name, outlook in office.outlooks.items() if outlook.is_stuck}
+    reading += office.limits_option()
 
-
-def check_log(
-    log, steps, thinnings, count=6, holidays=(), as_of=None, order=None, limits=None, min_size=None
-):
-    """Returns the pictures."""
-    order = order or ("oldest-first" if model.needs_order(log) else None)
-    letters, last_date = model.read_letters(log, holidays, as_of, order)
-    pathlib.Path("log.csv").write_text(log)
-    pathlib.Path("holidays").write_text("".join(f"{date}\n" for date in holidays))
-    reading = ["log.csv", "--families", str(count)]
-    reading += ["--holidays", "holidays"] if holidays else []
-    reading += ["--as-of", str(as_of)] if as_of else []
-    reading += ["--order", order] if order else []
-
-    families = check_listing(run("list", *reading), letters)
-    sent = [letter for letter in letters.values() if not letter.is_open]
-    assert len(families) == min(count, len({tuple(letter.days) for letter in sent or letters.values()}))
-
-    if min_size:
-        reading += ["--min-size", str(min_size)]
-        families = check_dissolved(run("list", *reading), letters, families, min_size)
-
-    if limits:
-        named = [f"{stage.replace(' ', '-')}={days}" for stage, days in limits.items()]
-        reading += ["--limits", ",".join(named)]
-    outlooks = model.outlooks(letters, limits or {})
-    check_backlog(run("backlog", *reading), letters, families, outlooks)
-    stuck = {name for name, outlook in outlooks.items() if outlook.is_stuck}
-
-    pictures = []
-    for step, stripes in itertools.product(steps, thinnings):
+    for step, stripes in itertools.product(office.alignments, office.thinnings):
         print("checking", len(letters), "letters:", *reading, step, stripes)
-        options = ["--align", step.replace(" ", "-"), "--stripes", str(stripes)]
-        pictures.append(xml.fromstring(run("chart", *reading, *options)))
-        check_picture(pictures[-1], letters, stuck, families, step, stripes, last_date)
-    return pictures
-
-
-def check_refusal(log, as_of, order):
-    """The log is refused if the model says so, and otherwise every letter is listed in full."""
-    pathlib.Path("log.csv").write_text(log)
-    reading = ["log.csv", "--as-of", str(as_of), *(["--order", order] if order else [])]
-    if model.is_refused(log, as_of, order):
-        for command in ("list", "chart", "backlog"):
-            outcome = subprocess.run([os.environ["PROGRAM"], command, *reading], capture_output=True)
-            assert (outcome.returncode, outcome.stdout) == (1, b""), (log, reading)
-        return
-
-    letters, _ = model.read_letters(log, (), as_of, order)
-    rows = csv.DictReader(io.StringIO(run("list", *reading)))
-    assert sorted((row["letter"], row["history"]) for row in rows) == sorted(
-        (name, model.in_words(letter)) for name, letter in letters.items()
-    ), (log, reading)
+        options = ["--align", step.replace(" ", "-"), "--stripes", stripes]
+        svg = xml.fromstring(program.run("chart", *reading, *options))
+        check_picture(svg, letters, stuck, families, step, stripes, office.date_shown)
+        if office.has_cut_stripes:
+            assert svg.find("{*}g[@class='band']/{*}path[@class='cut']") is not None
+            assert svg.find("{*}g[@class='card']/{*}path[@class='cut']") is None
 
 
 def main():
-    for seed, order in itertools.product(range(200), [None, "oldest-first", "newest-first"]):
-        check_refusal(*logs.doubtful_log(seed), order)
-
-    check_log(run("sample"), ["arrival", "legal review", "sent"], [1000, 130, 1])
-
-    # The holidays are out of order, with a repeat and a Saturday.
-    dates = ["2024-01-01", "2023-12-25", "2023-12-26", "2023-11-23", "2023-12-25", "2023-12-30"]
-    holidays = list(map(datetime.date.fromisoformat, dates))
-    steps = ["arrival", *model.WORK, "sent"]
-
-    # The office is shown on the log's last date, a Friday, a Sunday, a holiday, and after its end.
-    for seed, as_of in enumerate([None, "2023-12-15", "2023-12-17", "2023-12-26", "2024-03-01"]):
-        as_of = as_of and datetime.date.fromisoformat(as_of)
-        check_log(logs.untidy_log(seed, 150), steps, [1000, 20], 4, holidays, as_of)
-
-    check_log(logs.untidy_log(5, 150), steps, [1000, 20], 4, holidays, order="newest-first")
-
-    # The office's own limits are below the usual ones, and above.
-    limits = {"waiting": 1, "legal review": 2, "rework": 40}
-    check_log(logs.untidy_log(7, 150), steps, [1000, 20], 4, holidays, limits=limits)
-
-    # Tiny logs have families of one.
-    for letters in (1, 2, 5):
-        check_log(logs.untidy_log(letters, letters), steps, [1000, 1], 3, holidays)
-
-    # Nothing has been sent, so open letters represent the families.
-    rows = logs.untidy_log(6, 40).splitlines(keepends=True)
-    unsent = "".join(row for row in rows if not row.startswith("sent,"))
-    check_log(unsent, steps, [1000, 5], 3, holidays)
-    check_log(unsent, steps, [1000, 5], 3, holidays, limits=dict.fromkeys(model.WORK, 20))
-
-    # Some families are dissolved, or all but one, with sent letters and without.
-    for min_size in (2, 6, 15, 1000):
-        check_log(logs.untidy_log(8, 100), ["arrival"], [1000, 20], 20, holidays, min_size=min_size)
-        check_log(unsent, ["arrival"], [1000], 12, holidays, min_size=min_size)
-
-    # A few letters are far slower than the rest, with none in between.
-    for seed, slow_days in enumerate([30, 60, 400]):
-        check_log(logs.two_speed_log(seed, slow_days), steps, [1000], 3)
-
-    # Stripes are cut off. With this many families the sent one is a representative, whole on its card.
-    log = logs.untidy_log(9, 100) + logs.FORGOTTEN
-    for svg in check_log(log, ["arrival", "legal review", "sent"], [1000], 8, holidays):
-        assert svg.find("{*}g[@class='band']/{*}path[@class='cut']") is not None
-        assert svg.find("{*}g[@class='card']/{*}path[@class='cut']") is None
-
-    # A tenth of the letters were forgotten, or most were.
-    for forgotten in (5, 100):
-        log = logs.untidy_log(10, 50) + logs.forgotten_rows(forgotten, forgotten)
-        check_log(log, steps, [1000, 20], 3, holidays)
+    for office in offices.each():
+        check_office(office)
 
 
 main()

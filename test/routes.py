@@ -2,9 +2,9 @@
 """Checks the families of large logs, which have too many histories for the search to weigh all."""
 import collections
 import datetime
-import os
 import random
-import subprocess
+
+from program import run
 
 DATES = [datetime.date(2023, 1, 2) + datetime.timedelta(days) for days in range(999)]
 WEEKDAYS = [str(date) for date in DATES if date.weekday() < 5]
@@ -21,10 +21,6 @@ SAMPLE_EDITS = [
     (12_000, 15, 22_371),
     (100_000, 12, 207_385),
 ]
-
-
-def run(*arguments):
-    return subprocess.check_output([os.environ["PROGRAM"], *map(str, arguments)], encoding="utf-8")
 
 
 def listed(families):
