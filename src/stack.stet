@@ -26,6 +26,9 @@ pub fn in_order(histories: [History], family: Family, step: Step) -> List<Int> {
 
   main_route = histories[family.representative].route()
   var keyed = family.members.map(letter => (sort_key(histories[letter], main_route, step), letter))
+
+  // The proof is slow without this step.
+  prove keyed.map(((_, letter)) => letter) == family.members
   keyed.sort()
   keyed.map(((_, letter)) => letter)
 }
