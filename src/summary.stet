@@ -23,15 +23,29 @@ pub fn days_to_send(letters: [History], percent: Percent) -> Int? {
     sent_within(letters, days - 1) * 100 < percent * sent <= sent_within(letters, days) * 100
   }
 
-  var times = letters.filter(letter => not letter.is_open).map(letter => Int(letter.days.size))
-  if times.is_empty() { return none }
-  times.sort_by_int(time => time)
-  days = percentile(times, percent)
+  times = sorted_times(letters)
+  if times.is_empty() { none } else { percentile(times, percent) }
+}
 
-  // The times count the same letters that the claim does. The proof is slow without these steps.
-  prove times.count(time => time < days) == sent_within(letters, days - 1)
-  prove times.count(time => time <= days) == sent_within(letters, days)
-  days
+// Returns the days that each sent letter took. A `filter` would copy their whole histories.
+fn sorted_times(letters: [History]) -> List<Int> {
+  claim result.is_sorted() and result.size == letters.count(letter => not letter.is_open)
+  claim every days: Int {
+    result.count(time => time <= days) == sent_within(letters, days)
+  }
+
+  var times = List<Int>()
+  for at, letter in letters {
+    invariant times.size == letters[..at].count(done => not done.is_open)
+    invariant every days: Int {
+      times.count(time => time <= days) == sent_within(letters[..at], days)
+    }
+
+    if not letter.is_open { times.push(letter.days.size) }
+  }
+
+  times.sort_by_int(time => time)
+  times
 }
 
 spec fn sent_within(letters: [History], days: Int) -> Int {
