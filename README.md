@@ -1,18 +1,32 @@
 # Paths of a Thousand Letters
 
-Draws a correspondence office's log as an SVG, with a thin stripe for each letter and a color for each stage. Letters whose working days are few edits apart are stacked together as a family. Each family has a card with its count, its completion times, a real letter that represents it, and a chart of its stages day by day. Families are formed from the sent letters, and an open one joins the family that it seems to be heading for. It ends in an arrowhead, which is double and magenta if the letter is stuck. In a browser, hover over a stripe to see its letter.
+This command shows how letters move through a correspondence office. You give it the office's log, which says when each letter went to drafting, legal review, signature or rework, and when it was sent.
 
-## Running it
+It draws a chart with a thin colored stripe for each letter. Letters that took similar paths are stacked together as a *family*, so you can see the usual paths and where the time goes. It can also list the letters that are still open, and say which of them to chase.
+
+## A first run
+
+From this folder, build the program, make up a log of 1,000 letters, and chart it:
 
     stet build -o letters
-    ./letters sample --out log.csv                # a made-up log of 1,000 letters
+    ./letters sample --out log.csv
     ./letters chart log.csv --out chart.svg
+
+Open chart.svg in a browser.
+- Each stripe is one letter's *history*, which is its working days from left to right, with a color for each stage. Hover over a stripe to see which letter it is.
+- A letter that's still open ends in an arrowhead. The arrowhead is double and magenta if the letter is stuck.
+- Each family has a card on the right. The card counts its letters, says how long they took to send, shows a real letter that represents them, and charts their stages day by day.
+
+Here are some other things to try on that log:
+
     ./letters chart log.csv --align legal-review --families 4 --stripes 300 --out review.svg
     ./letters chart log.csv --families 12 --min-size 50 --out routes.svg
     ./letters list log.csv --as-of 2024-03-29     # each letter's family and history, as CSV
     ./letters backlog log.csv --limits rework=5   # which open letters to chase, as CSV
 
-The log is a CSV file, or `-` for standard input, with a row for each step that a letter takes:
+## Your own log
+
+The log is a CSV file, or `-` for standard input. It has a row for each step that a letter takes, and the rows may be in any order:
 
     letter,date,step
     L-1,2024-03-01,arrival
@@ -20,39 +34,35 @@ The log is a CSV file, or `-` for standard input, with a row for each step that 
     L-1,2024-03-06,signature
     L-1,2024-03-07,sent
 
+For that log, `list` prints this:
+
+    letter,family,representative,edits,status,days_to_send,history
+    L-1,1,L-1,0,sent,5,waiting 1 > drafting 2 > signature 2
+
 The steps are `arrival`, `drafting`, `legal review`, `signature`, `rework` and `sent`. A letter arrives with its first row, so `arrival` is only needed if it waits before work begins. A letter with no `sent` row is open.
 
-A letter is refused if it ends more than 3,650 calendar days after its earliest row, which usually means a mistyped year. It ends on the date that it was sent or, if it's open, on the date shown. A smaller slip, such as 2023 for 2024, is believed. An `arrival` is refused if it's dated after the letter's earliest drafting, legal review, signature or rework, which means a wrong date or a name that's used twice. For both rules, rows after `--as-of` are left out first.
-
-Rows may be in any order, but that leaves a *tie* open: two rows of one letter with the same date and time (none counts as midnight) and different steps, neither being `arrival` or `sent`. `--order` settles it. Without `--order`, a log that has a tie and *runs backward* is refused, and any other is read oldest first. A log runs backward if a row's date is earlier than that of the same letter's previous row more often than it's later. That's judged on the whole log, whatever `--as-of` is.
+## Options
 
 | Option | What it does |
 |-|-|
+| `--out FILE` | Saves the result to this file, instead of printing it. |
 | `--families N` | Finds N families. The default is 6. |
 | `--min-size N` | Dissolves families with fewer than N letters, smallest first, and moves their letters to the nearest that are left. Only sent letters count, unless none is sent. The last family always stays. The default is 1, which dissolves nothing. |
-| `--as-of DATE` | Shows the office on that date, which can't be after both today and the log's last. The default is the log's last. |
+| `--as-of DATE` | Shows the office on that date, and leaves out any later rows. The default is the log's last date. |
 | `--holidays FILE` | Leaves out these dates, one on each line, as well as weekends. Give it again for more files. All their dates count, and a repeated one counts once. |
-| `--order ORDER` | Says which row of a tie is the later step: the lower with `oldest-first`, or the higher with `newest-first`. |
+| `--order ORDER` | Says whether the log is `oldest-first` or `newest-first`. That only matters for [a tie](#steps-at-the-same-time). |
 | `--limits LIMITS` | Sets the office's own limits, in working days, for the stages that it names, as in `drafting=5,legal-review=10`. It's for `chart` and `backlog`. |
 | `--align STEP` | Lines the stripes up where that step first begins. The default is `arrival`. |
 | `--stripes N` | Thins the stripes to about N. The default is 1,000. |
 | `--title TEXT` | Sets the heading. |
 
-The last three are for `chart` alone. The exit code is 1 for a mistake in an input, 2 for a wrong option or a file that can't be read, and 3 if the output can't be written. A million made-up letters take about 5 seconds and 1.2 GB.
-
-## What the search for families promises
-
-The search looks for the representatives that make the total of the sent letters' edits small, or of all the letters' if none is sent. With up to 2,000 different histories to choose from, it weighs them all, and ends when no single swap of a representative helps. That needn't be the best of all choices.
-
-With more, it weighs a pool of 2,000 that stand for the rest:
-- A history that one letter in 2,000 has is always in the pool. The others draw lots, with chances in proportion to their letters, so a route counts even if no two of its letters have the same history. The same log always draws the same lots.
-- Letters that go through the same stages of work in the same order get their true weight, give or take about one letter in 1,000. A route that's rarer than that may be passed over, however odd it is. As in a small log, a route gets a family only if that saves more edits than another choice would.
-- The best of four searches is kept. **No single swap helps the pool, but one may still help the whole log.**
-- If more than 2,000 families are asked for, the pool is that large, and all of it is used.
+The last three are for `chart` alone. The exit code is 1 for a mistake in an input, 2 for a wrong option or a file that can't be read, and 3 if the output can't be written.
 
 ## Stuck letters and the backlog
 
-An open letter is *stuck* if it has now been in one stage for longer than that stage's limit. Unless `--limits` sets it, the limit is the number of days that covers 90% of the sent letters' stays in that stage. `backlog` has a row for each open letter, with the stuck ones first:
+An open letter is *stuck* if it has now been in one stage for longer than that stage's limit. Unless `--limits` sets it, the limit is the fewest days that cover 90% of the sent letters' stays in that stage. A *stay* is an unbroken run of days in one stage.
+
+`backlog` has a row for each open letter, with the stuck ones first:
 
 | Column | What it says |
 |-|-|
@@ -60,39 +70,63 @@ An open letter is *stuck* if it has now been in one stage for longer than that s
 | `age` | Counts the working days in its history. |
 | `stage`, `days_in_stage` | Say where it is now, and for how many working days in a row. |
 | `limit`, `stuck` | Give that stage's limit, and `yes` or `no`. |
-| `half_within`, `ninety_within` | Say how many more working days it took half, and 90%, of the sent letters that had been that long in that stage. |
+| `half_within`, `ninety_within` | Forecast how many more working days it will take, from what it took half, and 90%, of the sent letters that had been that long in that stage. |
 
-A limit or a forecast is empty if there are fewer than five figures to go by. **The forecast uses only sent letters, so it may be hopeful:** the slowest letters are the likeliest to be still open, and they don't count. NOTES.md has the exact rules.
+There's no limit or forecast if there are fewer than five figures to go by. **The forecast may be hopeful,** because it uses only sent letters, and the slowest letters are the likeliest to be still open.
 
-## What's proved, and what's tested
+## How families are found
 
-Each proof covers one step of the work, for every input that the step could get. **That the commands give each step the right letters and options, and print its answer correctly, is only tested.** So is that no run crashes or hangs.
+Two histories are similar if few *edits* turn one into the other. An edit adds a day, removes one or changes its stage. The program looks for representatives that make the total of the sent letters' edits small, and each letter joins the nearest. An open letter is compared with the beginning of each representative, so it joins the family that it seems to be heading for. If no letter has been sent, the open ones are grouped as sent ones would be, by their whole histories.
 
-Proved:
-- **Rows.** If a log is accepted, one step was read for each CSV row below its header. Blank lines aren't rows.
-- **Order.** A log is refused for its order just if it runs backward, has a tie and was given no `--order`. With `newest-first` its rows are exactly reversed, and otherwise they're left as they are.
-- **Refusals.** A letter is refused just if, by the date shown, it has a step on a later date than `sent`, has no step but `sent`, lasts more than 3,650 calendar days, or arrives on a later date than work began.
-- **Histories.** Each letter that had arrived by the date shown has one history, and is open just if it wasn't sent by then. The history has a day for each weekday that isn't a holiday, from arrival through sending, or through the date shown for an open letter. A step on a day off counts on the next working day. Each day shows the latest stage that the letter had entered. No history has more than 2,609 days, or goes back to waiting once work has begun.
-- **Edits.** The count of edits is the fewest days to add, remove or change to turn one history into the other. An open letter is compared with whichever beginning of a sent representative is nearest.
-- **Families.** Every letter is in exactly one family, and no other family's representative is fewer edits from it. Each representative is a real letter of its own family, and a sent one if any letter is sent. There are never more families than were asked for.
-- **The pool.** Given each history's count of letters, the pool keeps any that has one letter in 2,000. When the rest are lined up to draw lots, every unbroken stretch of the line wins its share of the places, to within two.
-- **Small families.** With `--min-size N`, every family has at least N sent letters, unless it's the only one. A family that began with N sent letters is never dissolved, and no new representative is chosen. If no letter has been sent, the open ones are counted instead.
-- **Completion times.** A card's "half within" and "90% within" are exact, and leave out open letters. Its day-by-day counts are exact too. They show a letter as sent only after its last day, and an open one never.
-- **Limits.** A stage's limit is the one in `--limits`, or else the fewest days that cover 90% of the stays in that stage. With neither that option nor five stays, it has none. A letter is stuck just if it's open and its last stay is longer than that stage's limit.
-- **Forecasts.** The forecast for each day of a stay is exact. It goes by the stays that lasted that long and whose letters took at least one more day, and is missing just if there are fewer than five of those.
-- **Backlog.** It has each open letter once, and no other.
-- **Thinning.** Sorting a family loses and repeats no letter. However it's thinned, its stripes are its own letters, and together stand for as many letters as it has. The same goes for its open letters, and for its stuck ones.
-- **Scales.** The stack's scale cuts off no stripe within 30 days of the line, and a card's has room for its whole representative. Once any letter is sent, neither side of the stack, nor the scale that the cards share, runs past 30 days or three times the reach of 95% of the sent letters, whichever is more.
+With up to 2,000 different histories, the search weighs them all, and ends when no single swap of a representative helps. That needn't be the best of all choices.
 
-Only tested:
-- Reading each cell, the options and every holidays' file, accepting a good log, and refusing a bad row and naming its line.
-- Choosing the date to show, refusing one in the future, and keeping `--out` from replacing an input.
-- Which of two steps at the same time comes last, and that an upside-down log gives the same list and chart with the other `--order`.
-- How good the families are, that as many are found as there can be, and that no single swap helps when the search ends.
-- That a common route gets a family in a large log. That takes counting each history's letters, lining up a route's histories side by side, drawing fair lots and giving the winners their weights.
-- Which family gets a letter that's as near to two, and that open letters change no representative, sent letter's family or limit.
-- Which small family is dissolved first, that one stays if it has grown enough, and that those left keep their order.
-- Finding the sent letters' stays, which limits and forecasts go by, giving each open letter the forecast for its own stage and day, and the order of the backlog's rows.
-- The picture itself: alignment and how far each stripe reaches, that no more stripes are cut off than need be, heights in pixels, the marks, the stages in a card's chart and the figures in words.
+With more, it keeps the best of four searches of a pool of 2,000, so a swap may still help the whole log. A history that one letter in 2,000 has is always in the pool, and the others draw lots in proportion to their letters. The same log always draws the same lots. Each *route*, which is the stages of work that a letter goes through in order, gets its true weight to within about one letter in 1,000. A rarer route may be passed over, however odd it is.
 
-To test what's printed, test/picture.py reads the list, the backlog and the SVG back, and compares them with a separate model in test/model.py. It checks to about a hundredth of a pixel that the stripes fill their bands, that each band has its family's share, that the right arrowhead ends each open or stuck stripe and none ends any other, and that a card shows its whole representative and charts all its letters. It uses the sample, and untidy logs with shuffled rows, days off, holidays, `--as-of`, `--order`, `--limits`, `--min-size`, forgotten letters and stripes that are cut off. It also checks which of 200 small, doubtful logs are refused. It reads coordinates and doesn't render them, so it wouldn't notice one shape hiding another, apart from the layers of a card's chart.
+## When a log is refused
+
+The program stops and names the line if it can't understand a row. It also refuses a letter in these four cases, after leaving out any rows later than `--as-of`:
+- The letter has a step on a later date than `sent`. One that comes back needs a new name.
+- Its only step is `sent`.
+- It has an `arrival` on a later date than its earliest drafting, legal review, signature or rework. That means a wrong date, or a name that's used twice.
+- It lasts more than 3,650 calendar days, from its earliest row until it was sent or, if it's open, until the date shown. That usually means a mistyped year. A smaller slip, such as 2023 for 2024, is believed.
+
+A log with a date in the future is refused unless you give `--as-of`. That date may only be in the future if the log goes as far.
+
+### Steps at the same time
+
+A *tie* is two rows of one letter with the same date and time but different steps, neither being `arrival` or `sent`. A row with no time counts as midnight. With `--order oldest-first` the lower row is the later step, and with `newest-first` the higher one is.
+
+Without `--order`, a log is read oldest first, but it's refused if it has a tie and *runs backward*. It runs backward if a row's date is earlier than that of the same letter's previous row more often than it's later. That's judged on the whole log, whatever `--as-of` is.
+
+## Known limits
+
+- Times are compared only to the millisecond.
+- Two bare ditto marks (`"`) in a spare column join the lines between them into one row, so a step can vanish.
+- One row with a later, mistyped year moves the date shown, and can make every open letter stuck. `--as-of` avoids that.
+- A million made-up letters take about 5 seconds and 1.2 GB. But with no letter sent, 2,000 letters that span ten years take about a minute.
+- A stripe under a pixel tall may not answer to hovering.
+- `--title` is cut at 80 characters, and a wide one can run off the page.
+
+NOTES.md has the finer rules.
+
+## What's proved, and what's only tested
+
+Each proof covers one step of the work, for every input that the step could get. These things are proved:
+- **No letter is lost.** Every CSV row of an accepted log is read. Each letter that had arrived by the date shown gets one history, and is in exactly one family.
+- **Histories are right.** A history has one day for each working day that the letter was in the office, and shows the latest stage that it had entered by then.
+- **Refusals follow the rules.** A letter is refused just in the four cases above, and a log is refused for its order just as described there.
+- **Each letter is in a nearest family,** by an exact count of edits. A representative is a real letter of its own family, and is a sent one if any letter is sent.
+- **`--min-size` is met.** No family is too small unless it's the only one, and none that began large enough is dissolved.
+- **A card's completion times and daily counts are exact,** and never count an open letter as sent.
+- **Limits and forecasts are exact** for the stays that were found. A letter is stuck just if it's open and over its limit, and the backlog has each open letter once, and no other.
+- **Thinning keeps the proportions.** A family's stripes stand for as many letters as it has, and the same goes for its open letters and its stuck ones.
+- **Forgotten letters can't flatten the chart.** Once any letter is sent, neither side of the stack, nor the scale that the cards share, runs past 30 days or three times the reach of 95% of the sent letters, whichever is more.
+
+These things are only tested:
+- **The commands give each step the right letters and options, and print its answer correctly.** No run crashes or hangs.
+- Cells, options and holidays are read correctly, the right date is shown, steps at the same time are put in order, and `--out` never replaces an input.
+- The families are good ones, and a common route gets one in a large log. Ties between families are settled as NOTES.md says, small ones are dissolved in the right order, and open letters change no sent letter's family.
+- The sent letters' stays are all found, each open letter gets its own forecast, and the backlog is in order.
+- The picture has the right positions, heights, marks and words. Its tests read coordinates and don't render them, so they could miss one shape hiding another.
+
+To check it all, run `stet prove --thorough` and then `stet test --thorough --scripts`. The tests in src/scenes/ run whole commands on a simulated machine. The scripts in test/ run the built program on large logs, and compare its tables, pictures and refusals with a separate model in test/model.py.
