@@ -49,22 +49,27 @@ pub fn stripes(
   claim stuck_height(histories, limits, result)
     == members.count(letter => is_stuck(histories, limits, letter))
 
+  // And it goes for the pale ones, which never took the step.
+  claim pale_height(histories, step, result)
+    == members.count(letter => is_pale(histories, step, letter))
+
   // The sort is stable, so each section keeps the order of `members`.
   var ordered = copy members
   ordered.sort_by_int(letter => Int(section_of(histories[letter], step, limits)))
   sections = ordered.chunks_by(letter => section_of(histories[letter], step, limits))
 
+  spec marking = Marking { histories, step, limits }
   var kept = List<Stripe>()
   for at, alike in sections {
-    invariant stands_for(histories, limits, kept, sections[..at].flat_map(done => done))
+    invariant marking.is_kept(kept, sections[..at].flat_map(done => done))
 
     thinned = thin(alike, ratio)
-    proof marks_are_kept(histories, limits, thinned, alike)
+    proof marks_are_kept(marking, thinned, alike)
     kept += thinned
   }
 
-  prove stands_for(histories, limits, kept, ordered)
-  proof order_is_ignored(histories, limits, kept, ordered, members)
+  prove marking.is_kept(kept, ordered)
+  proof order_is_ignored(marking, kept, ordered, members)
   kept
 }
 
@@ -82,6 +87,14 @@ spec fn stuck_height(histories: [History], limits: Limits, kept: [Stripe]) -> In
 
 spec fn is_stuck(histories: [History], limits: Limits, letter: Int) -> Bool {
   is_open(histories, letter) and limits.is_exceeded_by(histories[letter].days)
+}
+
+spec fn pale_height(histories: [History], step: Step, kept: [Stripe]) -> Int {
+  kept.sum(stripe => if is_pale(histories, step, stripe.letter) { stripe.height } else { 0 })
+}
+
+spec fn is_pale(histories: [History], step: Step, letter: Int) -> Bool {
+  0 <= letter < histories.size and not histories[letter].first_days.has(step)
 }
 
 // Cuts the letters into even runs, and keeps the middle one of each.
