@@ -29,12 +29,12 @@ There are none.
 ### Histories
 - Working days are Monday to Friday. A step on a day off counts as taken on the next working day. The letter's history has that day, even if it's after the log's last date or `--as-of`. That goes for sending too, so a letter that arrives on Friday and is sent on Saturday takes two days.
 - A history includes the day of arrival and the day of sending, so a letter that's sent at once takes one day.
-- A step that's over within a day isn't drawn, but the stripes can still be aligned on it.
+- A day shows the last stage entered on it. A step that's over within a day isn't drawn, but the stripes can still be aligned on it.
 
 ### Families
 - Sent letters with the same days share a family, so there may be fewer families than were asked for. If more than 2,000 are asked for, the pool is that large, and all of it is used.
 - An open letter's edits to a sent representative are the fewest to any beginning of it, from none of its days to all, and `list` shows that count. The letter may change family as the log grows.
-- Families are numbered from 1 without gaps, from the shortest representative to the longest. A tie for a sent letter goes to the lower number. One for an open letter goes to the family with the most sent letters, and then to the lower number.
+- Families are numbered from 1 without gaps, from the shortest representative to the longest. A tie for a sent letter goes to the lower number. One for an open letter goes to the family with the most sent letters, and then to the lower number. Alignment and thinning never change families.
 - `--min-size` dissolves one family at a time, and of two that are equally small, the higher number goes. Its letters are placed among the representatives that are left before the next is chosen, so a small family may grow enough to stay.
 
 ### The backlog

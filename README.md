@@ -119,7 +119,7 @@ Each proof covers one step of the work, for every input that the step could get.
 - **`--min-size` is met.** No family is too small unless it's the only one, and none that began large enough is dissolved.
 - **A card's completion times and daily counts are exact,** and never count an open letter as sent.
 - **Limits and forecasts are exact** for the stays that were found. A letter is stuck just if it's open and over its limit, and the backlog has each open letter once, and no other.
-- **Thinning keeps the proportions.** A family's stripes stand for as many letters as it has, and the same goes for its open letters and its stuck ones.
+- **Thinning keeps the proportions.** A family's stripes stand for as many letters as it has, and the same goes for its open letters, its stuck ones, and any that are drawn pale because they never took the step in `--align`.
 - **Forgotten letters can't flatten the chart.** Once any letter is sent, neither side of the stack, nor the scale that the cards share, runs past 30 days or three times the reach of 95% of the sent letters, whichever is more.
 
 These things are only tested:
