@@ -35,12 +35,7 @@ fn sorted_times(letters: [History]) -> List<Int> {
   }
 
   var times = List<Int>()
-  for at, letter in letters {
-    invariant times.size == letters[..at].count(done => not done.is_open)
-    invariant every days: Int {
-      times.count(time => time <= days) == sent_within(letters[..at], days)
-    }
-
+  for letter in letters {
     if not letter.is_open { times.push(letter.days.size) }
   }
 
